@@ -1,0 +1,23 @@
+// The reasons for which a volunteer's request is turned down, and how each is worded.
+import ./ancestry { Tie }
+import ./ids { Id }
+
+pub type Refusal =
+  | unknown(Id)
+  | already_recorded(Tie)
+  | third_partner(family: Id)
+  | own_ancestor(ring: List<Id>)
+
+pub Refusal is Shown {
+  fn text(self) -> Text {
+    match self {
+      :unknown(id) => "there is no {id.kind.name} {id}"
+      :already_recorded(tie) => "{tie} already"
+      :third_partner(family) => "{family} has two partners already"
+      :own_ancestor(ring) => {
+        line = ring.map(id => "{id}, child of ").join("")
+        "someone would be their own ancestor: {line}{ring[0]}"
+      }
+    }
+  }
+}

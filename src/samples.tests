@@ -1,0 +1,32 @@
+// Shorthand for the trees that tests start from.
+import ./ancestry { Tie }
+import ./ids { Id }
+import ./tree { Tree }
+
+pub fn id(text: Str) -> Id { Id.read(text) else panic("a test has a misspelled id") }
+
+pub fn id_list(text: Str) -> List<Id> { text.words().map(word => id(word)) }
+
+pub fn partner(person: Str, family: Str) -> Tie {
+  Tie { person: id(person), role: :partner, family: id(family) }
+}
+
+pub fn child(person: Str, family: Str) -> Tie {
+  Tie { person: id(person), role: :child, family: id(family) }
+}
+
+// Makes people from P1 on, and families from F1 on. In the family "P1 P2 > P3", P3 is the child.
+pub fn sample(people: Int, families: [Str] = []) -> Tree {
+  var tree = Tree {}
+  for number in 1..=people { _ = tree.add_person("Person {number}") }
+  for members in families {
+    family = tree.add_family()
+    (partners, children) = members.cut('>')
+    for person in id_list(partners) { _ = tree.relate(Tie { person, role: :partner, family }) }
+    for person in id_list(children else "") {
+      _ = tree.relate(Tie { person, role: :child, family })
+    }
+  }
+
+  tree
+}

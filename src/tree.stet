@@ -1,0 +1,78 @@
+// A whole family tree in memory, and the everyday edits to it.
+import ./ancestry { Tie }
+import ./ids { FactId, FamilyId, Id, Issued, PersonId, RecordId, RelationshipId }
+import ./refusals { Refusal }
+
+pub const max_partners = 2
+
+pub type Words = Text where not it.is_blank(), "can't be blank"
+
+// `origin` is the person or family that the fact was recorded for.
+pub data Fact { id: FactId, kind: Words, value: Words, origin: RecordId }
+
+// `origin` has the person and the family that the relationship was recorded between.
+pub data Relationship { id: RelationshipId, origin: Tie }
+
+pub data Tree {
+  issued: Issued = Issued {},
+  facts: List<Fact> = [],
+  relationships: List<Relationship> = [],
+}
+
+pub fn Tree.ties(self) -> List<Tie> { @relationships.map(relationship => relationship.origin) }
+
+fn Tree.check_known(self, id: Id) {
+  if not @issued.has(id) { fail Refusal.unknown(id) }
+}
+
+pub fn Tree.add_person(edit self, name: Words) -> PersonId {
+  person = @issued.next(:person)
+  id = @issued.next(:fact)
+  @facts.push(Fact { id, kind: "name", value: name, origin: person })
+  person
+}
+
+pub fn Tree.add_family(edit self) -> FamilyId { @issued.next(:family) }
+
+pub fn Tree.add_fact(edit self, owner: RecordId, kind: Words, value: Words) -> FactId {
+  @check_known(owner)
+  id = @issued.next(:fact)
+  @facts.push(Fact { id, kind, value, origin: owner })
+  id
+}
+
+// Changes what a fact says, and keeps its origin.
+pub fn Tree.correct(edit self, id: FactId, value: Words) {
+  edit fact = @facts.first_where(fact => fact.id == id) else fail Refusal.unknown(id)
+  fact.value = value
+}
+
+// Fails unless `tie` may be added to `ties`.
+fn check_new_tie(take ties: List<Tie>, tie: Tie) {
+  if ties.has(tie) { fail Refusal.already_recorded(tie) }
+  ties.push(tie)
+
+  partners = Set.of(ties.filter(other => other.family == tie.family and other.role == :partner))
+  if partners.size > max_partners { fail Refusal.third_partner(tie.family) }
+  if ancestry.find_loop(ties) is some(ring) { fail Refusal.own_ancestor(ring) }
+}
+
+pub fn Tree.relate(edit self, tie: Tie) -> RelationshipId {
+  @check_known(tie.person)
+  @check_known(tie.family)
+  check_new_tie(@ties(), tie)
+  id = @issued.next(:relationship)
+  @relationships.push(Relationship { id, origin: tie })
+  id
+}
+
+// Removes a fact or a relationship.
+pub fn Tree.remove(edit self, id: Id) {
+  if @facts.find_where(fact => fact.id == id) is some(at) {
+    _ = @facts.remove(at)
+  } else if @relationships.find_where(relationship => relationship.id == id) is some(at) {
+    _ = @relationships.remove(at)
+  } else {
+    fail Refusal.unknown(id)
+  }
+}
