@@ -7,6 +7,8 @@ pub type Refusal =
   | already_recorded(Tie)
   | third_partner(family: Id)
   | own_ancestor(ring: List<Id>)
+  | same_person(Id)
+  | own_partner(family: Id)
 
 pub Refusal is Shown {
   fn text(self) -> Text {
@@ -18,6 +20,8 @@ pub Refusal is Shown {
         line = ring.map(id => "{id}, child of ").join("")
         "someone would be their own ancestor: {line}{ring[0]}"
       }
+      :same_person(person) => "those are one person already, {person}"
+      :own_partner(family) => "those two are each other's partners in {family}"
     }
   }
 }

@@ -1,5 +1,6 @@
 // A whole family tree in memory, and the everyday edits to it.
 import ./ancestry { Tie }
+import ./history { History, Whereabouts }
 import ./ids { FactId, FamilyId, Id, Issued, PersonId, RecordId, RelationshipId }
 import ./refusals { Refusal }
 
@@ -15,14 +16,21 @@ pub data Relationship { id: RelationshipId, origin: Tie }
 
 pub data Tree {
   issued: Issued = Issued {},
+  history: History = History {},
   facts: List<Fact> = [],
   relationships: List<Relationship> = [],
 }
 
-pub fn Tree.ties(self) -> List<Tie> { @relationships.map(relationship => relationship.origin) }
+// Every relationship, as it is today.
+pub fn Tree.ties(self) -> List<Tie> {
+  whereabouts = Whereabouts(@history)
+  @relationships.map(relationship => whereabouts.current(relationship.origin))
+}
 
-fn Tree.check_known(self, id: Id) {
-  if not @issued.has(id) { fail Refusal.unknown(id) }
+// The record that a volunteer means by an id. One from before a merge leads to the merged record.
+pub fn Tree.find(self, record: RecordId) -> RecordId {
+  if not @issued.has(record) { fail Refusal.unknown(record) }
+  Whereabouts(@history).holder(record)
 }
 
 pub fn Tree.add_person(edit self, name: Words) -> PersonId {
@@ -35,9 +43,9 @@ pub fn Tree.add_person(edit self, name: Words) -> PersonId {
 pub fn Tree.add_family(edit self) -> FamilyId { @issued.next(:family) }
 
 pub fn Tree.add_fact(edit self, owner: RecordId, kind: Words, value: Words) -> FactId {
-  @check_known(owner)
+  origin = @find(owner)
   id = @issued.next(:fact)
-  @facts.push(Fact { id, kind, value, origin: owner })
+  @facts.push(Fact { id, kind, value, origin })
   id
 }
 
@@ -58,11 +66,10 @@ fn check_new_tie(take ties: List<Tie>, tie: Tie) {
 }
 
 pub fn Tree.relate(edit self, tie: Tie) -> RelationshipId {
-  @check_known(tie.person)
-  @check_known(tie.family)
-  check_new_tie(@ties(), tie)
+  origin = Tie { ..tie, person: @find(tie.person), family: @find(tie.family) }
+  check_new_tie(@ties(), origin)
   id = @issued.next(:relationship)
-  @relationships.push(Relationship { id, origin: tie })
+  @relationships.push(Relationship { id, origin })
   id
 }
 
