@@ -12,6 +12,10 @@ pub Tie is Shown {
   fn text(self) -> Text { "{@person} is a {@role.name} in {@family}" }
 }
 
+pub fn count_partners(ties: [Tie], family: Id) -> Size {
+  Set.of(ties.filter(tie => tie.family == family and tie.role == :partner)).size
+}
+
 // The step toward the ancestors that a tie allows: from a child to its family, or from a family to
 // a partner in it.
 fn Tie.upward(self) -> (Id, Id) {

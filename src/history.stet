@@ -14,11 +14,17 @@ pub data Merge { people: Union, families: List<Union> }
 pub fn Merge.unions(self) -> List<Union> { [@people] + @families }
 
 pub data History {
-  merges: List<Merge> = [],  // The oldest comes first.
+  merges: List<Merge> = [],     // The oldest comes first.
+  separated: List<Union> = [],  // These wholes no longer exist.
+}
+
+// The merge that made a record, if it's a merged one.
+pub fn History.maker_of(self, record: Id) -> read Merge? {
+  @merges.first_where(merge => merge.unions().any(union => union.whole == record))
 }
 
 // An index of a History, which answers where each record has gone.
-pub type Whereabouts { holders: Map<Id, Id> }
+pub type Whereabouts { holders: Map<Id, Id>, separated: Map<Id, List<Id>> }
 
 pub fn Whereabouts.new(history: History) -> Whereabouts {
   var holders = Map<Id, Id>()
@@ -29,13 +35,32 @@ pub fn Whereabouts.new(history: History) -> Whereabouts {
     }
   }
 
-  Whereabouts { holders }
+  Whereabouts { holders, separated: Map.of(history.separated, union => (union.whole, union.parts)) }
 }
 
-// The record that stands for `record` today, which is itself unless it has been merged.
-pub fn Whereabouts.holder(self, record: Id) -> Id { @holders.get(record) else record }
+// The record that stands for `record` today, which is itself unless it has been merged. There's
+// none if it has been separated.
+pub fn Whereabouts.holder(self, record: Id) -> Id? {
+  if @separated.has(record) { return none }
+  @holders.get(record) else record
+}
 
-// A tie as it is today, between the holders of its ends.
-pub fn Whereabouts.current(self, origin: Tie) -> Tie {
-  Tie { ..origin, person: @holder(origin.person), family: @holder(origin.family) }
+// A tie as it is today, between the holders of its ends. There's none while either lacks a holder.
+pub fn Whereabouts.current(self, origin: Tie) -> Tie? {
+  Tie { ..origin, person: try @holder(origin.person), family: try @holder(origin.family) }
+}
+
+// The records that a separated one has come apart into, through any number of separations. Any
+// other record is its own heir.
+pub fn Whereabouts.heirs(self, record: Id) -> List<Id> {
+  var heirs = List<Id>(), to_visit: List<Id> = [record]
+  while to_visit.pop() is some(next) {
+    if @separated.get(next) is some(parts) {
+      to_visit.append(parts.reversed())
+    } else {
+      heirs.push(next)
+    }
+  }
+
+  heirs
 }

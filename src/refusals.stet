@@ -9,6 +9,10 @@ pub type Refusal =
   | own_ancestor(ring: List<Id>)
   | same_person(Id)
   | own_partner(family: Id)
+  | separated(whole: Id, heirs: List<Id>)
+  | not_merged(Id)
+  | part_of(part: Id, whole: Id)
+  | built_on(earlier: Id, later: Id)
 
 pub Refusal is Shown {
   fn text(self) -> Text {
@@ -22,6 +26,11 @@ pub Refusal is Shown {
       }
       :same_person(person) => "those are one person already, {person}"
       :own_partner(family) => "those two are each other's partners in {family}"
+      :separated(whole, heirs) => "{whole} has been separated into {ids.listed(heirs)}"
+      :not_merged(person) => "{person} isn't a merged person"
+      :part_of(part, whole) => "{part} has been merged into {whole}, so separate {whole} first"
+      :built_on(earlier, later) =>
+        "the merge of {later} collapsed families of {earlier}, so separate {later} first"
     }
   }
 }

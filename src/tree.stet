@@ -21,16 +21,17 @@ pub data Tree {
   relationships: List<Relationship> = [],
 }
 
-// Every relationship, as it is today.
+// Every relationship as it is today, apart from those that wait to be assigned.
 pub fn Tree.ties(self) -> List<Tie> {
   whereabouts = Whereabouts(@history)
-  @relationships.map(relationship => whereabouts.current(relationship.origin))
+  @relationships.filter_map(relationship => whereabouts.current(relationship.origin))
 }
 
 // The record that a volunteer means by an id. One from before a merge leads to the merged record.
 pub fn Tree.find(self, record: RecordId) -> RecordId {
   if not @issued.has(record) { fail Refusal.unknown(record) }
-  Whereabouts(@history).holder(record)
+  whereabouts = Whereabouts(@history)
+  whereabouts.holder(record) else fail Refusal.separated(record, whereabouts.heirs(record))
 }
 
 pub fn Tree.add_person(edit self, name: Words) -> PersonId {
@@ -60,8 +61,10 @@ fn check_new_tie(take ties: List<Tie>, tie: Tie) {
   if ties.has(tie) { fail Refusal.already_recorded(tie) }
   ties.push(tie)
 
-  partners = Set.of(ties.filter(other => other.family == tie.family and other.role == :partner))
-  if partners.size > max_partners { fail Refusal.third_partner(tie.family) }
+  if ancestry.count_partners(ties, tie.family) > max_partners {
+    fail Refusal.third_partner(tie.family)
+  }
+
   if ancestry.find_loop(ties) is some(ring) { fail Refusal.own_ancestor(ring) }
 }
 

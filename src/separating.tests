@@ -1,0 +1,62 @@
+import ./merging { merge }
+import ./samples { child, id, partner, sample }
+
+fn Tree.merged(edit self, first: Str, second: Str) -> Id {
+  merge(edit self, id(first), id(second)).people.whole
+}
+
+test "a separation gives each person and family their own relationships back" {
+  before = sample(6, ["P1 P3 > P4", "P2 P3 > P4 P5", "P6 > P1 P2"])
+  var tree = copy before
+  person = tree.merged("P1", "P2")
+  _ = separate(edit tree, person)
+  expect tree.ties() == before.ties()
+  expect tree.find(id(each("P7", "F4"))) fails :separated(_, _)
+  expect separate(edit tree, person) fails :separated(_, _)
+}
+
+test "a relationship that was added since the merge goes to neither" {
+  var tree = sample(3, ["P3"])
+  person = tree.merged("P1", "P2")
+  _ = tree.relate(child(each("P1", "P4"), "F1"))
+  _ = separate(edit tree, person)
+  expect tree.ties() == [partner("P3", "F1")]
+}
+
+test "a person who was merged twice comes apart from the outside in" {
+  var tree = sample(3)
+  inner = tree.merged("P1", "P2")
+  outer = tree.merged("P4", "P3")
+  expect separate(edit tree, inner) fails :part_of(_, _)
+
+  _ = separate(edit tree, outer)
+  _ = separate(edit tree, inner)
+  expect separate(edit tree, id("P1")) fails :not_merged(_)
+}
+
+test "a merge waits for a later one that collapsed families because of it" {
+  before = match each(0..3) {
+    0 => sample(4, ["P1 P3", "P2 P4"])
+    1 => sample(4, ["P3 > P1", "P4 > P2"])
+    else => sample(4, ["P1 P3", "P2 P3", "P2 P4"])
+  }
+
+  var tree = copy before
+  earlier = tree.merged("P1", "P2")
+  later = tree.merged("P3", "P4")
+  expect separate(edit tree, earlier) fails :built_on(_, Id { number: 6, .. })
+
+  _ = separate(edit tree, later)
+  _ = separate(edit tree, earlier)
+  expect tree.ties() == before.ties()
+}
+
+test "merged children come apart as siblings, though their parents were merged later" {
+  var tree = sample(6, ["P3 P4 > P1", "P5 P6 > P2"])
+  children = tree.merged("P1", "P2")
+  _ = tree.merged("P3", "P5")
+  _ = tree.merged("P4", "P6")
+  _ = separate(edit tree, children)
+  expect Set.of(tree.ties())
+    == Set.of([partner("P8", "F3"), partner("P9", "F3"), child("P1", "F3"), child("P2", "F3")])
+}
