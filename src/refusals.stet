@@ -13,6 +13,8 @@ pub type Refusal =
   | not_merged(Id)
   | part_of(part: Id, whole: Id)
   | built_on(earlier: Id, later: Id)
+  | not_waiting(item: Id)
+  | not_an_heir(item: Id, heirs: List<Id>)
 
 pub Refusal is Shown {
   fn text(self) -> Text {
@@ -31,6 +33,8 @@ pub Refusal is Shown {
       :part_of(part, whole) => "{part} has been merged into {whole}, so separate {whole} first"
       :built_on(earlier, later) =>
         "the merge of {later} collapsed families of {earlier}, so separate {later} first"
+      :not_waiting(item) => "{item} isn't waiting to be assigned"
+      :not_an_heir(item, heirs) => "{item} can only go to {ids.listed(heirs, "or")}"
     }
   }
 }

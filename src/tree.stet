@@ -57,7 +57,7 @@ pub fn Tree.correct(edit self, id: FactId, value: Words) {
 }
 
 // Fails unless `tie` may be added to `ties`.
-fn check_new_tie(take ties: List<Tie>, tie: Tie) {
+pub fn check_new_tie(take ties: List<Tie>, tie: Tie) {
   if ties.has(tie) { fail Refusal.already_recorded(tie) }
   ties.push(tie)
 
