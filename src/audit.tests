@@ -1,0 +1,62 @@
+import ./merging { merge }
+import ./samples { child, id, id_list, partner, sample }
+import ./tree { Relationship }
+
+// P5 is the merge of P1 and P2. With P3, it's a partner in F3, whose child is P4.
+fn merged_tree() -> Tree {
+  var tree = sample(4, ["P1 P3 > P4", "P2 P3"])
+  _ = merge(edit tree, id("P1"), id("P2"))
+  tree
+}
+
+fn verdict(spoil: fn(edit Layout)) -> Text {
+  var found = lay_out(merged_tree())
+  spoil(edit found)
+  tree = sound_tree(found) catch damage { return "{damage}" }
+  if tree == merged_tree() { "sound" } else { "changed" }
+}
+
+test "sound files give the tree back, whatever the order within one" {
+  expect verdict(_ => {}) == "sound"
+  expect verdict(found => found.sheets[id("P5")].facts.reverse()) == "sound"
+}
+
+test "a missing file, or one that's left over, is found" {
+  expect verdict(found => { _ = found.sheets.swap_remove(id("P4")) }) == "the file of P4 is missing"
+  expect verdict(found => found.index.issued.people = 1 << 50) == "the file of P6 is missing"
+  expect verdict(found => found.sheets[id("P1")] = Sheet {})
+    == "P1 has a file, but isn't in the tree"
+}
+
+test "a relationship that only one end records, or that points elsewhere, is found" {
+  expect verdict(
+    found => found.sheets[id(each("P4", "F3"))].relationships.retain(link => link.id != id("R3"))
+  ) == "the file of F3 disagrees with the others about R3"
+  expect verdict(found => found.sheets[id("P4")].relationships[0].now = child("P4", "F1"))
+    == "the file of P4 disagrees with the others about R3"
+  expect verdict(found => found.sheets[id("P4")].relationships[0].origin = child("P4", "F9"))
+    == "F9 is used, but the index never gave it out"
+}
+
+test "a fact with another's origin or id is found" {
+  expect verdict(found => found.sheets[id("P3")].facts[0].origin = id("P4"))
+    == "the file of P3 disagrees with the others about N3"
+  expect verdict(found => found.sheets[id("P3")].facts[0].id = id("N1")) == "N1 is used twice"
+}
+
+test "a history that can't have happened is found" {
+  expect verdict(
+    found => found.index.history.merges[0].people.parts = id_list(each("P1", "P1 P5", "P1 F1"))
+  ) == "the history has an impossible merge, of P5"
+  expect verdict(found => found.index.history.merges[0].people.parts = id_list("P1 P1"))
+    == "P1 is used twice"
+}
+
+test "a third partner and a loop are found, even if both ends record them" {
+  var tree = sample(3, ["P1 P2", "P3"])
+  tree.relationships[2].origin = partner("P3", "F1")
+  expect sound_tree(lay_out(tree)) fails :third_partner(_)
+
+  tree.relationships[2].origin = child("P1", "F1")
+  expect sound_tree(lay_out(tree)) fails :own_ancestor(_)
+}
