@@ -1,0 +1,138 @@
+// Changes several files in a folder, all or none, whenever the program is killed or the power
+// fails.
+//
+// The new files are written to .journal/ first, so that a full disk stops a change before it has
+// touched anything. Saving the plan beside them commits it. What's left then is renames and
+// removals, which any later run can finish. Callers hold the folder's lock.
+import io { Folder }
+import json { Json }
+
+const journal_path = ".journal"
+const plan_path = ".journal/plan.json"
+
+// `before` is none for a new file, and `after` is none for one that's removed.
+pub data Change { path: Text, before: Text?, after: Text? }
+
+data Step { path: Text, before: Text?, is_removal: Bool }
+data Plan { steps: List<Step> }
+
+Plan is Json { is_saved = true }
+
+pub type Trouble = edited(path: Text) | unreadable_plan | unfinished(cause: io.Error)
+
+pub Trouble is Shown {
+  fn text(self) -> Text {
+    match self {
+      :edited(path) => "{path} was edited while a change to it was under way. If this happens again, move that file out of the tree"
+      :unreadable_plan => "{plan_path} is damaged, so an interrupted change can't be finished"
+      :unfinished(cause) =>
+        "{cause}. The change is in the journal, and the next command will finish it"
+    }
+  }
+}
+
+fn staged_path(step: Int) -> Text { "{journal_path}/{step}" }
+
+// The folders that hold these files, apart from the top one.
+fn folders_of(steps: [Step]) -> List<Text> {
+  var folders = List<Text>()
+  for step in steps {
+    if step.path.cut_last('/') is (parent, some(_)) { folders.push_unique(parent) }
+  }
+
+  folders
+}
+
+pub fn commit(folder: Folder, changes: [Change]) {
+  // No file is replaced or removed until the whole change is safely in the journal.
+  claim before carry_out(_, plan) { prepare(_, _) returned plan }
+
+  if changes.is_empty() { return }
+  plan = prepare(folder, changes) catch io.Error(cause) {
+    // A save that fails in its last sync has still put the plan there.
+    if folder.exists(plan_path) { fail Trouble.unfinished(cause) }
+    fail cause
+  }
+
+  carry_out(folder, plan) catch cause { fail Trouble.unfinished(cause) }
+}
+
+fn prepare(folder: Folder, changes: [Change]) -> Plan {
+  plan = Plan {
+    steps: changes.map(change => Step {
+      path: change.path,
+      before: change.before,
+      is_removal: change.after is none,
+    }),
+  }
+
+  folder.make_folders(journal_path)
+  for parent in folders_of(plan.steps) { folder.make_folders(parent) }
+  var written: List<Text> = [journal_path]
+  for at, change in changes {
+    contents = change.after else continue
+    folder.stage(change.path, contents, at: staged_path(at), durable: false)
+    written.push(staged_path(at))
+  }
+
+  folder.sync_all(written)
+  check_unedited(folder, plan)
+  folder.save(plan_path, json.encode(plan))
+  plan
+}
+
+// Whether the files may show part of a change.
+pub fn needs_recovery(folder: Folder) -> Bool { folder.exists(plan_path) }
+
+// Finishes a change that was committed, or drops one that wasn't. Returns true if it finished one.
+pub fn recover(folder: Folder) -> Bool {
+  if not folder.exists(journal_path) { return false }
+  saved = read_if_present(folder, plan_path) else {
+    folder.remove_tree(journal_path)
+    return false
+  }
+
+  plan = json.decode_saved<Plan>(saved) catch _ { fail Trouble.unreadable_plan }
+  check_unedited(folder, plan)
+
+  // The last run may have been killed before it synced the plan, or a rename.
+  sync_names(folder, plan)
+  folder.sync(journal_path)
+  carry_out(folder, plan)
+  true
+}
+
+// Fails if the steps that are left would wipe out an edit that someone has made by hand.
+fn check_unedited(folder: Folder, plan: Plan) {
+  for at, step in plan.steps {
+    current = read_if_present(folder, step.path) else continue
+    if step.before is some(before) and current == before.bytes { continue }
+
+    staged = read_if_present(folder, staged_path(at))
+    is_done = not step.is_removal and (staged is none or staged == current)
+    if not is_done { fail Trouble.edited(step.path) }
+  }
+}
+
+// This may be run again at any point. A staged file that's gone has been renamed already.
+fn carry_out(folder: Folder, plan: Plan) {
+  for at, step in plan.steps {
+    if step.is_removal {
+      folder.remove(step.path, durable: false)
+    } else if folder.exists(staged_path(at)) {
+      folder.rename(staged_path(at), step.path)
+    }
+  }
+
+  sync_names(folder, plan)
+  folder.remove_tree(journal_path)
+}
+
+fn sync_names(folder: Folder, plan: Plan) {
+  folder.sync_all(folders_of(plan.steps))
+  folder.sync()
+}
+
+fn read_if_present(folder: Folder, path: Str) -> List<u8>? {
+  folder.read(path) catch io.Error { reason: :missing, .. } { return none }
+}

@@ -1,0 +1,77 @@
+import system { FakeDisk }
+
+with Fs, Disk, FileInfo, FileControl = FakeDisk.new()
+
+const changes: List<Change> = [
+  Change { path: "a/gone", before: "old", after: none },
+  Change { path: "b/made", before: none, after: "new" },
+  Change { path: "changed", before: "old", after: "new" },
+]
+
+fn old_folder() -> Folder {
+  folder = Folder.open_or_create("tree")
+  folder.make_folders("a")
+  for path in ["a/gone", "changed"] { folder.save(path, "old") }
+  folder
+}
+
+fn contents(folder: Folder) -> Text {
+  changes.map(change => read_if_present(folder, change.path)?.utf8_lossy() else "-").join(" ")
+}
+
+test "a change removes, makes and replaces files, and leaves no journal" {
+  folder = old_folder()
+  commit(folder, changes)
+  expect contents(folder) == "- new new"
+  expect not folder.exists(journal_path)
+}
+
+test "wherever the power fails, recovery leaves all of a change or none" {
+  folder = old_folder()
+  Disk.power_loss_after = each(0..45)
+  var is_acknowledged = true
+  commit(folder, changes) catch _ { is_acknowledged = false }
+  Disk.restart(each(0..10))
+
+  reopened = Folder.open_to_edit("tree")
+  _ = recover(reopened)
+  expect contents(reopened) == "- new new"
+    or (not is_acknowledged and contents(reopened) == "old - old")
+  expect not reopened.exists(journal_path)
+}
+
+test "a full disk stops a change before it begins, and recovery needs no room" {
+  folder = old_folder()
+  Fs.free_bytes = each(0, 4, 20)
+  expect commit(folder, changes) fails io.Error { reason: :full, .. }
+  expect not recover(folder)
+  expect contents(folder) == "old - old"
+}
+
+test "a file that was edited since it was read isn't overwritten" {
+  folder = old_folder()
+  folder.save("changed", "mine")
+  expect commit(folder, changes) fails Trouble.edited("changed")
+  expect not recover(folder)
+  expect contents(folder) == "old - mine"
+}
+
+test "a file that was edited after a kill holds recovery up until it's moved away" {
+  folder = old_folder()
+  _ = prepare(folder, changes)
+  edited = each("a/gone", "changed")
+  folder.save(edited, "mine")
+  expect recover(folder) fails Trouble.edited(_)
+
+  folder.rename(edited, "kept")
+  expect recover(folder)
+  expect contents(folder) == "- new new" and folder.read_text("kept") == "mine"
+}
+
+test "a damaged plan is reported, and kept" {
+  folder = old_folder()
+  _ = prepare(folder, changes)
+  folder.save(plan_path, "rubbish")
+  expect recover(folder) fails Trouble.unreadable_plan
+  expect needs_recovery(folder)
+}
