@@ -1,12 +1,15 @@
 // Who descends from whom. People are related only through families: each partner in a family is a
 // parent of each of its children.
 import graph
+import json { Json }
 import ./ids { FamilyId, Id, PersonId }
 
 pub type Role = partner | child
 
 // A person's place in a family.
 pub data Tie { person: PersonId, role: Role, family: FamilyId }
+
+pub Tie is Json
 
 pub Tie is Shown {
   fn text(self) -> Text { "{@person} is a {@role.name} in {@family}" }

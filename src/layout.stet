@@ -1,4 +1,5 @@
 // How a tree is spread over files: a sheet for each person and family, and one index.
+import json { Json }
 import ./ancestry { Tie }
 import ./assigning { Unassigned }
 import ./history { History, Whereabouts }
@@ -11,6 +12,9 @@ pub data Link { id: RelationshipId, now: Tie, origin: Tie }
 pub data Sheet { facts: List<Fact> = [], relationships: List<Link> = [] }
 
 pub data Index { issued: Issued, history: History, unassigned: Unassigned }
+
+pub Sheet is Json { is_saved = true }
+pub Index is Json { is_saved = true }
 
 pub data Layout { index: Index, sheets: Map<Id, Sheet> }
 

@@ -1,0 +1,145 @@
+// Keeps a tree in a folder, as tree.json, people/P1.json, families/F1.json and so on.
+import io { Folder }
+import json { Json }
+import ./audit
+import ./ids { Id, Kind }
+import ./journal { Change }
+import ./layout { Index, Layout, Sheet, lay_out, record_kinds }
+import ./tree { Tree }
+
+const index_path = "tree.json"
+
+pub type Trouble = no_tree | tree_exists | unreadable(path: Text, why: Text)
+
+pub Trouble is Shown {
+  fn text(self) -> Text {
+    match self {
+      :no_tree => "that folder has no {index_path}, so it isn't a tree"
+      :tree_exists => "that folder has a tree's files already"
+      :unreadable(path, why) => "{path} can't be read: {why}"
+    }
+  }
+}
+
+fn folder_for(kind: Kind) -> Str {
+  if kind == :person { "people" } else { "families" }
+}
+
+fn sheet_path(record: Id) -> Text { "{folder_for(record.kind)}/{record}.json" }
+
+fn encode<T: Json>(value: T) -> Text { json.pretty(json.encode(value)) + "\n" }
+
+// What was read. The texts let the journal notice a file that has been edited since.
+data Loaded { layout: Layout, index_text: Text, sheet_texts: Map<Id, Text> }
+
+pub fn create(path: Path) {
+  folder = Folder.open_or_create(path)
+  _lock = folder.lock()
+  if folder.exists(index_path) or not list_records(folder).is_empty() { fail Trouble.tree_exists }
+  folder.save_new(index_path, encode(lay_out(Tree {}).index))
+}
+
+pub fn view(path: Path) -> Tree {
+  if view_if_settled(Folder.open_to_read(path)) is some(tree) { return tree }
+
+  folder = Folder.open_to_edit(path)
+  _lock = folder.lock()
+  recover(folder)
+  audit.sound_tree(load(folder).layout)
+}
+
+// Readers share the lock and write nothing, unless there's an interrupted change to finish.
+fn view_if_settled(folder: Folder) -> Tree? {
+  _lock = folder.lock(shared: true)
+  check_is_tree(folder)
+  if journal.needs_recovery(folder) { return none }
+  audit.sound_tree(load(folder).layout)
+}
+
+// Every command that edits a tree goes through here. Returns what `edit_tree` has to say.
+pub fn change<E>(path: Path, edit_tree: fn(edit Tree) -> Text fails E) -> Text {
+  folder = Folder.open_to_edit(path)
+  _lock = folder.lock()
+  recover(folder)
+
+  loaded = load(folder)
+  var tree = audit.sound_tree(loaded.layout)
+  output = edit_tree(edit tree)
+  audit.check_tree(tree) catch _ {
+    panic("an edit would have damaged the tree, and wasn't saved")
+  }
+
+  save(folder, loaded, tree)
+  output
+}
+
+fn check_is_tree(folder: Folder) {
+  if not folder.exists(index_path) { fail Trouble.no_tree }
+}
+
+fn recover(folder: Folder) {
+  check_is_tree(folder)  // In any other folder, a journal would be another program's.
+  if journal.recover(folder) {
+    Log.line("ancestors: finished a change that had been interrupted")
+  }
+}
+
+// Other files, such as an editor's backups, are left alone.
+fn list_records(folder: Folder) -> List<Id> {
+  var records = List<Id>()
+  for kind in record_kinds {
+    names = folder.list_names(folder_for(kind)) catch io.Error { reason: :missing, .. } { continue }
+    for name in names {
+      stem = name.strip_suffix(".json") else continue
+      if Id.read(stem) is some(record) and record.kind == kind { records.push(record) }
+    }
+  }
+
+  records
+}
+
+fn load(folder: Folder) -> Loaded {
+  index_text = folder.read_text(index_path)
+  index = json.decode_saved<Index>(index_text) catch e {
+    fail Trouble.unreadable(index_path, "{e}")
+  }
+
+  var sheets = Map<Id, Sheet>(), sheet_texts = Map<Id, Text>()
+  for record in list_records(folder) {
+    path = sheet_path(record)
+    text = folder.read_text(path)
+    sheets[record] = json.decode_saved<Sheet>(text) catch e { fail Trouble.unreadable(path, "{e}") }
+    sheet_texts[record] = text
+  }
+
+  Loaded { layout: Layout { index, sheets }, index_text, sheet_texts }
+}
+
+fn save(folder: Folder, loaded: Loaded, tree: Tree) {
+  journal.commit(folder, changes_between(loaded, lay_out(tree)))
+}
+
+// Comparing all the sheets finds every affected file, so no command has to know which it touches.
+fn changes_between(was: Loaded, now: Layout) -> List<Change> {
+  var changes = List<Change>()
+  for record, sheet in now.sheets {
+    if was.layout.sheets.get(record) == sheet { continue }
+    changes.push(Change {
+      path: sheet_path(record),
+      before: was.sheet_texts.get(record),
+      after: encode(sheet),
+    })
+  }
+
+  for record, text in was.sheet_texts {
+    if not now.sheets.has(record) {
+      changes.push(Change { path: sheet_path(record), before: text, after: none })
+    }
+  }
+
+  if now.index != was.layout.index {
+    changes.push(Change { path: index_path, before: was.index_text, after: encode(now.index) })
+  }
+
+  changes
+}

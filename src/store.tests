@@ -1,0 +1,69 @@
+import system { FakeDisk }
+import ./merging { merge }
+import ./samples { id, sample }
+import ./separating { separate }
+
+with Fs, Disk, FileInfo, FileControl = FakeDisk.new()
+
+fn edit_saved<E>(edit_tree: fn(edit Tree) fails E) {
+  _ = change("t", (edit tree) => {
+    edit_tree(edit tree)
+    ""
+  })
+}
+
+fn save_sample() -> Tree {
+  saved = sample(5, ["P1 P3 > P4", "P2 P3"])
+  create("t")
+  edit_saved((edit tree) => tree = saved)
+  saved
+}
+
+fn loaded() -> Loaded { load(Folder.open_to_read("t")) }
+
+test "a saved tree reads back, whatever other files are beside it" {
+  saved = save_sample()
+  for stray in ["P1.json~", "F1.json", "notes.json"] { io.save("t/people/{stray}", "rubbish") }
+  expect view("t") == saved
+}
+
+test "any words read back" (kind: tree.Words, value: tree.Words) {
+  _ = save_sample()
+  edit_saved((edit edited) => { _ = edited.add_fact(id("P1"), kind, value) })
+  expect view("t").facts.last() is some(fact) and fact.kind == kind and fact.value == value
+}
+
+test "a merge journals the files that it affects, and no others" {
+  var merged = save_sample()
+  _ = merge(edit merged, id("P1"), id("P2"))
+  expect changes_between(loaded(), lay_out(merged)).map(each => each.path).sorted() == [
+    "families/F1.json", "families/F2.json", "families/F3.json",
+    "people/P1.json", "people/P2.json", "people/P3.json", "people/P4.json", "people/P6.json",
+    "tree.json",
+  ]
+}
+
+test "a separation brings back every person's and family's file, byte for byte" {
+  _ = save_sample()
+  before = loaded().sheet_texts
+  edit_saved((edit edited) => { _ = merge(edit edited, id("P1"), id("P2")) })
+  expect loaded().sheet_texts != before
+
+  edit_saved((edit edited) => { _ = separate(edit edited, id("P6")) })
+  expect loaded().sheet_texts == before
+}
+
+test "a field that this version doesn't know stops it, since a save would lose it" {
+  _ = save_sample()
+  io.save("t/people/P5.json", `{"portrait": "p5.png"}`)
+  expect view("t") fails Trouble.unreadable("people/P5.json", _)
+}
+
+test "a tree isn't made over another, even one that has lost its index" {
+  _ = save_sample()
+  expect create("t") fails Trouble.tree_exists
+
+  io.remove("t/tree.json")
+  expect create("t") fails Trouble.tree_exists
+  expect view("t") fails Trouble.no_tree
+}
