@@ -19,6 +19,9 @@ pub type RelationshipId = Id where it.kind == :relationship, "has to be a relati
 // A record is a person or a family: something that has a file, and can have facts.
 pub type RecordId = Id where it.kind is :person | :family, "has to be a person or a family"
 
+// An item is what a record holds.
+pub type ItemId = Id where it.kind is :fact | :relationship, "has to be a fact or a relationship"
+
 pub Id is Shown {
   fn text(self) -> Text { "{@kind.letter}{@number}" }
 }

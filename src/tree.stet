@@ -5,6 +5,7 @@ import ./ids { FactId, FamilyId, Id, Issued, PersonId, RecordId, RelationshipId 
 import ./refusals { Refusal }
 
 pub const max_partners = 2
+pub const name_kind = "name"  // A name is a fact like any other, so a person may have several.
 
 pub type Words = Text where not it.is_blank(), "can't be blank"
 
@@ -37,7 +38,7 @@ pub fn Tree.find(self, record: RecordId) -> RecordId {
 pub fn Tree.add_person(edit self, name: Words) -> PersonId {
   person = @issued.next(:person)
   id = @issued.next(:fact)
-  @facts.push(Fact { id, kind: "name", value: name, origin: person })
+  @facts.push(Fact { id, kind: name_kind, value: name, origin: person })
   person
 }
 

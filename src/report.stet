@@ -1,0 +1,82 @@
+// What volunteers read.
+import printf
+import text_search
+import ./ids { Id, RecordId }
+import ./layout { Layout, Link, lay_out }
+import ./tree { Fact, Tree, name_kind }
+
+// One volunteer's words are shown on another's terminal, so they mustn't be able to control it.
+fn page(lines: [Text]) -> Text {
+  lines.map(line => "{printf.replace_control_chars(line)}\n").join("")
+}
+
+fn names(layout: Layout, person: Id) -> List<Text> {
+  facts = layout.sheets[person].facts.filter(fact => fact.kind == name_kind)
+  Set.of(facts.map(fact => "{fact.value}")).keys()
+}
+
+// An id with a person's names, or with a name for each partner in a family.
+fn title(layout: Layout, record: Id) -> Text {
+  if record.kind == :person {
+    return "{record} {names(layout, record).join(" / ")}".trim_end()
+  }
+
+  links = layout.sheets[record].relationships.filter(link => link.now.role == :partner)
+  partners = Set.of(links.map(link => link.now.person))
+  couple = partners.map(person => names(layout, person).first() else "{person}")
+  "{record} {couple.join(" & ")}".trim_end()
+}
+
+fn fact_line(fact: Fact) -> Text { "{fact.id} {fact.kind}: {fact.value}" }
+
+fn link_line(layout: Layout, link: Link, record: Id) -> Text {
+  other_end = if record.kind == :person {
+    "in {title(layout, link.now.family)}"
+  } else {
+    title(layout, link.now.person)
+  }
+
+  origin = if link.origin == link.now {
+    ""
+  } else {
+    " [from {link.origin.person} in {link.origin.family}]"
+  }
+
+  "{link.id} {link.now.role.name} {other_end}{origin}"
+}
+
+pub fn show(tree: Tree, asked: RecordId) -> Text {
+  record = tree.find(asked)
+  layout = lay_out(tree)
+  var lines: List<Text> = [title(layout, record)]
+  for union in tree.history.merges.flat_map(merge => merge.unions()) {
+    if union.whole == record { lines.push("  merged from {ids.listed(union.parts)}") }
+  }
+
+  sheet = layout.sheets[record]
+  for fact in sheet.facts {
+    origin = if fact.origin == record { "" } else { " [from {fact.origin}]" }
+    lines.push("  {fact_line(fact)}{origin}")
+  }
+
+  for link in sheet.relationships { lines.push("  {link_line(layout, link, record)}") }
+  page(lines)
+}
+
+pub fn list(tree: Tree, wanted: Text?) -> Text {
+  layout = lay_out(tree)
+  var titles = layout.sheets.keys().map(record => title(layout, record))
+  if wanted is some(words) { titles.retain(line => text_search.contains(line, words)) }
+  page(titles)
+}
+
+pub fn summary(tree: Tree) -> Text {
+  records = lay_out(tree).sheets.keys()
+  counts = [
+    records.count(record => record.kind == :person).with_noun("person", "people"),
+    records.count(record => record.kind == :family).with_noun("family", "families"),
+    tree.facts.size.with_noun("fact", "facts"),
+    tree.relationships.size.with_noun("relationship", "relationships"),
+  ]
+  "the tree is sound: {counts.join(", ")}\n"
+}
