@@ -3,9 +3,13 @@ import cli
 import io
 import system
 import ./ancestry { Role, Tie }
+import ./assigning
 import ./ids { FactId, FamilyId, ItemId, PersonId, RecordId }
+import ./journal
+import ./merging
 import ./refusals { Refusal }
 import ./report
+import ./separating
 import ./store
 import ./tree { Tree, Words }
 
@@ -23,6 +27,11 @@ type Command =
   | fact(owner: RecordId, kind: Words, value: Words)  // add a fact about a person or a family
   | correct(fact: FactId, value: Words)  // change what a fact says
   | remove(items: Items)  // remove facts or relationships
+  | merge(first: PersonId, second: PersonId, Proposal)  // make two people one
+  | separate(merged: PersonId, Proposal)  // undo the merge that made a person
+  | assign(item: ItemId, owners: Owners)  // say whose an unassigned item is
+  | unassigned  // list what separations have left to assign
+  | merges  // list the merges that stand
   | list(name: Text?)  // list people and families, or search them by name
   | show(record: RecordId)  // print a person or a family
   | check  // check that all the files agree
@@ -32,9 +41,16 @@ data Members {
   children: List<PersonId>,  // a child
 }
 
+data Proposal {
+  dry_run: Bool,  // say what would happen, and change nothing
+}
+
+type Owners = List<RecordId> where it.size > 0
 type Items = List<ItemId> where it.size > 0
 
 Options is cli.Cli { folder as "TREE", command as "COMMAND" }
+
+Proposal is cli.Cli { dry_run as "-n --dry-run" }
 
 Members is cli.Cli {
   partners as "-p --partner PERSON", children as "-c --child PERSON"
@@ -53,6 +69,18 @@ fn add_members(edit tree: Tree, family: FamilyId, members: Members) -> Text {
   var added = ""
   for tie in ties { added.add("{tree.relate(tie)}\n") }
   added
+}
+
+fn propose(
+  folder: Path,
+  proposal: Proposal,
+  edit_tree: fn(edit Tree) -> Text fails Refusal,
+) -> Text {
+  claim if proposal.dry_run { journal.commit never called }
+
+  if not proposal.dry_run { return store.change(folder, edit_tree) }
+  var tree = store.view(folder)
+  edit_tree(edit tree) + "this was a dry run, so nothing has changed\n"
 }
 
 // Returns what to print. By then the lock has been released, so a slow reader holds nobody up.
@@ -80,6 +108,20 @@ fn run(folder: Path, command: Command) -> Text {
       for item in items { tree.remove(item) }
       ""
     })
+    :merge(first, second, proposal) => propose(folder, proposal, (edit tree) => {
+      made = merging.merge(edit tree, first, second)
+      report.merged(tree, made)
+    })
+    :separate(person, proposal) => propose(folder, proposal, (edit tree) => {
+      undone = separating.separate(edit tree, person)
+      report.separated(tree, undone)
+    })
+    :assign(item, owners) => store.change(folder, (edit tree) => {
+      for owner in owners { assigning.assign(edit tree, item, owner) }
+      ""
+    })
+    :unassigned => report.unassigned(store.view(folder))
+    :merges => report.merges(store.view(folder))
     :list(name) => report.list(store.view(folder), name)
     :show(record) => report.show(store.view(folder), record)
     :check => report.summary(store.view(folder))

@@ -90,3 +90,65 @@ test "a reader that goes away ends the tool with 141" with scenarios {
     expect process.wait_for_exit(1m) == 141
   })
 }
+
+test "a merge is proposed, made, added to, separated and tidied up" with scenarios {
+  with_tree(() => {
+    before = output("show P1")
+    outcome = "P1 and P2 become P5\nF1 and F2 become F3\n"
+    expect output("merge P1 P2 --dry-run")
+      == "{outcome}this was a dry run, so nothing has changed\n"
+    expect output("merge P1 P2") == outcome
+    expect output("merges") == "P1 and P2 become P5; F1 and F2 become F3\n"
+
+    for command in ["fact P1 death 1870", "person Tom", "relate F3 -c P6"] { _ = output(command) }
+    expect output("show P2").lines() == [
+      "P5 John / Jon",
+      "  merged from P1 and P2",
+      "  N1 name: John [from P1]",
+      "  N2 name: Jon [from P2]",
+      "  N5 death: 1870",
+      "  R1 partner in F3 John & Mary [from P1 in F1]",
+      "  R4 partner in F3 John & Mary [from P2 in F2]",
+    ]
+
+    _ = output("separate P5 --dry-run")
+    expect output("separate P5").lines() == [
+      "P5 becomes P1 and P2 again",
+      "F3 becomes F1 and F2 again",
+      "added since the merge, for you to assign:",
+      "  N5 death: 1870 (P1 or P2)",
+      "  R6 P6 is a child in (F1 or F2)",
+    ]
+
+    expect output("assign N5 P2") == ""
+    expect output("unassigned") == "R6 P6 is a child in (F1 or F2)\n"
+    expect output("assign R6 F2") == ""
+    expect output("unassigned") == "" and output("merges") == ""
+    expect output("show P1") == before
+    expect output("show P2").contains("N5 death: 1870\n")
+    expect output("show F2").contains("R6 child P6 Tom\n")
+  })
+}
+
+test "a merge points out a second set of parents" with scenarios {
+  with_tree(() => {
+    for command in ["person Zoe", "relate F2 -c P5"] { _ = output(command) }
+    expect output("merge P4 P5")
+      == "P4 and P5 become P6\nP6 is a child in F1 and F2, whose partners may be duplicates too\n"
+  })
+}
+
+test "a refused merge or separation says why" with scenarios {
+  with_tree(() => {
+    expect_failure("merge P1 P4", 1, "someone would be their own ancestor: P1, child of P1")
+    expect_failure("merge P1 P3", 1, "those two are each other's partners in F1")
+    expect_failure("separate P1", 1, "P1 isn't a merged person")
+
+    _ = output("merge P1 P2")
+    expect_failure("merge P1 P2", 1, "those are one person already, P5")
+    expect_failure("separate P1", 1, "P1 has been merged into P5, so separate P5 first")
+
+    _ = output("separate P5")
+    expect_failure("show P5", 1, "P5 has been separated into P1 and P2")
+  })
+}

@@ -1,6 +1,8 @@
 // What volunteers read.
 import printf
 import text_search
+import ./assigning { Unassigned }
+import ./history { Merge, Union, Whereabouts }
 import ./ids { Id, RecordId }
 import ./layout { Layout, Link, lay_out }
 import ./tree { Fact, Tree, name_kind }
@@ -79,4 +81,57 @@ pub fn summary(tree: Tree) -> Text {
     tree.relationships.size.with_noun("relationship", "relationships"),
   ]
   "the tree is sound: {counts.join(", ")}\n"
+}
+
+fn union_line(union: Union) -> Text { "{ids.listed(union.parts)} become {union.whole}" }
+
+pub fn merged(tree: Tree, merge: Merge) -> Text {
+  var lines = merge.unions().map(union => union_line(union))
+  person = merge.people.whole
+  as_child = Set.of(tree.ties().filter(tie => tie.person == person and tie.role == :child))
+  if as_child.size > 1 {
+    families = ids.listed(as_child.map(tie => tie.family))
+    lines.push("{person} is a child in {families}, whose partners may be duplicates too")
+  }
+
+  page(lines)
+}
+
+pub fn merges(tree: Tree) -> Text {
+  page(tree.history.merges.map(merge => merge.unions().map(union => union_line(union)).join("; ")))
+}
+
+pub fn separated(tree: Tree, merge: Merge) -> Text {
+  unions = merge.unions()
+  wholes = unions.map(union => union.whole)
+  var added = assigning.unassigned(tree)
+  added.facts.retain(fact => wholes.has(fact.origin))
+  added.relationships.retain(
+    each => wholes.has(each.origin.person) or wholes.has(each.origin.family)
+  )
+
+  var lines = unions.map(union => "{union.whole} becomes {ids.listed(union.parts)} again")
+  if added != Unassigned {} { lines.push("added since the merge, for you to assign:") }
+  for line in waiting_lines(tree, added) { lines.push("  {line}") }
+  page(lines)
+}
+
+pub fn unassigned(tree: Tree) -> Text { page(waiting_lines(tree, assigning.unassigned(tree))) }
+
+fn waiting_lines(tree: Tree, waiting: Unassigned) -> List<Text> {
+  whereabouts = Whereabouts(tree.history)
+  var lines = waiting.facts.map(fact => "{fact_line(fact)} {choices(whereabouts, fact.origin)}")
+  for relationship in waiting.relationships {
+    person = choices(whereabouts, relationship.origin.person)
+    family = choices(whereabouts, relationship.origin.family)
+    lines.push("{relationship.id} {person} is a {relationship.origin.role.name} in {family}")
+  }
+
+  lines
+}
+
+// Names the record that stands for `origin`, or else those that the volunteer has to choose among.
+fn choices(whereabouts: Whereabouts, origin: Id) -> Text {
+  if whereabouts.holder(origin) is some(holder) { return "{holder}" }
+  "({ids.listed(whereabouts.heirs(origin), "or")})"
 }
