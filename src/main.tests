@@ -1,5 +1,7 @@
 // These tests run the real main on a simulated machine, with a tree in the folder t.
-import server/scenarios { CommandResult, run_command, start_command, write_file }
+import server/scenarios {
+  CommandResult, check_all_or_nothing, check_concurrent, run_command, start_command, write_file,
+}
 
 fn output(command: Str) -> Text {
   ran = run_command("t {command}")
@@ -150,5 +152,41 @@ test "a refused merge or separation says why" with scenarios {
 
     _ = output("separate P5")
     expect_failure("show P5", 1, "P5 has been separated into P1 and P2")
+  })
+}
+
+// `check` compares every file with the others, so these see any part of a change that's missing.
+const reads: List<Text> = ["t check", "t show F1", "t show P1", "t unassigned"]
+
+test "whatever fails, all of a merge is made or none" with scenarios {
+  with_tree(() => check_all_or_nothing("t merge P1 P2", reads: reads))
+}
+
+test "whatever fails, all of a separation is made or none" with scenarios {
+  with_tree(() => {
+    for command in ["merge P1 P2", "fact P5 death 1870"] { _ = output(command) }
+    check_all_or_nothing("t separate P5", reads: reads)
+  })
+}
+
+test "whatever fails, a new tree is whole or can be made again" with scenarios {
+  scenarios.run(main, autostart: false, () => check_all_or_nothing("t init"))
+}
+
+table Concurrent | arguments: Str {
+  merge          | "t merge P1 P2"
+  separate       | "t separate P5"
+  fact           | "t fact P1 birth 1801"
+  show           | "t show F1"
+}
+
+test "two commands at once act as if one ran after the other" (
+  first: Concurrent,
+  second: Concurrent,
+  starts_merged: Bool,
+) with scenarios {
+  with_tree(() => {
+    if starts_merged { _ = output("merge P1 P2") }
+    check_concurrent(first.arguments, second.arguments)
   })
 }
