@@ -68,6 +68,8 @@ fn find_surplus(sheet: Sheet, other: Sheet) -> Id? {
 }
 
 pub fn check_tree(tree: Tree) {
+  claim if succeeds { ancestry.nobody_is_own_ancestor(tree.ties()) }
+
   check_history(tree.history, tree.issued)
   check_distinct(tree.facts.map(fact => fact.id), tree.issued)
   check_distinct(tree.relationships.map(relationship => relationship.id), tree.issued)

@@ -4,6 +4,7 @@ import io
 import system
 import ./ancestry { Role, Tie }
 import ./assigning
+import ./audit
 import ./ids { FactId, FamilyId, ItemId, PersonId, RecordId }
 import ./journal
 import ./merging
@@ -12,6 +13,10 @@ import ./report
 import ./separating
 import ./store
 import ./tree { Tree, Words }
+
+// No command journals a tree that hasn't passed the audit.
+claim before store.save(_, _, saved) { audit.check_tree(saved) returned _ }
+claim never uses journal.commit except [store.save]
 
 // Edits a family tree. It merges duplicate people, and can separate them again.
 data Options {

@@ -68,6 +68,14 @@ fn consequences(ties: [Tie], first: PersonId, second: PersonId) -> List<List<Id>
 pub fn merge(edit tree: Tree, first: PersonId, second: PersonId) -> Merge {
   claim tree.facts == old tree.facts and tree.relationships == old tree.relationships
   claim if fails { tree == old tree }
+  claim tree.history.separated == old tree.history.separated
+  claim if succeeds { tree.history.merges == old tree.history.merges + [result] }
+
+  // The records that it makes are new ones.
+  claim if succeeds { not (old tree.issued).has(result.people.whole) }
+  claim if succeeds {
+    every union in result.families { not (old tree.issued).has(union.whole) }
+  }
 
   pair: List<Id> = [tree.find(first), tree.find(second)]
   groups = consequences(tree.ties(), pair[0], pair[1])
@@ -75,6 +83,9 @@ pub fn merge(edit tree: Tree, first: PersonId, second: PersonId) -> Merge {
   people = Union { whole: tree.issued.next(:person), parts: pair }
   var families = List<Union>()
   for parts in groups {
+    invariant tree.issued.families >= old tree.issued.families
+    invariant every union in families { not (old tree.issued).has(union.whole) }
+
     families.push(Union { whole: tree.issued.next(:family), parts })
   }
 

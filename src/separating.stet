@@ -2,6 +2,7 @@
 import ./ancestry { Tie }
 import ./history { History, Merge, Whereabouts }
 import ./ids { Id, PersonId }
+import ./merging
 import ./refusals { Refusal }
 import ./tree { Tree, max_partners }
 
@@ -10,6 +11,15 @@ import ./tree { Tree, max_partners }
 pub fn separate(edit tree: Tree, person: PersonId) -> Merge {
   claim tree.facts == old tree.facts and tree.relationships == old tree.relationships
   claim if fails { tree == old tree }
+  claim if succeeds {
+    tree.history.separated == old tree.history.separated + result.unions()
+  }
+
+  claim if succeeds
+      and (old tree.history.merges).last() is some(latest)
+      and latest.people.whole == person {
+    result == latest and tree.history.merges + [latest] == old tree.history.merges
+  }
 
   holder = tree.find(person)
   if holder != person { fail Refusal.part_of(person, holder) }
@@ -65,4 +75,17 @@ fn families_held_together(tree: Tree, person: Id, after: History) -> List<Id> {
 // A family is known by its couple, and by its children only if a partner is unknown.
 fn identifies_family(ties: [Tie], tie: Tie) -> Bool {
   tie.role == :partner or ancestry.count_partners(ties, tie.family) < max_partners
+}
+
+// Nothing calls this. It states, for the prover, that separating an unedited merge undoes it.
+pub fn separation_undoes_merge(before: Tree, first: PersonId, second: PersonId) -> Bool {
+  claim if succeeds { result }
+
+  var tree = copy before
+  made = merging.merge(edit tree, first, second)
+  _ = separate(edit tree, made.people.whole)
+  tree.facts == before.facts
+    and tree.relationships == before.relationships
+    and tree.history.merges == before.history.merges
+    and tree.history.separated == before.history.separated + made.unions()
 }
