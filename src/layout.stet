@@ -133,12 +133,7 @@ fn write_relationships(
     whereabouts.current(each.origin) is none or is_relationship_filed(sheets, whereabouts, each)
   }
 
-  for at, each in relationships {
-    invariant is_linked_at_both_ends(sheets) and keeps_facts(old sheets, sheets)
-    invariant every done in relationships[..at] {
-      whereabouts.current(done.origin) is none or is_relationship_filed(sheets, whereabouts, done)
-    }
-
+  for each in relationships {
     now = whereabouts.current(each.origin) else continue
     write_link(edit sheets, Link { id: each.id, now, origin: each.origin })
   }

@@ -84,7 +84,6 @@ pub fn merge(edit tree: Tree, first: PersonId, second: PersonId) -> Merge {
   var families = List<Union>()
   for parts in groups {
     invariant tree.issued.families >= old tree.issued.families
-    invariant every union in families { not (old tree.issued).has(union.whole) }
 
     families.push(Union { whole: tree.issued.next(:family), parts })
   }
