@@ -19,3 +19,20 @@
 5. A merge or a separation never loses a fact or a relationship, or forgets whose it was.
 6. What was added since a merge goes to nobody until a volunteer says whose it is.
 7. Volunteers who work at the same time don't overwrite each other, or see half of a change.
+
+## Other rules
+- A merged person or family gets a new id, and the old ids lead to it. No id is ever used again.
+- What's added by an old id while it's merged counts as added since the merge.
+- A correction or a removal that's made while two people are merged outlasts their separation.
+- A merge keeps both of two facts or relationships that say the same, each with its own origin.
+- A family has two partners at most, and two partners in one family can't be merged with each other.
+- A person may be a child in several families. All of those count as ancestry.
+- Families that were alike before a merge, as when a couple married twice, don't collapse for that reason.
+- An unassigned item can only go to a record that its owner came apart into, or to the merged record
+  that now holds one. If it belongs to neither, or the relationship is there already, `remove` drops it.
+- A relationship whose person and family were both separated waits until both ends are assigned.
+- People and families can't be deleted, though all their facts and relationships can.
+- Files that disagree stop every command, which names the first problem. Nothing is repaired by guessing.
+- Recovery stops at a file that was edited by hand after the kill, until that file is moved away.
+- A command that only reads, or a dry run, still finishes an interrupted change, and says so.
+- Volunteers who share a tree all need to be able to write its folders, as with one group and umask 002.
