@@ -60,7 +60,7 @@ Every command reads and audits the whole tree. With 100,000 people that took abo
 - A merge or a separation changes no fact, relationship or origin, and a refused one changes nothing.
 - Separating a merge straight after it's made leaves the facts, the relationships and the other
   merges as they were. That it's never refused, and brings the same files back, is only tested.
-- A dry run starts no change, and a change replaces no file until writing its journal has succeeded.
+- A dry run journals no change. A new change is carried out only if preparing its journal succeeded.
 
 **Checked on every load and before every save**
 - Nobody is their own ancestor. The check is proved to miss no loop among the relationships that
