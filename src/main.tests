@@ -155,6 +155,45 @@ test "a refused merge or separation says why" with scenarios {
   })
 }
 
+fn run_all(commands: [Str]) {
+  for command in commands { _ = output(command) }
+}
+
+fn with_people(names: [Str], scene: fn()) {
+  scenarios.run(main, autostart: false, () => {
+    _ = output("init")
+    for name in names { _ = output("person {name}") }
+    scene()
+  })
+}
+
+fn expect_built_on(earlier: Str, later: Str) {
+  message = "the merge of {later} collapsed families of {earlier}, so separate {later} first"
+  expect_failure("separate {earlier} --dry-run", 1, message)
+  expect_failure("separate {earlier}", 1, message)
+}
+
+test "husbands wait for their wives' merge, though a relationship was removed" with scenarios {
+  with_people(["John", "Jon", "Mary", "Maria", "Tom", "Will"], () => {
+    run_all(["family -p P1 -p P3 -c P5", "family -p P2 -p P4 -c P6", "merge P1 P2"])
+    expect output("merge P3 P4") == "P3 and P4 become P8\nF1 and F2 become F3\n"
+    expect output("remove R4") == ""
+    expect_built_on("P7", "P8")
+
+    expect output("separate P8") == "P8 becomes P3 and P4 again\nF3 becomes F1 and F2 again\n"
+    expect output("separate P7") == "P7 becomes P1 and P2 again\n"
+  })
+}
+
+test "boys wait for their fathers' merge, though a mother was added" with scenarios {
+  with_people(["John", "Jon", "Tom", "Thomas", "Mary"], () => {
+    run_all(["family -p P1 -c P3", "family -p P2 -c P4", "merge P3 P4"])
+    expect output("merge P1 P2") == "P1 and P2 become P7\nF1 and F2 become F3\n"
+    expect output("relate F3 --partner P5") == "R5\n"
+    expect_built_on("P6", "P7")
+  })
+}
+
 // `check` compares every file with the others, so these see any part of a change that's missing.
 const reads: List<Text> = ["t check", "t show F1", "t show P1", "t unassigned"]
 
