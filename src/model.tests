@@ -4,7 +4,7 @@ import random
 import ./ancestry { Role, Tie }
 import ./assigning
 import ./audit
-import ./history { Union, Whereabouts }
+import ./history { Merge, Union, Whereabouts }
 import ./ids { Id, Kind }
 import ./layout { lay_out }
 import ./merging
@@ -15,7 +15,15 @@ import ./tree { Tree }
 // A fact, or one end of a relationship. It's with the last record of its trail, or else unassigned.
 data Item { id: Id, kind: Kind, role: Role?, trail: List<Id> }
 
-data Model { records: Set<Id> = Set(), items: List<Item> = [], went_into: Map<Id, Id> = Map() }
+// A merge that stands, and the earlier ones that it was built on when it was made.
+data Standing { person: Id, families: List<Id>, built_on: List<Id> }
+
+data Model {
+  records: Set<Id> = Set(),
+  items: List<Item> = [],
+  went_into: Map<Id, Id> = Map(),
+  merges: List<Standing> = [],
+}
 
 fn Model.join(edit self, union: Union) {
   @records.retain(record => not union.parts.has(record))
@@ -40,9 +48,14 @@ fn Model.relate(edit self, id: Id, tie: Tie) {
   }
 }
 
-fn Model.assign(edit self, id: Id, owner: Id) {
-  var trail: List<Id> = [owner]
+fn Model.trail_from(self, record: Id) -> List<Id> {
+  var trail: List<Id> = [record]
   while @went_into.get(trail[trail.size - 1]) is some(whole) { trail.push(whole) }
+  trail
+}
+
+fn Model.assign(edit self, id: Id, owner: Id) {
+  trail = @trail_from(owner)
   edit item =
     @items.first_where(item => item.id == id and item.kind == owner.kind) else panic("no such item")
   expect item.trail.is_empty()
@@ -71,11 +84,67 @@ fn Model.may_merge(self, a: Id, b: Id) -> Bool {
   a != b and not are_partners and not @descends(a, b) and not @descends(b, a)
 }
 
+// Whether a family, as it is now, takes in one of those that `earlier` collapsed, or is known by
+// someone who's in several of its parts, and whom separating `earlier` would divide.
+fn Model.depends_on(self, family: Id, earlier: Standing) -> Bool {
+  if earlier.families.any(own => @trail_from(own).has(family)) { return true }
+
+  var roles: List<Role> = [:partner]
+  if Set.of(@across(family, :partner)).size < 2 { roles.push(:child) }
+  roles.any(role => {
+    var parts = Set<Id>(), afterward = Set<Id>()
+    for end in @items.filter(end => end.role == role and end.trail.has(family)) {
+      other = @items.first_where(item => item.id == end.id and item.kind == :person)
+        else panic("a relationship has one end")
+      at = other.trail.find(earlier.person) else continue
+      parts.add(end.trail[0])
+      afterward.add(if at == 0 { earlier.person } else { other.trail[at - 1] })
+    }
+
+    parts.size > 1 and afterward.size > 1
+  })
+}
+
+fn Model.merge(edit self, made: Merge) {
+  for union in made.unions() { @join(union) }
+  families = made.families.map(union => union.whole)
+  below = @merges.filter(earlier => families.any(family => @depends_on(family, earlier)))
+  built_on = below.map(earlier => earlier.person)
+  @merges.push(Standing { person: made.people.whole, families, built_on })
+}
+
+// The merges that have to be separated before this person's.
+fn Model.obstacles(self, person: Id) -> List<Id> {
+  @trail_from(person)[1..]
+    + @merges.filter(later => later.built_on.has(person)).map(later => later.person)
+}
+
+// The merge that a volunteer is told to separate first, or none if the separation is allowed.
+fn obstacle(take tree: Tree, person: Id) -> Id? {
+  _ = separating.separate(edit tree, person) catch refusal {
+    (:part_of(_, later) | :built_on(_, later)) = refusal else panic("a merge can't be separated")
+    return later
+  }
+
+  none
+}
+
+fn separable(tree: Tree) -> List<Id> {
+  merged: List<Id> = tree.history.merges.map(merge => merge.people.whole)
+  merged.filter(person => obstacle(tree, person) is none)
+}
+
 type Session { tree: Tree, model: Model, rng: random.Rng }
 
 // Two volunteers have entered the same people, so there are families that can collapse.
-fn Session.new(seed: u64) -> Session {
-  tree = sample(7, ["P1 P2 > P5", "P3 P2 > P6", "P3 P4 > P5", "P5 > P7", "P6 > P7", ""])
+table Start    | people: Int | families: Str {
+  generations  | 7           | "P1 P2 > P5, P3 P2 > P6, P3 P4 > P5, P5 > P7, P6 > P7,"
+  couples      | 9           | "P1 P2 > P3, P4 P5 > P6, P7 P8 > P9"
+  lone_parents | 9           | "P1 > P2 P3, P4 > P5 P6, P7 > P8"
+}
+
+fn Session.new(seed: u64, start: Start) -> Session {
+  tree = sample(start.people, start.families.split(',').list())
   var model = Model { records: Set.of(lay_out(tree).sheets.keys()) }
   for fact in tree.facts {
     model.items.push(Item { id: fact.id, kind: :person, role: none, trail: [fact.origin] })
@@ -108,8 +177,7 @@ fn Session.remove(edit self) {
   @model.items.retain(item => item.id != id)
 }
 
-fn Session.merge(edit self) {
-  (a, b) = (@pick(:person), @pick(:person))
+fn Session.merge(edit self, a: Id, b: Id) {
   before = lay_out(@tree)
   made = merging.merge(edit @tree, a, b) catch _ {
     expect not @model.may_merge(a, b)
@@ -117,7 +185,7 @@ fn Session.merge(edit self) {
   }
 
   expect @model.may_merge(a, b)
-  for union in made.unions() { @model.join(union) }
+  @model.merge(made)
 
   var undone = copy @tree
   _ = separating.separate(edit undone, made.people.whole)
@@ -136,6 +204,7 @@ fn Session.separate(edit self, person: Id) {
   }
 
   for union in undone.unions() { @model.split(union) }
+  @model.merges.retain(merge => merge.person != person)
 }
 
 fn Session.assign(edit self) {
@@ -172,21 +241,71 @@ fn Session.compare(self) {
   expect waiting == Set.of(@model.items.filter(item => item.trail.is_empty()).map(item => item.id))
 }
 
-test "a session of edits, merges and separations agrees with the model" (seed: u64) {
-  var session = Session(seed)
-  for _ in 0..80 {
-    match session.rng.below(11) {
-      0 => session.add_fact()
-      1..=3 => session.relate()
-      4 => session.remove()
-      5..=7 => session.merge()
-      8 => session.assign()
-      else => {
-        merged = session.tree.history.merges.map(merge => merge.people.whole)
-        session.separate(session.rng.choice(merged) else continue)
-      }
-    }
+fn Session.step(edit self) {
+  match @rng.below(11) {
+    0 => @add_fact()
+    1..=3 => @relate()
+    4 => @remove()
+    5..=7 => @merge(@pick(:person), @pick(:person))
+    8 => @assign()
+    else => @separate((@rng.choice(@model.merges) else return).person)
+  }
+}
 
+test "a session of edits, merges and separations agrees with the model" (seed: u64) {
+  var session = Session(seed, :generations)
+  for _ in 0..80 {
+    session.step()
     session.compare()
   }
+}
+
+// Merges that are drawn blindly seldom build on each other. So this begins by merging people who
+// have the same place in two families, whose numbers are three apart.
+fn merged_session(seed: u64, start: Start) -> Session {
+  var session = Session(seed, start)
+  for _ in 0..5 {
+    number = 1 + session.rng.below(start.people - 3)
+    pair = [number, number + 3].map(n => session.tree.find(Id { kind: :person, number: n }))
+    session.merge(pair[0], pair[1])
+  }
+
+  session
+}
+
+test "a merge waits for just those that hold it or were built on it" (seed: u64, start: Start) {
+  var session = merged_session(seed, start)
+  for _ in 0..40 {
+    session.step()
+    for merge in session.model.merges {
+      expected = session.model.obstacles(merge.person)
+      match obstacle(session.tree, merge.person) {
+        some(later) => expect expected.has(later)
+        none => expect expected.is_empty()
+      }
+    }
+  }
+}
+
+test "no edit changes which merges can be separated" (seed: u64, start: Start) {
+  var session = merged_session(seed, start)
+  for _ in 0..session.rng.below(20) { session.step() }
+  before = separable(session.tree)
+  for _ in 0..30 {
+    match session.rng.below(3) {
+      0 => session.relate()
+      1 => session.remove()
+      else => session.assign()
+    }
+
+    expect separable(session.tree) == before
+  }
+}
+
+test "following the refusals separates every merge" (seed: u64, start: Start) {
+  var session = merged_session(seed, start)
+  for _ in 0..session.rng.below(40) { session.step() }
+  while session.model.merges.first() is some(oldest) { session.separate(oldest.person) }
+  session.compare()
+  expect session.tree.history.merges.is_empty()
 }
