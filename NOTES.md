@@ -1,15 +1,5 @@
 # Notes
 
-## Open questions
-- **Which families "would also collapse together"?** Taken to be those that the merge leaves with the
-  same couple. Where a partner is unknown, they also have to share a child, since a man's two families
-  with unknown mothers may be two marriages. A merge never joins people whom the volunteer didn't
-  name, so the merged person may have two sets of parents until those are merged too.
-- **May merges be separated in any order?** Yes, unless a later merge was built on this one. Then the
-  separation is refused, and names the merge to separate first, so that nobody's work is undone unasked.
-- **What about relationships added since a merge?** The spec only speaks of facts. They wait for a
-  volunteer in the same way, and are in nobody's file until then.
-
 ## Rules that always hold
 1. A kill or a power cut leaves all of my merge, separation or edit, or none of it.
 2. Every relationship points to a person and a family that exist, and is in the files of both.
@@ -19,8 +9,23 @@
 5. A merge or a separation never loses a fact or a relationship, or forgets whose it was.
 6. What was added since a merge goes to nobody until a volunteer says whose it is.
 7. Volunteers who work at the same time don't overwrite each other, or see half of a change.
+8. No edit lets me separate a merge while a later one that was built on it stands.
+9. By following the refusals, I can always separate every merge.
 
 ## Other rules
+- A merge collapses the families that it leaves with the same couple. Where a partner is unknown, they
+  also have to share a child, since a man's two families with unknown mothers may be two marriages.
+- A merge never joins people whom the volunteer didn't name, so the merged person may have two sets of
+  parents until those are merged too.
+- Merges may be separated in any order, unless a later merge was built on this one. Then the separation
+  is refused, in a dry run too, and names a merge to separate first.
+- A merge is built on an earlier one if a family that it collapsed takes in one that the earlier merge
+  collapsed. So it is if the earlier merge's person is in several parts of that family, and would be
+  different people there if separated: as a partner, or as a child where a partner is unknown.
+- That's judged by the tree as it stood when the later merge was made, and includes an earlier merge
+  that was then part of another. So an edit neither lifts such a refusal nor brings one about.
+- Relationships that were added since a merge wait for a volunteer as facts do, and are in nobody's
+  file until then.
 - A merged person or family gets a new id, and the old ids lead to it. No id is ever used again.
 - What's added by an old id while it's merged counts as added since the merge.
 - A correction or a removal that's made while two people are merged outlasts their separation.

@@ -19,6 +19,10 @@ pub fn count_partners(ties: [Tie], family: Id) -> Size {
   Set.of(ties.filter(tie => tie.family == family and tie.role == :partner)).size
 }
 
+pub fn families_of(ties: [Tie], person: Id) -> List<Id> {
+  Set.of(ties.filter(tie => tie.person == person).map(tie => tie.family)).keys()
+}
+
 // The step toward the ancestors that a tie allows: from a child to its family, or from a family to
 // a partner in it.
 fn Tie.upward(self) -> (Id, Id) {

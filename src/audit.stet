@@ -1,6 +1,6 @@
 // Finds what's wrong with a tree. Its files are plain text, so anyone may have edited or lost one.
 import ./ancestry { Tie }
-import ./history { History, Union, Whereabouts }
+import ./history { History, Merge, Union, Whereabouts }
 import ./ids { Id, Issued }
 import ./layout { Layout, Sheet, lay_out, record_kinds }
 import ./tree { Tree, max_partners }
@@ -96,6 +96,19 @@ fn check_history(history: History, issued: Issued) {
   var ended = standing.flat_map(union => union.parts)
   for union in history.separated { ended.push(union.whole) }
   check_distinct(ended, issued)
+  check_foundations(history.merges)
+}
+
+// A merge is only built on earlier ones that still stand, so refusals can't lead round in a circle.
+fn check_foundations(merges: [Merge]) {
+  standing = Set<Id>.of(merges.map(merge => merge.people.whole))
+  for merge in merges {
+    built_on = merge.built_on else continue
+    later = merge.people.whole
+    if not built_on.all(earlier => standing.has(earlier) and earlier.number < later.number) {
+      fail Damage.impossible_merge(later)
+    }
+  }
 }
 
 // Parts are older than their whole, so following the history always comes to an end.

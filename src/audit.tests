@@ -50,6 +50,8 @@ test "a history that can't have happened is found" {
   ) == "the history has an impossible merge, of P5"
   expect verdict(found => found.index.history.merges[0].people.parts = id_list("P1 P1"))
     == "P1 is used twice"
+  expect verdict(found => found.index.history.merges[0].built_on = id_list(each("P1", "P5", "F3")))
+    == "the history has an impossible merge, of P5"
 }
 
 test "a third partner and a loop are found, even if both ends record them" {

@@ -9,18 +9,24 @@ import ./ids { Id, RecordId }
 pub data Union { whole: RecordId, parts: List<Id> }
 
 // Two people who became one, and the families that collapsed because of it.
-pub data Merge { people: Union, families: List<Union> }
+pub data Merge {
+  people: Union,
+  families: List<Union>,
+
+  // The people of the earlier merges that this one was built on when it was made. It's none in the
+  // files of an older version.
+  built_on: List<Id>? = none,
+}
 
 pub fn Merge.unions(self) -> List<Union> { [@people] + @families }
+
+pub fn Merge.is_built_on(self, person: Id) -> Bool {
+  @built_on is some(earlier) and earlier.has(person)
+}
 
 pub data History {
   merges: List<Merge> = [],     // The oldest comes first.
   separated: List<Union> = [],  // These wholes no longer exist.
-}
-
-// The merge that made a record, if it's a merged one.
-pub fn History.maker_of(self, record: Id) -> read Merge? {
-  @merges.first_where(merge => merge.unions().any(union => union.whole == record))
 }
 
 // An index of a History, which answers where each record has gone.

@@ -1,6 +1,7 @@
 // Makes two people one, along with the families that turn out to be the same.
 import graph
 import ./ancestry { Tie }
+import ./foundations { Survey }
 import ./history { Merge, Union }
 import ./ids { Id, PersonId }
 import ./refusals { Refusal }
@@ -24,10 +25,6 @@ fn members_by_family(ties: [Tie]) -> Map<Id, Members> {
 // Two unknown partners may be different people, so then it takes a shared child to tell.
 fn are_alike(a: Members, b: Members) -> Bool {
   a.partners == b.partners and (a.partners.size == max_partners or a.children.has_any(b.children))
-}
-
-fn families_of(ties: [Tie], person: Id) -> List<Id> {
-  Set.of(ties.filter(tie => tie.person == person).map(tie => tie.family)).keys()
 }
 
 // Groups the families that a merge makes alike. Two that were alike already, as when a couple
@@ -56,7 +53,7 @@ fn consequences(ties: [Tie], first: PersonId, second: PersonId) -> List<List<Id>
 
   before = members_by_family(ties)
   after = members_by_family(joined)
-  families = families_of(joined, first).sorted_by(family => family.number)
+  families = ancestry.families_of(joined, first).sorted_by(family => family.number)
   for family in families {
     partners = before[family].partners
     if partners.has(first) and partners.has(second) { fail Refusal.own_partner(family) }
@@ -88,7 +85,9 @@ pub fn merge(edit tree: Tree, first: PersonId, second: PersonId) -> Merge {
     families.push(Union { whole: tree.issued.next(:family), parts })
   }
 
-  made = Merge { people, families }
+  var made = Merge { people, families }
   tree.history.merges.push(made)
+  made.built_on = Survey(tree).built_on(made)
+  tree.history.merges[tree.history.merges.size - 1] = made
   made
 }

@@ -11,6 +11,7 @@ test "a merged person has the relationships of both, in one family" {
   expect merge(edit tree, id("P1"), id("P2")) == Merge {
     people: Union { whole: id("P6"), parts: id_list("P1 P2") },
     families: [Union { whole: id("F3"), parts: id_list("F1 F2") }],
+    built_on: [],
   }
 
   expect Set.of(tree.ties())

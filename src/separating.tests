@@ -60,3 +60,35 @@ test "merged children come apart as siblings, though their parents were merged l
   expect Set.of(tree.ties())
     == Set.of([partner("P8", "F3"), partner("P9", "F3"), child("P1", "F3"), child("P2", "F3")])
 }
+
+test "a merge that was part of another waits too, even with its relationships gone" {
+  var tree = sample(5, ["P1 P4", "P2 P5"])
+  inner = tree.merged("P1", "P2")
+  outer = tree.merged("P6", "P3")
+  _ = tree.merged("P4", "P5")
+  tree.remove(id("R3"))
+
+  _ = separate(edit tree, outer)
+  expect separate(edit tree, inner) fails :built_on(_, Id { number: 8, .. })
+}
+
+test "children that a merge wasn't built on still come apart once their father is removed" {
+  var tree = sample(5, ["P3 P4 > P1", "P3 P5 > P2"])
+  children = tree.merged("P1", "P2")
+  _ = tree.merged("P4", "P5")
+  for removed in ["R1", "R4"] { tree.remove(id(removed)) }
+  expect separate(edit tree, children).people.whole == children
+}
+
+test "of several merges that were built on one, a refusal prefers the first that still shows it" {
+  var tree = sample(6, ["P1 P3", "P2 P4", "P1 P5", "P2 P6"])
+  husband = tree.merged("P1", "P2")
+  _ = tree.merged("P3", "P4")
+  second_wife = tree.merged("P5", "P6")
+  expect separate(edit tree, husband) fails :built_on(_, Id { number: 8, .. })
+
+  tree.remove(id("R1"))
+  expect separate(edit tree, husband) fails :built_on(_, Id { number: 9, .. })
+  _ = separate(edit tree, second_wife)
+  expect separate(edit tree, husband) fails :built_on(_, Id { number: 8, .. })
+}

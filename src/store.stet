@@ -2,6 +2,7 @@
 import io { Folder }
 import json { Json }
 import ./audit
+import ./foundations
 import ./ids { Id, Kind }
 import ./journal { Change }
 import ./layout { Index, Layout, Sheet, lay_out, record_kinds }
@@ -45,7 +46,7 @@ pub fn view(path: Path) -> Tree {
   folder = Folder.open_to_edit(path)
   _lock = folder.lock()
   recover(folder)
-  audit.sound_tree(load(folder).layout)
+  tree_in(load(folder).layout)
 }
 
 // Readers share the lock and write nothing, unless there's an interrupted change to finish.
@@ -53,7 +54,7 @@ fn view_if_settled(folder: Folder) -> Tree? {
   _lock = folder.lock(shared: true)
   check_is_tree(folder)
   if journal.needs_recovery(folder) { return none }
-  audit.sound_tree(load(folder).layout)
+  tree_in(load(folder).layout)
 }
 
 // Every command that edits a tree goes through here. Returns what `edit_tree` has to say.
@@ -63,7 +64,7 @@ pub fn change<E>(path: Path, edit_tree: fn(edit Tree) -> Text fails E) -> Text {
   recover(folder)
 
   loaded = load(folder)
-  var tree = audit.sound_tree(loaded.layout)
+  var tree = tree_in(loaded.layout)
   output = edit_tree(edit tree)
   audit.check_tree(tree) catch _ {
     panic("an edit would have damaged the tree, and wasn't saved")
@@ -113,6 +114,12 @@ fn load(folder: Folder) -> Loaded {
   }
 
   Loaded { layout: Layout { index, sheets }, index_text, sheet_texts }
+}
+
+fn tree_in(found: Layout) -> Tree {
+  var tree = audit.sound_tree(found)
+  foundations.record_missing(edit tree)
+  tree
 }
 
 fn save(folder: Folder, loaded: Loaded, tree: Tree) {

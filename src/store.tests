@@ -1,5 +1,6 @@
 import system { FakeDisk }
 import ./merging { merge }
+import ./refusals { Refusal }
 import ./samples { id, sample }
 import ./separating { separate }
 
@@ -51,6 +52,25 @@ test "a separation brings back every person's and family's file, byte for byte" 
 
   edit_saved((edit edited) => { _ = separate(edit edited, id("P6")) })
   expect loaded().sheet_texts == before
+}
+
+test "an older version's tree records what its merges were built on, before an edit hides it" {
+  var saved = sample(4, ["P1 P3", "P2 P4"])
+  _ = merge(edit saved, id("P1"), id("P2"))
+  _ = merge(edit saved, id("P3"), id("P4"))
+  create("t")
+  edit_saved((edit edited) => {
+    edited = copy saved
+    for edit made in edited.history.merges { made.built_on = none }
+  })
+
+  expect view("t") == saved
+  expect not loaded().index_text.contains("built_on")
+
+  edit_saved((edit edited) => edited.remove(id("R3")))
+  expect edit_saved((edit edited) => {
+    _ = separate(edit edited, id("P5"))
+  }) fails Refusal.built_on(_, _)
 }
 
 test "a field that this version doesn't know stops it, since a save would lose it" {
