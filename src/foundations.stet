@@ -8,15 +8,17 @@ import ./tree { Tree, max_partners }
 // An index of a tree's merged records.
 pub type Survey {
   whereabouts: Whereabouts,
-  makers: Map<Id, Id> = Map(),  // From each merged record to the person of its merge.
+  removals: Removals,
   parts: Map<Id, List<Id>> = Map(),
   wholes: Map<Id, Id> = Map(),          // From each part to the record that it went straight into.
+  makers: Map<Id, Id> = Map(),          // From each merged record to the person of its merge.
   origins: Map<Id, List<Tie>> = Map(),  // By the family that they were recorded for.
   partners: Map<Id, Set<Id>> = Map(),   // Those of each collapsed family today.
 }
 
 pub fn Survey.new(tree: Tree) -> Survey {
-  var survey = Survey { whereabouts: Whereabouts(tree.history) }
+  whereabouts = Whereabouts(tree.history)
+  var survey = Survey { removals: Removals(tree, whereabouts), whereabouts }
   for merge in tree.history.merges {
     for union in merge.unions() {
       survey.makers[union.whole] = merge.people.whole
@@ -96,8 +98,46 @@ fn Survey.joints(self, family: Id, role: Role) -> List<Id> {
 // A family is known by its couple, and by its children only if a partner is unknown.
 fn Survey.is_known_by_children(self, family: Id) -> Bool {
   holder = @whereabouts.holder(family) else panic("a merge that stands has a separated family")
-  (@partners.get(holder)?.size else 0) < max_partners
+  (@partners.get(holder)?.size else 0) < max_partners or @must_have_lacked_partner(family)
 }
+
+// In an older tree, a partner may have come after the collapse. Had the couple been known then,
+// every part would have had both. So it wasn't, if the parts lack more than can have been removed.
+fn Survey.must_have_lacked_partner(self, family: Id) -> Bool {
+  var lacking = 0
+  for part in @parts[family] {
+    ties = @origins_within(part, :partner)
+    known = Set.of(ties.map(tie => @whereabouts.holder(tie.person) else tie.person))
+    if known.size < max_partners { lacking += max_partners - known.size }
+  }
+
+  lacking > @removals.most_from(family)
+}
+
+// Counts of the relationships that have been removed, which leave only gaps among the ids.
+type Removals { total: Int, before_collapse: Map<Id, Int> }
+
+// A relationship that was recorded for a collapsed family has a higher id than any from before the
+// collapse. That doesn't hold of one that a separation left over, and that was assigned to it.
+fn Removals.new(tree: Tree, whereabouts: Whereabouts) -> Removals {
+  heirs = tree.history.separated.flat_map(union => union.parts)
+  inheriting = Set.of(heirs.filter_map(heir => whereabouts.holder(heir)))
+  collapsed =
+    Set<Id>.of(tree.history.merges.flat_map(merge => merge.families).map(union => union.whole))
+  var before_collapse = Map<Id, Int>()
+  for at, each in tree.relationships {
+    family = each.origin.family
+    if not collapsed.has(family) or before_collapse.has(family) { continue }
+    if whereabouts.holder(family) is some(holder) and not inheriting.has(holder) {
+      before_collapse[family] = each.id.number - 1 - at
+    }
+  }
+
+  Removals { total: tree.issued.relationships - tree.relationships.size, before_collapse }
+}
+
+// At most this many of the relationships that a family collapsed with have been removed since.
+fn Removals.most_from(self, family: Id) -> Int { @before_collapse.get(family) else @total }
 
 // An older version didn't record what a merge was built on. This does, before any edit can hide it.
 pub fn record_missing(edit tree: Tree) {

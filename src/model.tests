@@ -8,7 +8,7 @@ import ./history { Merge, Union, Whereabouts }
 import ./ids { Id, Kind }
 import ./layout { lay_out }
 import ./merging
-import ./samples { sample }
+import ./samples { reopened_as_older, sample }
 import ./separating
 import ./tree { Tree }
 
@@ -308,4 +308,37 @@ test "following the refusals separates every merge" (seed: u64, start: Start) {
   while session.model.merges.first() is some(oldest) { session.separate(oldest.person) }
   session.compare()
   expect session.tree.history.merges.is_empty()
+}
+
+// What an older version answered, which went by the tree as it is now.
+fn Model.seems_built_on(self, earlier: Standing) -> Bool {
+  later = @merges.filter(merge => merge.person.number > earlier.person.number)
+  families = later.flat_map(merge => merge.families)
+  families.any(family => @records.has(family) and @depends_on(family, earlier))
+}
+
+test "an older tree gets the right answer, or else the one that it had" (seed: u64, start: Start) {
+  var session = merged_session(seed, start)
+  for _ in 0..30 {
+    session.step()
+    allowed = separable(reopened_as_older(session.tree))
+    for merge in session.model.merges {
+      is_free = session.model.obstacles(merge.person).is_empty()
+      was_free = session.model.records.has(merge.person) and not session.model.seems_built_on(merge)
+      if is_free == was_free { expect allowed.has(merge.person) == is_free }
+    }
+  }
+}
+
+test "an older tree that was only added to and merged loses nothing" (seed: u64, start: Start) {
+  var session = merged_session(seed, start)
+  for _ in 0..30 {
+    if session.rng.below(5) == 0 {
+      session.merge(session.pick(:person), session.pick(:person))
+    } else {
+      session.relate()
+    }
+
+    expect reopened_as_older(session.tree) == session.tree
+  }
 }
