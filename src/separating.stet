@@ -21,6 +21,15 @@ pub fn separate(edit tree: Tree, person: PersonId) -> Merge {
     result == latest and tree.history.merges + [latest] == old tree.history.merges
   }
 
+  // No merge is left standing that was built on this one, and a refusal names one that was.
+  claim if succeeds {
+    every merge in tree.history.merges { not merge.is_built_on(person) }
+  }
+
+  claim if fails :built_on(_, later) {
+    any merge in tree.history.merges { merge.people.whole == later and merge.is_built_on(person) }
+  }
+
   holder = tree.find(person)
   if holder != person { fail Refusal.part_of(person, holder) }
   at = tree.history.merges.find_last_where(merge => merge.people.whole == person)
