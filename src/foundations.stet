@@ -41,7 +41,15 @@ pub fn Survey.new(tree: Tree) -> Survey {
 
 // The people of the earlier merges without which this one's collapsed families can't stand.
 pub fn Survey.built_on(self, merge: Merge) -> List<Id> {
-  Set.of(merge.families.flat_map(union => @merges_under(union.whole))).keys()
+  earlier = Set.of(merge.families.flat_map(union => @merges_under(union.whole)))
+
+  // A part waits for its whole anyway, and listing it would repeat the history in every merge.
+  earlier
+    .filter(person => {
+      whole = @wholes.get(person) else return true
+      whole != merge.people.whole and not earlier.has(whole)
+    })
+    .keys()
 }
 
 // A collapsed family stands on the merges whose families it took in, and on those that made one

@@ -1,11 +1,11 @@
 import ./assigning { assign }
 import ./merging { merge }
-import ./samples { child, id, partner, reopened_as_older, sample }
+import ./samples { child, id, id_list, partner, reopened_as_older, sample }
 import ./separating { separate }
 
 fn Tree.merge_each(edit self, pairs: [Str]) {
   for pair in pairs {
-    people = samples.id_list(pair)
+    people = id_list(pair)
     _ = merge(edit self, people[0], people[1])
   }
 }
@@ -55,4 +55,10 @@ test "in an older tree, a relationship that may have been assigned doesn't date 
   for removed in ["R6", "R7"] { tree.remove(id(removed)) }
   assign(edit tree, early, id("F4"))
   expect not reopened_as_older(tree).history.merges[1].is_built_on(id("P8"))
+}
+
+test "a family that's collapsed again and again adds little to the history each time" {
+  var tree = sample(8, ["P1 P2", "P3 P4", "P5 P6", "P7 P8"])
+  tree.merge_each(["P1 P3", "P2 P4", "P1 P5", "P2 P6", "P1 P7", "P2 P8"])
+  expect tree.history.merges[5].built_on == id_list("P13")
 }

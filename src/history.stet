@@ -13,8 +13,8 @@ pub data Merge {
   people: Union,
   families: List<Union>,
 
-  // The people of the earlier merges that this one was built on when it was made. It's none in the
-  // files of an older version.
+  // The people of the earlier merges that this one was built on when it was made, apart from the
+  // parts of those or of its own. It's none in the files of an older version.
   built_on: List<Id>? = none,
 }
 
