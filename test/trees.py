@@ -13,27 +13,43 @@ def run(*arguments):
     return done
 
 
-def write_tree(folder, people, families):
-    """Each family is a list of its partners' numbers, and a list of its children's."""
+def write_tree(folder, people, families, merges=()):
+    """Each family is a list of its partners' numbers, and a list of its children's.
+
+    The merges are as in tree.json, and none of their wholes may be a part of another.
+    """
+    unions = [union for merge in merges for union in [merge["people"], *merge["families"]]]
+    wholes = {part: union["whole"] for union in unions for part in union["parts"]}
     sheets = {}
+
+    def holder(record):
+        return wholes.get(record, record)
+
+    def sheet_of(record):
+        return sheets.setdefault(holder(record), {"facts": [], "relationships": []})
+
     for number in range(1, people + 1):
         name = {"id": f"N{number}", "kind": "name", "value": f"No. {number}", "origin": f"P{number}"}
-        sheets[f"P{number}"] = {"facts": [name], "relationships": []}
+        sheet_of(f"P{number}")["facts"].append(name)
 
     links = 0
     for number, (partners, children) in enumerate(families, 1):
         family = f"F{number}"
-        sheets[family] = {"facts": [], "relationships": []}
+        family_sheet = sheet_of(family)
         for role, members in ("partner", partners), ("child", children):
             for member in members:
                 links += 1
                 tie = {"person": f"P{member}", "role": role, "family": family}
-                for end in f"P{member}", family:
-                    sheets[end]["relationships"].append({"id": f"R{links}", "now": tie, "origin": tie})
+                now = {**tie, "person": holder(tie["person"]), "family": holder(family)}
+                for sheet in sheet_of(tie["person"]), family_sheet:
+                    sheet["relationships"].append({"id": f"R{links}", "now": now, "origin": tie})
 
     run(folder, "init")
     index = json.loads(Path(folder, "tree.json").read_text())
     index["issued"] = dict(people=people, families=len(families), facts=people, relationships=links)
+    index["issued"]["people"] += len(merges)
+    index["issued"]["families"] += len(unions) - len(merges)
+    index["history"]["merges"] = merges
     Path(folder, "tree.json").write_text(json.dumps(index))
 
     subfolders = {"P": Path(folder, "people"), "F": Path(folder, "families")}
