@@ -1,13 +1,15 @@
 // Runs long random sessions against a plain model. The model has no origins: it carries each fact
-// and each end of a relationship from record to record, and remembers the way back.
+// and each end of a relationship from record to record, and remembers the way back. It works out
+// every answer by itself, from the rules in NOTES.md.
 import random
 import ./ancestry { Role, Tie }
 import ./assigning
 import ./audit
-import ./history { Merge, Union, Whereabouts }
+import ./history { Union, Whereabouts }
 import ./ids { Id, Kind }
 import ./layout { lay_out }
 import ./merging
+import ./refusals { Refusal }
 import ./samples { reopened_as_older, sample }
 import ./separating
 import ./tree { Tree }
@@ -16,22 +18,32 @@ import ./tree { Tree }
 data Item { id: Id, kind: Kind, role: Role?, trail: List<Id> }
 
 // A merge that stands, and the earlier ones that it was built on when it was made.
-data Standing { person: Id, families: List<Id>, built_on: List<Id> }
+data Standing { person: Id, families: List<Id>, unions: List<Union>, built_on: List<Id> }
 
 data Model {
-  records: Set<Id> = Set(),
+  issued: List<Id>,
+  records: Set<Id>,
   items: List<Item> = [],
   went_into: Map<Id, Id> = Map(),
   merges: List<Standing> = [],
 }
 
-fn Model.join(edit self, union: Union) {
-  @records.retain(record => not union.parts.has(record))
-  @records.add(union.whole)
-  for part in union.parts { @went_into[part] = union.whole }
+fn Model.issue(edit self, kind: Kind) -> Id {
+  id = Id { kind, number: @issued.count(id => id.kind == kind) + 1 }
+  @issued.push(id)
+  id
+}
+
+fn Model.join(edit self, parts: List<Id>) -> Union {
+  whole = @issue(parts[0].kind)
+  @records.retain(record => not parts.has(record))
+  @records.add(whole)
+  for part in parts { @went_into[part] = whole }
   for edit item in @items {
-    if item.trail.last() is some(place) and union.parts.has(place) { item.trail.push(union.whole) }
+    if item.trail.last() is some(place) and parts.has(place) { item.trail.push(whole) }
   }
+
+  Union { whole, parts }
 }
 
 fn Model.split(edit self, union: Union) {
@@ -63,7 +75,8 @@ fn Model.assign(edit self, id: Id, owner: Id) {
 }
 
 fn Model.placed(self) -> List<Item> {
-  @items.filter(item => @items.all(other => other.id != item.id or not other.trail.is_empty()))
+  waiting = @items.filter(item => item.trail.is_empty()).map(item => item.id)
+  @items.filter(item => not waiting.has(item.id))
 }
 
 fn Item.place(self) -> Id { @trail[@trail.size - 1] }
@@ -105,12 +118,61 @@ fn Model.depends_on(self, family: Id, earlier: Standing) -> Bool {
   })
 }
 
-fn Model.merge(edit self, made: Merge) {
-  for union in made.unions() { @join(union) }
-  families = made.families.map(union => union.whole)
+fn Model.families(self) -> List<Id> {
+  @records.keys().filter(record => record.kind == :family).sorted_by(family => family.number)
+}
+
+// The pairs of families with the same couple, and also a child in common if a partner is unknown.
+fn Model.alike_pairs(self) -> List<(Id, Id)> {
+  members =
+    @families().map(family => (family, Set.of(@across(family, :partner)), @across(family, :child)))
+
+  var pairs = List<(Id, Id)>()
+  for (family, couple, children) in members {
+    for (other, other_couple, other_children) in members {
+      shares_child = children.any(child => other_children.has(child))
+      if family != other and couple == other_couple and (couple.size == 2 or shares_child) {
+        pairs.push((family, other))
+      }
+    }
+  }
+
+  pairs
+}
+
+// A family, and all that a chain of pairs leads to from it.
+fn linked(family: Id, pairs: [(Id, Id)]) -> List<Id> {
+  var group: List<Id> = [family]
+  while pairs.first_where(pair => group.has(pair.0) and not group.has(pair.1)) is some(pair) {
+    group.push(pair.1)
+  }
+
+  group.sorted_by(each => each.number)
+}
+
+fn Model.merge(edit self, a: Id, b: Id) -> List<Union> {
+  alike_before = @alike_pairs()
+  people = @join([a, b])
+  made_alike = @alike_pairs().filter(pair => not alike_before.has(pair))
+
+  var unions: List<Union> = [people]
+  for family in @families() {
+    group = linked(family, made_alike)
+    if group.size > 1 and group[0] == family { unions.push(@join(group)) }
+  }
+
+  families: List<Id> = unions[1..].map(union => union.whole)
   below = @merges.filter(earlier => families.any(family => @depends_on(family, earlier)))
   built_on = below.map(earlier => earlier.person)
-  @merges.push(Standing { person: made.people.whole, families, built_on })
+  @merges.push(Standing { person: people.whole, families, unions, built_on })
+  unions
+}
+
+fn Model.separate(edit self, person: Id) -> List<Union> {
+  at = @merges.find_where(merge => merge.person == person) else panic("no such merge")
+  undone = @merges.remove(at)
+  for union in undone.unions { @split(union) }
+  undone.unions
 }
 
 // The merges that have to be separated before this person's.
@@ -141,11 +203,16 @@ table Start    | people: Int | families: Str {
   generations  | 7           | "P1 P2 > P5, P3 P2 > P6, P3 P4 > P5, P5 > P7, P6 > P7,"
   couples      | 9           | "P1 P2 > P3, P4 P5 > P6, P7 P8 > P9"
   lone_parents | 9           | "P1 > P2 P3, P4 > P5 P6, P7 > P8"
+  remarried    | 6           | "P1 P2 > P3, P1 P2, P4 P5 > P6, P4 > P3, P1 > P3 P6, > P3, > P6"
 }
 
 fn Session.new(seed: u64, start: Start) -> Session {
-  tree = sample(start.people, start.families.split(',').list())
-  var model = Model { records: Set.of(lay_out(tree).sheets.keys()) }
+  Session.of(sample(start.people, start.families.split(',').list()), seed)
+}
+
+fn Session.of(take tree: Tree, seed: u64) -> Session {
+  records = lay_out(tree).sheets.keys()
+  var model = Model { issued: records, records: Set.of(records) }
   for fact in tree.facts {
     model.items.push(Item { id: fact.id, kind: :person, role: none, trail: [fact.origin] })
   }
@@ -185,7 +252,7 @@ fn Session.merge(edit self, a: Id, b: Id) {
   }
 
   expect @model.may_merge(a, b)
-  @model.merge(made)
+  expect made.unions() == @model.merge(a, b)
 
   var undone = copy @tree
   _ = separating.separate(edit undone, made.people.whole)
@@ -203,8 +270,7 @@ fn Session.separate(edit self, person: Id) {
     return @separate(person)
   }
 
-  for union in undone.unions() { @model.split(union) }
-  @model.merges.retain(merge => merge.person != person)
+  expect undone.unions() == @model.separate(person)
 }
 
 fn Session.assign(edit self) {
@@ -271,6 +337,28 @@ fn merged_session(seed: u64, start: Start) -> Session {
   }
 
   session
+}
+
+// P1 and P2 are the duplicates. Each family has one of these sets of partners, and of children.
+const small_couples: List<Str> = ["", "P1", "P2", "P3", "P1 P3", "P2 P3"]
+const small_broods: List<Str> = ["", "P4", "P4 P5", "P5", "P1", "P2"]
+
+test "any three small families collapse as the model's do" {
+  set_time_limit(120s)
+  shapes = small_couples.flat_map(couple => {
+    broods = small_broods.filter(brood => brood == "" or not couple.contains(brood))
+    broods.map(brood => "{couple} > {brood}")
+  })
+
+  for at, first in shapes {
+    for next, second in shapes[at..] {
+      for third in shapes[at + next..] {
+        tree = sample(5, [first, second, third]) catch Refusal.own_ancestor(_) { continue }
+        var session = Session.of(tree, 0)
+        session.merge(samples.id("P1"), samples.id("P2"))
+      }
+    }
+  }
 }
 
 test "a merge waits for just those that hold it or were built on it" (seed: u64, start: Start) {
