@@ -55,6 +55,12 @@ test "a fact still waits after a new merge, and may go to its whole or to a part
   expect unassigned(tree).facts.is_empty() == (owner == "P1")
 }
 
+test "a fact can't go to someone who was only merged with an heir later" {
+  var tree = separated_after_edits()
+  _ = merge(edit tree, id("P1"), id("P4"))
+  expect assign(edit tree, id("N5"), id("P4")) fails :not_an_heir(_, _)
+}
+
 test "a relationship that lost both of its ends waits for both" {
   var tree = sample(3, ["P3 > P1", "P3 > P2"])
   _ = merge(edit tree, id("P1"), id("P2"))

@@ -5,8 +5,8 @@ import random
 import ./ancestry { Role, Tie }
 import ./assigning
 import ./audit
-import ./history { Union, Whereabouts }
-import ./ids { Id, Kind }
+import ./history { Union }
+import ./ids { FactId, Id, Kind, RelationshipId }
 import ./layout { lay_out }
 import ./merging
 import ./refusals { Refusal }
@@ -14,8 +14,9 @@ import ./samples { reopened_as_older, sample }
 import ./separating
 import ./tree { Tree }
 
-// A fact, or one end of a relationship. It's with the last record of its trail, or else unassigned.
-data Item { id: Id, kind: Kind, role: Role?, trail: List<Id> }
+// A fact, or one end of a relationship. It's with the last record of its trail, or else it waits
+// to be assigned to one of its heirs.
+data Item { id: Id, kind: Kind, role: Role?, trail: List<Id>, heirs: List<Id> = [] }
 
 // A merge that stands, and the earlier ones that it was built on when it was made.
 data Standing { person: Id, families: List<Id>, unions: List<Union>, built_on: List<Id> }
@@ -50,14 +51,21 @@ fn Model.split(edit self, union: Union) {
   @records.retain(record => record != union.whole)
   @records.extend(union.parts)
   @went_into.retain((_, whole) => whole != union.whole)
-  for edit item in @items { item.trail.retain(place => place != union.whole) }
+  for edit item in @items {
+    if item.trail == [union.whole] { item.heirs = [union.whole] }
+    item.trail.retain(place => place != union.whole)
+    item.heirs = item.heirs.flat_map(heir => if heir == union.whole { union.parts } else { [heir] })
+  }
 }
 
-fn Model.relate(edit self, id: Id, tie: Tie) {
+fn Model.add_ends(edit self, tie: Tie) -> Id {
+  id = @issue(:relationship)
   ends: List<Id> = [tie.person, tie.family]
   for end in ends {
     @items.push(Item { id, kind: end.kind, role: tie.role, trail: [end] })
   }
+
+  id
 }
 
 fn Model.trail_from(self, record: Id) -> List<Id> {
@@ -66,12 +74,62 @@ fn Model.trail_from(self, record: Id) -> List<Id> {
   trail
 }
 
+fn Model.holder(self, record: Id) -> Id { @trail_from(record).last() else record }
+
+// The record that an id leads to.
+fn Model.find(self, record: Id) -> Id {
+  if not @issued.has(record) { fail Refusal.unknown(record) }
+  if not @records.has(@holder(record)) { fail Refusal.separated(record, []) }
+  @holder(record)
+}
+
+fn Model.check_new(self, tie: Tie) {
+  members = Set.of(@across(tie.family, tie.role))
+  if members.has(tie.person) { fail Refusal.already_recorded(tie) }
+  if tie.role == :partner and members.size == 2 { fail Refusal.third_partner(tie.family) }
+
+  closes_loop = match tie.role {
+    :partner => @across(tie.family, :child).any(child => @is_or_descends(tie.person, child))
+    :child => @across(tie.family, :partner).any(parent => @is_or_descends(parent, tie.person))
+  }
+
+  if closes_loop { fail Refusal.own_ancestor([]) }
+}
+
+fn Model.relate(edit self, asked: Tie) -> RelationshipId {
+  tie = Tie { ..asked, person: @find(asked.person), family: @find(asked.family) }
+  @check_new(tie)
+  @add_ends(tie)
+}
+
+fn Model.add_fact(edit self, asked: Id) -> FactId {
+  owner = @find(asked)
+  id = @issue(:fact)
+  @items.push(Item { id, kind: owner.kind, role: none, trail: [owner] })
+  id
+}
+
 fn Model.assign(edit self, id: Id, owner: Id) {
+  ends = @items.filter(item => item.id == id)
+  if ends.is_empty() { fail Refusal.unknown(id) }
+  heirs = ends.flat_map(end => end.heirs)
+  if heirs.is_empty() { fail Refusal.not_waiting(id) }
+  if not (heirs + heirs.map(heir => @holder(heir))).has(owner) {
+    fail Refusal.not_an_heir(id, heirs)
+  }
+
+  if ends.first_where(end => end.kind != owner.kind) is some(other)
+      and other.role is some(role)
+      and not other.trail.is_empty() {
+    var pair: List<Id> = [@holder(owner), other.place()]
+    if owner.kind == :family { pair.reverse() }
+    @check_new(Tie { person: pair[0], role, family: pair[1] })
+  }
+
   trail = @trail_from(owner)
-  edit item =
-    @items.first_where(item => item.id == id and item.kind == owner.kind) else panic("no such item")
-  expect item.trail.is_empty()
-  item.trail = trail
+  for edit item in @items {
+    if item.id == id and item.kind == owner.kind { item = Item { ..item, trail, heirs: [] } }
+  }
 }
 
 fn Model.placed(self) -> List<Item> {
@@ -87,14 +145,18 @@ fn Model.across(self, record: Id, role: Role) -> List<Id> {
   ends.filter(end => near.has(end.id) and end.kind != record.kind).map(end => end.place())
 }
 
-fn Model.descends(self, person: Id, ancestor: Id) -> Bool {
+fn Model.is_or_descends(self, person: Id, ancestor: Id) -> Bool {
   parents = @across(person, :child).flat_map(family => @across(family, :partner))
-  parents.any(parent => parent == ancestor or @descends(parent, ancestor))
+  person == ancestor or parents.any(parent => @is_or_descends(parent, ancestor))
 }
 
-fn Model.may_merge(self, a: Id, b: Id) -> Bool {
-  are_partners = @across(a, :partner).any(family => @across(family, :partner).has(b))
-  a != b and not are_partners and not @descends(a, b) and not @descends(b, a)
+fn Model.check_merge(self, a: Id, b: Id) {
+  if a == b { fail Refusal.same_person(a) }
+  if @is_or_descends(a, b) or @is_or_descends(b, a) { fail Refusal.own_ancestor([]) }
+  for family in @families() {
+    couple = @across(family, :partner)
+    if couple.has(a) and couple.has(b) { fail Refusal.own_partner(family) }
+  }
 }
 
 // Whether a family, as it is now, takes in one of those that `earlier` collapsed, or is known by
@@ -150,7 +212,10 @@ fn linked(family: Id, pairs: [(Id, Id)]) -> List<Id> {
   group.sorted_by(each => each.number)
 }
 
-fn Model.merge(edit self, a: Id, b: Id) -> List<Union> {
+fn Model.merge(edit self, first: Id, second: Id) -> List<Union> {
+  (a, b) = (@find(first), @find(second))
+  @check_merge(a, b)
+
   alike_before = @alike_pairs()
   people = @join([a, b])
   made_alike = @alike_pairs().filter(pair => not alike_before.has(pair))
@@ -213,30 +278,47 @@ fn Session.new(seed: u64, start: Start) -> Session {
 fn Session.of(take tree: Tree, seed: u64) -> Session {
   records = lay_out(tree).sheets.keys()
   var model = Model { issued: records, records: Set.of(records) }
-  for fact in tree.facts {
-    model.items.push(Item { id: fact.id, kind: :person, role: none, trail: [fact.origin] })
-  }
-
-  for relationship in tree.relationships { model.relate(relationship.id, relationship.origin) }
+  for fact in tree.facts { _ = model.add_fact(fact.origin) }
+  for relationship in tree.relationships { _ = model.add_ends(relationship.origin) }
   Session { tree, model, rng: random.new(seed) }
 }
 
+// Mostly a record that has a file. The rest may have been merged or separated, or never made.
 fn Session.pick(edit self, kind: Kind) -> Id {
+  if @rng.below(8) == 0 {
+    return Id { kind, number: 1 + @rng.below(@model.issued.count(id => id.kind == kind) + 1) }
+  }
+
   records = @model.records.keys().filter(record => record.kind == kind)
   records[@rng.below(records.size)]
 }
 
-fn Session.add_fact(edit self) {
-  owner = @pick(if @rng.below(2) == 0 { :person } else { :family })
-  id = @tree.add_fact(owner, "note", "found in a register")
-  @model.items.push(Item { id, kind: owner.kind, role: none, trail: [owner] })
+type Answer<T> = done(T) | refused(Refusal)
+
+// The model doesn't say which loop a refusal describes, or what a separated record became.
+fn answer<T>(request: fn() -> T fails Refusal) -> Answer<T> {
+  result = request() catch refusal {
+    return :refused(match refusal {
+      :own_ancestor(_) => :own_ancestor([])
+      :separated(whole, _) => :separated(whole, [])
+      else => refusal
+    })
+  }
+
+  :done(result)
 }
 
-fn Session.relate(edit self) {
-  tie = Tie { person: @pick(:person), role: Role.all[@rng.below(2)], family: @pick(:family) }
-  id = @tree.relate(tie) catch _ { return }
-  @model.relate(id, tie)
+fn Session.add_fact(edit self, owner: Id) {
+  expect answer(() => @tree.add_fact(owner, "note", "found in a register"))
+    == answer(() => @model.add_fact(owner))
 }
+
+fn Session.relate(edit self, person: Id, family: Id) {
+  tie = Tie { person, role: Role.all[@rng.below(2)], family }
+  expect answer(() => @tree.relate(tie)) == answer(() => @model.relate(tie))
+}
+
+fn Session.relate_any(edit self) { @relate(@pick(:person), @pick(:family)) }
 
 fn Session.remove(edit self) {
   id = (@rng.choice(@model.items) else return).id
@@ -246,16 +328,12 @@ fn Session.remove(edit self) {
 
 fn Session.merge(edit self, a: Id, b: Id) {
   before = lay_out(@tree)
-  made = merging.merge(edit @tree, a, b) catch _ {
-    expect not @model.may_merge(a, b)
-    return
-  }
-
-  expect @model.may_merge(a, b)
-  expect made.unions() == @model.merge(a, b)
+  outcome = answer(() => merging.merge(edit @tree, a, b).unions())
+  expect outcome == answer(() => @model.merge(a, b))
+  :done(unions) = outcome else return
 
   var undone = copy @tree
-  _ = separating.separate(edit undone, made.people.whole)
+  _ = separating.separate(edit undone, unions[0].whole)
   expect lay_out(undone).sheets == before.sheets
   expect lay_out(undone).index.unassigned == before.index.unassigned
 }
@@ -273,19 +351,15 @@ fn Session.separate(edit self, person: Id) {
   expect undone.unions() == @model.separate(person)
 }
 
-fn Session.assign(edit self) {
-  waiting = assigning.unassigned(@tree)
-  var ends: List<(Id, Id)> = []
-  for fact in waiting.facts { ends.push((fact.id, fact.origin)) }
-  for each in waiting.relationships {
-    ends.append([(each.id, each.origin.person), (each.id, each.origin.family)])
-  }
+fn Session.assign(edit self, id: Id, owner: Id) {
+  expect answer(() => assigning.assign(edit @tree, id, owner))
+    == answer(() => @model.assign(id, owner))
+}
 
-  (id, end) = @rng.choice(ends) else return
-  heirs = Whereabouts(@tree.history).heirs(end)
-  owner = heirs[@rng.below(heirs.size)]
-  assigning.assign(edit @tree, id, owner) catch _ { return }
-  @model.assign(id, owner)
+fn Session.assign_any(edit self) {
+  end = @rng.choice(@model.items.filter(item => item.trail.is_empty())) else return
+  heir = end.heirs[@rng.below(end.heirs.size)]
+  @assign(end.id, if @rng.below(4) == 0 { @model.holder(heir) } else { heir })
 }
 
 fn Session.compare(self) {
@@ -299,6 +373,14 @@ fn Session.compare(self) {
     for fact in sheet.facts { held.add(fact.id) }
     for link in sheet.relationships { held.add(link.id) }
     expect held == Set.of(placed.filter(item => item.place() == record).map(item => item.id))
+
+    // Each says where its trail began.
+    trails = placed.filter(item => item.place() == record).map(item => (item.id, item.trail[0]))
+    for fact in sheet.facts { expect trails.has((fact.id, fact.origin)) }
+    for link in sheet.relationships {
+      origin: Id = if record.kind == :person { link.origin.person } else { link.origin.family }
+      expect trails.has((link.id, origin))
+    }
   }
 
   var waiting = Set<Id>()
@@ -309,17 +391,17 @@ fn Session.compare(self) {
 
 fn Session.step(edit self) {
   match @rng.below(11) {
-    0 => @add_fact()
-    1..=3 => @relate()
+    0 => @add_fact(@pick(if @rng.below(2) == 0 { :person } else { :family }))
+    1..=3 => @relate_any()
     4 => @remove()
     5..=7 => @merge(@pick(:person), @pick(:person))
-    8 => @assign()
+    8 => @assign_any()
     else => @separate((@rng.choice(@model.merges) else return).person)
   }
 }
 
-test "a session of edits, merges and separations agrees with the model" (seed: u64) {
-  var session = Session(seed, :generations)
+test "a session of edits, merges and separations agrees with the model" (seed: u64, start: Start) {
+  var session = Session(seed, start)
   for _ in 0..80 {
     session.step()
     session.compare()
@@ -361,6 +443,53 @@ test "any three small families collapse as the model's do" {
   }
 }
 
+// Adds to each merged record, separates some of them, and merges others, so that items wait for
+// heirs that have come apart further, or have been merged again.
+fn session_with_leftovers(seed: u64, start: Start) -> Session {
+  var session = merged_session(seed, start)
+  for merge in copy session.model.merges {
+    session.add_fact(merge.person)
+    session.relate(merge.person, session.pick(:family))
+    for family in merge.families {
+      session.add_fact(family)
+      session.relate(merge.person, family)
+      session.relate(session.pick(:person), family)
+    }
+  }
+
+  for _ in 0..3 {
+    if session.rng.choice(session.model.merges) is some(merge) { session.separate(merge.person) }
+  }
+
+  for _ in 0..3 { session.merge(session.pick(:person), session.pick(:person)) }
+  session
+}
+
+test "of all the ways to assign an item, just the model's are allowed" (seed: u64, start: Start) {
+  session = session_with_leftovers(seed, start)
+  records = session.model.issued.filter(id => id.kind is :person | :family)
+  for id in session.model.issued.filter(id => not records.has(id)) {
+    for owner in records + samples.id_list("P99 F99") {
+      var tried = copy session
+      tried.assign(id, owner)
+      if tried.tree != session.tree { tried.compare() }
+    }
+  }
+}
+
+test "of all the ways to relate someone, just the model's are allowed" (seed: u64, start: Start) {
+  session = session_with_leftovers(seed, start)
+  for person in session.model.issued.filter(id => id.kind == :person) {
+    for family in session.model.issued.filter(id => id.kind == :family) {
+      for role in Role.all {
+        var tree = copy session.tree, model = copy session.model
+        tie = Tie { person, role, family }
+        expect answer(() => tree.relate(tie)) == answer(() => model.relate(tie))
+      }
+    }
+  }
+}
+
 test "a merge waits for just those that hold it or were built on it" (seed: u64, start: Start) {
   var session = merged_session(seed, start)
   for _ in 0..40 {
@@ -381,9 +510,9 @@ test "no edit changes which merges can be separated" (seed: u64, start: Start) {
   before = separable(session.tree)
   for _ in 0..30 {
     match session.rng.below(3) {
-      0 => session.relate()
+      0 => session.relate_any()
       1 => session.remove()
-      else => session.assign()
+      else => session.assign_any()
     }
 
     expect separable(session.tree) == before
@@ -424,7 +553,7 @@ test "an older tree that was only added to and merged loses nothing" (seed: u64,
     if session.rng.below(5) == 0 {
       session.merge(session.pick(:person), session.pick(:person))
     } else {
-      session.relate()
+      session.relate_any()
     }
 
     expect reopened_as_older(session.tree) == session.tree
