@@ -16,9 +16,35 @@ pub fn unassigned(tree: Tree) -> Unassigned {
   }
 }
 
+// All that has changed is the origin of this fact.
+spec fn gives_fact(before: Tree, after: Tree, id: Id, owner: RecordId) -> Bool {
+  after.relationships == before.relationships and any at, was in before.facts {
+    was.id == id and after.facts == before.facts.with_item_at(at, Fact { ..was, origin: owner })
+  }
+}
+
+// All that has changed is one end of this relationship's origin.
+spec fn gives_relationship(before: Tree, after: Tree, id: Id, owner: RecordId) -> Bool {
+  after.facts == before.facts and any at, was in before.relationships {
+    was.id == id
+      and after.relationships == before.relationships.with_item_at(at, Relationship {
+        id: was.id,
+        origin: with_end(was.origin, owner),
+      })
+  }
+}
+
+spec fn with_end(tie: Tie, end: RecordId) -> Tie {
+  if end.kind == :person { Tie { ..tie, person: end } } else { Tie { ..tie, family: end } }
+}
+
 // Gives an unassigned fact, or one end of an unassigned relationship, to `owner`.
 pub fn assign(edit tree: Tree, id: Id, owner: RecordId) {
+  claim tree.history == old tree.history and tree.issued == old tree.issued
   claim if fails { tree == old tree }
+  claim if succeeds {
+    gives_fact(old tree, tree, id, owner) or gives_relationship(old tree, tree, id, owner)
+  }
 
   whereabouts = Whereabouts(tree.history)
   if tree.facts.find_where(fact => fact.id == id) is some(at) {

@@ -90,6 +90,12 @@ fn propose(
 
 // Returns what to print. By then the lock has been released, so a slow reader holds nobody up.
 fn run(folder: Path, command: Command) -> Text {
+  // Only a merge or a separation changes the history, which says what may be separated.
+  claim before store.save(_, _, saved) {
+    command is :merge(_, _, _) | :separate(_, _)
+      or (last store.tree_in returned loaded and saved.history == loaded.history)
+  }
+
   match command {
     :init => {
       store.create(folder)

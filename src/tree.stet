@@ -36,15 +36,37 @@ pub fn Tree.find(self, record: RecordId) -> RecordId {
 }
 
 pub fn Tree.add_person(edit self, name: Words) -> PersonId {
+  claim @history == old @history and @relationships == old @relationships
+  claim not (old @issued).has(result)
+  claim @facts.last() is some(fact)
+    and @facts == old @facts + [fact]
+    and fact.kind == name_kind
+    and fact.value == name
+    and fact.origin == result
+
   person = @issued.next(:person)
   id = @issued.next(:fact)
   @facts.push(Fact { id, kind: name_kind, value: name, origin: person })
   person
 }
 
-pub fn Tree.add_family(edit self) -> FamilyId { @issued.next(:family) }
+pub fn Tree.add_family(edit self) -> FamilyId {
+  claim self == Tree { ..old self, issued: @issued } and not (old @issued).has(result)
+
+  @issued.next(:family)
+}
 
 pub fn Tree.add_fact(edit self, owner: RecordId, kind: Words, value: Words) -> FactId {
+  claim @history == old @history and @relationships == old @relationships
+  claim if fails { self == old self }
+  claim if succeeds {
+    @facts.last() is some(fact)
+      and @facts == old @facts + [fact]
+      and fact.id == result
+      and fact.kind == kind
+      and fact.value == value
+  }
+
   origin = @find(owner)
   id = @issued.next(:fact)
   @facts.push(Fact { id, kind, value, origin })
@@ -53,6 +75,15 @@ pub fn Tree.add_fact(edit self, owner: RecordId, kind: Words, value: Words) -> F
 
 // Changes what a fact says, and keeps its origin.
 pub fn Tree.correct(edit self, id: FactId, value: Words) {
+  claim self == Tree { ..old self, facts: @facts }
+  claim succeeds == any fact in old @facts { fact.id == id }
+  claim if fails { @facts == old @facts }
+  claim if succeeds {
+    any at, was in old @facts {
+      was.id == id and @facts == (old @facts).with_item_at(at, Fact { ..was, value })
+    }
+  }
+
   edit fact = @facts.first_where(fact => fact.id == id) else fail Refusal.unknown(id)
   fact.value = value
 }
@@ -70,6 +101,15 @@ pub fn check_new_tie(take ties: List<Tie>, tie: Tie) {
 }
 
 pub fn Tree.relate(edit self, tie: Tie) -> RelationshipId {
+  claim @history == old @history and @facts == old @facts
+  claim if fails { self == old self }
+  claim if succeeds {
+    @relationships.last() is some(added)
+      and @relationships == old @relationships + [added]
+      and added.id == result
+      and added.origin.role == tie.role
+  }
+
   origin = Tie { ..tie, person: @find(tie.person), family: @find(tie.family) }
   check_new_tie(@ties(), origin)
   id = @issued.next(:relationship)
@@ -77,8 +117,23 @@ pub fn Tree.relate(edit self, tie: Tie) -> RelationshipId {
   id
 }
 
+spec fn Tree.has_item(self, id: Id) -> Bool {
+  @facts.any(fact => fact.id == id) or @relationships.any(each => each.id == id)
+}
+
 // Removes a fact or a relationship.
 pub fn Tree.remove(edit self, id: Id) {
+  claim @history == old @history and @issued == old @issued
+  claim succeeds == (old self).has_item(id)
+  claim if fails { self == old self }
+  claim if succeeds {
+    (@relationships == old @relationships
+        and any at, fact in old @facts { fact.id == id and @facts == (old @facts).without(at) })
+      or (@facts == old @facts and any at, each in old @relationships {
+        each.id == id and @relationships == (old @relationships).without(at)
+      })
+  }
+
   if @facts.find_where(fact => fact.id == id) is some(at) {
     _ = @facts.remove(at)
   } else if @relationships.find_where(relationship => relationship.id == id) is some(at) {
