@@ -85,7 +85,14 @@ pub fn check_tree(tree: Tree) {
 }
 
 fn check_history(history: History, issued: Issued) {
-  standing = history.merges.flat_map(merge => merge.unions())
+  for merge in history.merges {
+    if merge.people.whole.kind != :person
+        or merge.families.any(each => each.whole.kind != :family) {
+      fail Damage.impossible_merge(merge.people.whole)
+    }
+  }
+
+  standing = history.unions()
   unions = standing + history.separated
   for union in unions {
     if not is_possible(union) { fail Damage.impossible_merge(union.whole) }
@@ -96,7 +103,17 @@ fn check_history(history: History, issued: Issued) {
   var ended = standing.flat_map(union => union.parts)
   for union in history.separated { ended.push(union.whole) }
   check_distinct(ended, issued)
+  check_order(standing)
   check_foundations(history.merges)
+}
+
+// A record is made before it's merged into another.
+fn check_order(unions: [Union]) {
+  var merged = Set<Id>()
+  for union in unions {
+    if merged.has(union.whole) { fail Damage.impossible_merge(union.whole) }
+    merged.extend(union.parts)
+  }
 }
 
 // A merge is only built on earlier ones that still stand, so refusals can't lead round in a circle.

@@ -54,6 +54,20 @@ test "a history that can't have happened is found" {
     == "the history has an impossible merge, of P5"
 }
 
+test "a history that's out of order, or mixes people up with families, is found" {
+  var tree = sample(3)
+  _ = merge(edit tree, id("P1"), id("P2"))
+  _ = merge(edit tree, id("P4"), id("P3"))
+  var reordered = lay_out(tree)
+  reordered.index.history.merges.reverse()
+  expect sound_tree(reordered) fails :impossible_merge(Id { number: 4, .. })
+
+  expect verdict(found => {
+    edit made = found.index.history.merges[0]
+    swap(edit made.people, edit made.families[0])
+  }) == "the history has an impossible merge, of F3"
+}
+
 test "a third partner and a loop are found, even if both ends record them" {
   var tree = sample(3, ["P1 P2", "P3"])
   tree.relationships[2].origin = partner("P3", "F1")

@@ -29,6 +29,9 @@ pub data History {
   separated: List<Union> = [],  // These wholes no longer exist.
 }
 
+// The unions of the merges that stand, in the order that they were made.
+pub fn History.unions(self) -> List<Union> { @merges.flat_map(merge => merge.unions()) }
+
 // An index of a History, which answers where each record has gone.
 pub type Whereabouts { holders: Map<Id, Id>, separated: Map<Id, List<Id>> }
 

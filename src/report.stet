@@ -51,7 +51,7 @@ pub fn show(tree: Tree, asked: RecordId) -> Text {
   record = tree.find(asked)
   layout = lay_out(tree)
   var lines: List<Text> = [title(layout, record)]
-  for union in tree.history.merges.flat_map(merge => merge.unions()) {
+  for union in tree.history.unions() {
     if union.whole == record { lines.push("  merged from {ids.listed(union.parts)}") }
   }
 
