@@ -3,7 +3,7 @@
 // A merge makes a new record that stands for its parts. It never rewrites the origin of a fact or a
 // relationship, so the history alone says which record holds each of them now.
 import ./ancestry { Tie }
-import ./ids { Id, RecordId }
+import ./ids { FamilyId, Id, PersonId, RecordId }
 
 // One record that was made out of several.
 pub data Union { whole: RecordId, parts: List<Id> }
@@ -18,7 +18,13 @@ pub data Merge {
   built_on: List<Id>? = none,
 }
 
-pub fn Merge.unions(self) -> List<Union> { [@people] + @families }
+pub fn Merge.unions(self) -> List<Union> {
+  claim result == unions_of(self)
+
+  [@people] + @families
+}
+
+pub spec fn unions_of(merge: Merge) -> List<Union> { [merge.people] + merge.families }
 
 pub fn Merge.is_built_on(self, person: Id) -> Bool {
   @built_on is some(earlier) and earlier.has(person)
@@ -30,17 +36,65 @@ pub data History {
 }
 
 // The unions of the merges that stand, in the order that they were made.
-pub fn History.unions(self) -> List<Union> { @merges.flat_map(merge => merge.unions()) }
+pub fn History.unions(self) -> List<Union> {
+  claim result == standing(@merges)
+
+  @merges.flat_map(merge => merge.unions())
+}
+
+pub spec fn standing(merges: [Merge]) -> List<Union> { merges.flat_map(merge => unions_of(merge)) }
+
+// Where a record ends up when these unions are made, one after another.
+pub spec fn follow(unions: [Union], record: Id) -> Id {
+  claim result == record or any union in unions { union.whole == result }
+
+  first = unions.first() else return record
+  follow(unions[1..], if first.parts.has(record) { first.whole } else { record })
+}
+
+pub spec fn makes(unions: [Union], record: Id) -> Bool {
+  unions.any(union => union.whole == record)
+}
+
+// The record that stands for `record` today, if any does.
+pub spec fn History.holder(self, record: Id) -> Id? {
+  if makes(@separated, record) { return none }
+  follow(standing(@merges), record)
+}
+
+// A tie as it is today, if both of its ends have holders.
+pub spec fn History.current(self, origin: Tie) -> Tie? {
+  person = try PersonId.of(try @holder(origin.person))
+  family = try FamilyId.of(try @holder(origin.family))
+  Tie { person, role: origin.role, family }
+}
 
 // An index of a History, which answers where each record has gone.
 pub type Whereabouts { holders: Map<Id, Id>, separated: Map<Id, List<Id>> }
 
+pub spec fn Whereabouts.agrees_with(self, history: History) -> Bool {
+  every record: Id { @holder(record) == history.holder(record) }
+}
+
 pub fn Whereabouts.new(history: History) -> Whereabouts {
+  claim result.agrees_with(history)
+
+  unions = history.unions()
   var holders = Map<Id, Id>()
-  for merge in reverse history.merges {
-    for union in merge.unions() {
-      holder = holders.get(union.whole) else union.whole
-      for part in union.parts { holders[part] = holder }
+  for at, union in reverse unions {
+    invariant every record: Id {
+      (holders.get(record) else record) == follow(unions[at..], record)
+    }
+
+    holder = holders.get(union.whole) else union.whole
+    spec later = holders
+    for done, part in union.parts {
+      invariant every record: Id {
+        holders.get(record)
+          == if union.parts[..done].has(record) { some(holder) } else { later.get(record) }
+      }
+
+      holders[part] = holder
     }
   }
 

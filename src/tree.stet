@@ -24,12 +24,21 @@ pub data Tree {
 
 // Every relationship as it is today, apart from those that wait to be assigned.
 pub fn Tree.ties(self) -> List<Tie> {
+  claim result == @current_ties()
+
   whereabouts = Whereabouts(@history)
   @relationships.filter_map(relationship => whereabouts.current(relationship.origin))
 }
 
+pub spec fn Tree.current_ties(self) -> List<Tie> {
+  @relationships.filter_map(relationship => @history.current(relationship.origin))
+}
+
 // The record that a volunteer means by an id. One from before a merge leads to the merged record.
 pub fn Tree.find(self, record: RecordId) -> RecordId {
+  claim succeeds == (@issued.has(record) and @history.holder(record) is not none)
+  claim if succeeds { @history.holder(record) == result }
+
   if not @issued.has(record) { fail Refusal.unknown(record) }
   whereabouts = Whereabouts(@history)
   whereabouts.holder(record) else fail Refusal.separated(record, whereabouts.heirs(record))
@@ -65,6 +74,7 @@ pub fn Tree.add_fact(edit self, owner: RecordId, kind: Words, value: Words) -> F
       and fact.id == result
       and fact.kind == kind
       and fact.value == value
+      and @history.holder(owner) == fact.origin
   }
 
   origin = @find(owner)
@@ -107,7 +117,7 @@ pub fn Tree.relate(edit self, tie: Tie) -> RelationshipId {
     @relationships.last() is some(added)
       and @relationships == old @relationships + [added]
       and added.id == result
-      and added.origin.role == tie.role
+      and @history.current(tie) == added.origin
   }
 
   origin = Tie { ..tie, person: @find(tie.person), family: @find(tie.family) }
