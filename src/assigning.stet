@@ -8,7 +8,15 @@ import ./tree { Fact, Relationship, Tree, check_new_tie }
 
 pub data Unassigned { facts: List<Fact> = [], relationships: List<Relationship> = [] }
 
+pub spec fn Unassigned.is_all_that_waits_in(self, tree: Tree) -> Bool {
+  @facts == tree.facts.filter(fact => tree.history.holder(fact.origin) is none)
+    and @relationships
+      == tree.relationships.filter(each => tree.history.current(each.origin) is none)
+}
+
 pub fn unassigned(tree: Tree) -> Unassigned {
+  claim result.is_all_that_waits_in(tree)
+
   whereabouts = Whereabouts(tree.history)
   Unassigned {
     facts: tree.facts.filter(fact => whereabouts.holder(fact.origin) is none),

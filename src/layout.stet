@@ -28,18 +28,6 @@ spec fn has_fact(sheets: Map<Id, Sheet>, record: Id, fact: Fact) -> Bool {
   sheets.has(record) and sheets[record].facts.has(fact)
 }
 
-spec fn has_no_links(sheets: Map<Id, Sheet>) -> Bool {
-  every _, sheet in sheets { sheet.relationships.is_empty() }
-}
-
-spec fn keeps_facts(before: Map<Id, Sheet>, after: Map<Id, Sheet>) -> Bool {
-  every record: Id {
-    if before.has(record) {
-      after.has(record) and after[record].facts == before[record].facts
-    }
-  }
-}
-
 // Every relationship points to a person and a family that have sheets, and is in both of those.
 spec fn is_linked_at_both_ends(sheets: Map<Id, Sheet>) -> Bool {
   every _, sheet in sheets {
@@ -49,37 +37,63 @@ spec fn is_linked_at_both_ends(sheets: Map<Id, Sheet>) -> Bool {
   }
 }
 
-spec fn is_fact_filed(sheets: Map<Id, Sheet>, whereabouts: Whereabouts, fact: Fact) -> Bool {
-  whereabouts.holder(fact.origin) is some(holder) and has_fact(sheets, holder, fact)
+// A record has a sheet unless it has been merged into another, or separated.
+pub spec fn has_sheet(tree: Tree, record: Id) -> Bool {
+  record.kind is :person | :family
+    and tree.issued.has(record)
+    and tree.history.holder(record) == record
 }
 
-spec fn is_relationship_filed(
-  sheets: Map<Id, Sheet>,
-  whereabouts: Whereabouts,
-  each: Relationship,
-) -> Bool {
-  whereabouts.current(each.origin) is some(now)
-    and has_link(sheets, now.person, Link { id: each.id, now, origin: each.origin })
+pub spec fn facts_held(history: History, facts: [Fact], record: Id) -> List<Fact> {
+  facts.filter(fact => history.holder(fact.origin) == record)
+}
+
+spec fn link_for(history: History, each: Relationship) -> Link? {
+  Link { id: each.id, now: try history.current(each.origin), origin: each.origin }
+}
+
+pub spec fn links_held(history: History, relationships: [Relationship], record: Id) -> List<Link> {
+  relationships
+    .filter_map(each => link_for(history, each))
+    .filter(link => link.now.person == record or link.now.family == record)
 }
 
 pub fn lay_out(tree: Tree) -> Layout {
+  // Each record has a sheet with just what it holds, and the index has just what nobody does.
+  claim every record: Id { result.sheets.has(record) == has_sheet(tree, record) }
+  claim every record, sheet in result.sheets {
+    sheet.facts == facts_held(tree.history, tree.facts, record)
+      and sheet.relationships == links_held(tree.history, tree.relationships, record)
+  }
+
+  claim result.index.unassigned.is_all_that_waits_in(tree)
+  claim result.index.issued == tree.issued and result.index.history == tree.history
+
   claim is_linked_at_both_ends(result.sheets)
 
   // Nothing is lost: it's in its holder's sheet, with its origin, or else it waits to be assigned.
   claim every fact in tree.facts {
-    is_fact_filed(result.sheets, Whereabouts(tree.history), fact)
+    (tree.history.holder(fact.origin) is some(holder) and has_fact(result.sheets, holder, fact))
       or result.index.unassigned.facts.has(fact)
   }
 
   claim every each in tree.relationships {
-    is_relationship_filed(result.sheets, Whereabouts(tree.history), each)
+    (link_for(tree.history, each) is some(link) and has_link(result.sheets, link.now.person, link))
       or result.index.unassigned.relationships.has(each)
   }
 
   whereabouts = Whereabouts(tree.history)
-  var sheets = blank_sheets(tree.issued, whereabouts)
-  write_facts(edit sheets, whereabouts, tree.facts)
-  write_relationships(edit sheets, whereabouts, tree.relationships)
+  var sheets = blank_sheets(tree, whereabouts)
+  write_facts(edit sheets, tree, whereabouts)
+  write_relationships(edit sheets, tree, whereabouts)
+
+  prove every record, sheet in sheets {
+    every link in sheet.relationships {
+      has_link(sheets, link.now.person, link) and has_link(sheets, link.now.family, link)
+    }
+  } by {
+    links_are_held_by_their_ends(tree.history, tree.relationships, record)
+  }
 
   index = Index {
     issued: tree.issued,
@@ -90,14 +104,28 @@ pub fn lay_out(tree: Tree) -> Layout {
   Layout { index, sheets }
 }
 
-// A record has a sheet unless it has been merged into another, or separated.
-fn blank_sheets(issued: Issued, whereabouts: Whereabouts) -> Map<Id, Sheet> {
-  claim has_no_links(result)
+fn blank_sheets(tree: Tree, whereabouts: Whereabouts) -> Map<Id, Sheet> {
+  proved require whereabouts.agrees_with(tree.history)
+  claim every record: Id { result.has(record) == has_sheet(tree, record) }
+  claim every _, sheet in result { sheet == Sheet {} }
 
   var sheets = Map<Id, Sheet>()
-  for kind in record_kinds {
-    for number in 1..=issued.count(kind) {
-      record = Id { kind, number }
+  for done, kind in record_kinds {
+    invariant every _, sheet in sheets { sheet == Sheet {} }
+    invariant every record: Id {
+      sheets.has(record) == (has_sheet(tree, record) and record_kinds[..done].has(record.kind))
+    }
+
+    for before in 0..tree.issued.count(kind) {
+      invariant every _, sheet in sheets { sheet == Sheet {} }
+      invariant every record: Id {
+        sheets.has(record)
+          == (has_sheet(tree, record)
+            and (record_kinds[..done].has(record.kind)
+              or (record.kind == kind and record.number <= before)))
+      }
+
+      record = Id { kind, number: before + 1 }
       if whereabouts.holder(record) == record { sheets[record] = Sheet {} }
     }
   }
@@ -105,51 +133,76 @@ fn blank_sheets(issued: Issued, whereabouts: Whereabouts) -> Map<Id, Sheet> {
   sheets
 }
 
-fn write_facts(edit sheets: Map<Id, Sheet>, whereabouts: Whereabouts, facts: [Fact]) {
-  proved require has_no_links(sheets)
-  claim has_no_links(sheets)
-  claim every fact in facts {
-    whereabouts.holder(fact.origin) is none or is_fact_filed(sheets, whereabouts, fact)
+fn write_facts(edit sheets: Map<Id, Sheet>, tree: Tree, whereabouts: Whereabouts) {
+  proved require whereabouts.agrees_with(tree.history)
+  proved require every _, sheet in sheets { sheet == Sheet {} }
+  claim every record: Id { sheets.has(record) == (old sheets).has(record) }
+  claim every fact in tree.facts {
+    if tree.history.holder(fact.origin) is some(holder) { sheets.has(holder) }
   }
 
-  for at, fact in facts {
-    invariant has_no_links(sheets)
-    invariant every done in facts[..at] {
-      whereabouts.holder(done.origin) is none or is_fact_filed(sheets, whereabouts, done)
+  claim every record, sheet in sheets {
+    sheet.facts == facts_held(tree.history, tree.facts, record) and sheet.relationships.is_empty()
+  }
+
+  for at, fact in tree.facts {
+    invariant every record: Id { sheets.has(record) == (old sheets).has(record) }
+    invariant every done in tree.facts[..at] {
+      if tree.history.holder(done.origin) is some(holder) { sheets.has(holder) }
+    }
+
+    invariant every record, sheet in sheets {
+      sheet.facts == facts_held(tree.history, tree.facts[..at], record)
+        and sheet.relationships.is_empty()
     }
 
     if whereabouts.holder(fact.origin) is some(holder) { sheets[holder].facts.push(fact) }
   }
 }
 
-fn write_relationships(
-  edit sheets: Map<Id, Sheet>,
-  whereabouts: Whereabouts,
-  relationships: [Relationship],
-) {
-  proved require has_no_links(sheets)
-  claim is_linked_at_both_ends(sheets) and keeps_facts(old sheets, sheets)
-  claim every each in relationships {
-    whereabouts.current(each.origin) is none or is_relationship_filed(sheets, whereabouts, each)
-  }
-
-  for each in relationships {
-    now = whereabouts.current(each.origin) else continue
-    write_link(edit sheets, Link { id: each.id, now, origin: each.origin })
-  }
-}
-
-fn write_link(edit sheets: Map<Id, Sheet>, link: Link) {
-  claim if is_linked_at_both_ends(old sheets) { is_linked_at_both_ends(sheets) }
-  claim has_link(sheets, link.now.person, link) and keeps_facts(old sheets, sheets)
-  claim every record: Id {
-    every other: Link {
-      if has_link(old sheets, record, other) { has_link(sheets, record, other) }
+fn write_relationships(edit sheets: Map<Id, Sheet>, tree: Tree, whereabouts: Whereabouts) {
+  proved require whereabouts.agrees_with(tree.history)
+  proved require every _, sheet in sheets { sheet.relationships.is_empty() }
+  claim keeps_facts(old sheets, sheets)
+  claim every each in tree.relationships {
+    if tree.history.current(each.origin) is some(now) {
+      sheets.has(now.person) and sheets.has(now.family)
     }
   }
 
-  sheets[link.now.person].relationships.push(link)
-  sheets[link.now.family].relationships.push(link)
+  claim every record, sheet in sheets {
+    sheet.relationships == links_held(tree.history, tree.relationships, record)
+  }
+
+  for at, each in tree.relationships {
+    invariant keeps_facts(old sheets, sheets)
+    invariant every done in tree.relationships[..at] {
+      if tree.history.current(done.origin) is some(now) {
+        sheets.has(now.person) and sheets.has(now.family)
+      }
+    }
+
+    invariant every record, sheet in sheets {
+      sheet.relationships == links_held(tree.history, tree.relationships[..at], record)
+    }
+
+    now = whereabouts.current(each.origin) else continue
+    link = Link { id: each.id, now, origin: each.origin }
+    sheets[now.person].relationships.push(link)
+    sheets[now.family].relationships.push(link)
+  }
+}
+
+proof fn links_are_held_by_their_ends(history: History, relationships: [Relationship], record: Id) {
+  claim every link in links_held(history, relationships, record) {
+    links_held(history, relationships, link.now.person).has(link)
+      and links_held(history, relationships, link.now.family).has(link)
+      and any each in relationships { history.current(each.origin) == link.now }
+  }
+}
+
+spec fn keeps_facts(before: Map<Id, Sheet>, after: Map<Id, Sheet>) -> Bool {
+  every record: Id { after.get(record)?.facts == before.get(record)?.facts }
 }
 
 // Undoes `lay_out`. It trusts the people's sheets, and the audit compares the rest with them.

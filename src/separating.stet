@@ -2,7 +2,6 @@
 import ./foundations
 import ./history { Merge }
 import ./ids { Id, PersonId }
-import ./merging
 import ./refusals { Refusal }
 import ./tree { Tree }
 
@@ -13,6 +12,14 @@ pub fn separate(edit tree: Tree, person: PersonId) -> Merge {
   claim if fails { tree == old tree }
   claim if succeeds {
     tree.history.separated == old tree.history.separated + result.unions()
+  }
+
+  // Just this merge is taken out of the history.
+  claim tree.issued == old tree.issued
+  claim if succeeds {
+    result.people.whole == person and any at, merge in old tree.history.merges {
+      merge == result and tree.history.merges == (old tree.history.merges).without(at)
+    }
   }
 
   claim if succeeds
@@ -42,17 +49,4 @@ pub fn separate(edit tree: Tree, person: PersonId) -> Merge {
   undone = tree.history.merges.remove(at)
   tree.history.separated.append(undone.unions())
   undone
-}
-
-// Nothing calls this. It states, for the prover, that separating an unedited merge undoes it.
-pub fn separation_undoes_merge(before: Tree, first: PersonId, second: PersonId) -> Bool {
-  claim if succeeds { result }
-
-  var tree = copy before
-  made = merging.merge(edit tree, first, second)
-  _ = separate(edit tree, made.people.whole)
-  tree.facts == before.facts
-    and tree.relationships == before.relationships
-    and tree.history.merges == before.history.merges
-    and tree.history.separated == before.history.separated + made.unions()
 }
