@@ -19,6 +19,21 @@ pub fn count_partners(ties: [Tie], family: Id) -> Size {
   Set.of(ties.filter(tie => tie.family == family and tie.role == :partner)).size
 }
 
+// No family has three different partners.
+pub spec fn has_couples_only(ties: [Tie]) -> Bool {
+  every a in ties {
+    every b in ties {
+      every c in ties {
+        not (are_couple(a, b) and are_couple(b, c) and are_couple(a, c))
+      }
+    }
+  }
+}
+
+pub spec fn are_couple(a: Tie, b: Tie) -> Bool {
+  a.role == :partner and b.role == :partner and a.family == b.family and a.person != b.person
+}
+
 pub fn families_of(ties: [Tie], person: Id) -> List<Id> {
   Set.of(ties.filter(tie => tie.person == person).map(tie => tie.family)).keys()
 }
@@ -32,16 +47,22 @@ fn Tie.upward(self) -> (Id, Id) {
   }
 }
 
-// Each record on the path is a step up from the one before it.
-pub spec fn leads_up(ties: [Tie], path: [Id]) -> Bool {
-  every at in 1..path.size {
-    any tie in ties { tie.upward() == (path[at - 1], path[at]) }
+pub spec fn is_child_of(ties: [Tie], child: Id, parent: Id) -> Bool {
+  any birth in ties {
+    birth.role == :child and birth.person == child and any marriage in ties {
+      marriage.role == :partner and marriage.person == parent and marriage.family == birth.family
+    }
   }
 }
 
+// Each person in the line is a child of the next.
+pub spec fn leads_up(ties: [Tie], line: [Id]) -> Bool {
+  every at in 1..line.size { is_child_of(ties, line[at - 1], line[at]) }
+}
+
 pub spec fn nobody_is_own_ancestor(ties: [Tie]) -> Bool {
-  every path: [Id] {
-    if path.size > 1 and leads_up(ties, path) { path[0] != path[path.size - 1] }
+  every line: [Id] {
+    if line.size > 1 and leads_up(ties, line) { line[0] != line[line.size - 1] }
   }
 }
 
@@ -62,10 +83,10 @@ pub fn find_loop(ties: [Tie]) -> List<Id>? {
     panic("the generations are out of order")
   }
 
-  prove every path: [Id] {
-    if path.size > 1 and leads_up(ties, path) { path[0] != path[path.size - 1] }
+  prove every line: [Id] {
+    if line.size > 1 and leads_up(ties, line) { line[0] != line[line.size - 1] }
   } by {
-    paths_lead_to_elders(ties, ranks, path)
+    lines_lead_to_elders(ties, ranks, line)
   }
 
   none
@@ -75,11 +96,11 @@ fn is_younger(ranks: Map<Id, Int>, record: Id, other: Id) -> Bool {
   ranks.get(record) is some(rank) and ranks.get(other) is some(other_rank) and rank > other_rank
 }
 
-proof fn paths_lead_to_elders(ties: [Tie], ranks: Map<Id, Int>, path: [Id]) {
+proof fn lines_lead_to_elders(ties: [Tie], ranks: Map<Id, Int>, line: [Id]) {
   require every tie in ties { is_younger(ranks, tie.upward().0, tie.upward().1) }
-  claim if path.size > 1 and leads_up(ties, path) {
-    is_younger(ranks, path[0], path[path.size - 1])
+  claim if line.size > 1 and leads_up(ties, line) {
+    is_younger(ranks, line[0], line[line.size - 1])
   }
 
-  if path.size > 2 { paths_lead_to_elders(ties, ranks, path[..path.size - 1]) }
+  if line.size > 2 { lines_lead_to_elders(ties, ranks, line[..line.size - 1]) }
 }

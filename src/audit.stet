@@ -1,8 +1,11 @@
 // Finds what's wrong with a tree. Its files are plain text, so anyone may have edited or lost one.
-import ./ancestry { Tie }
+import ./ancestry { Tie, has_couples_only }
 import ./history { History, Merge, Union, Whereabouts }
 import ./ids { Id, Issued }
 import ./layout { Layout, Sheet, lay_out, record_kinds }
+import ./soundness {
+  are_founded, has_sound_items, is_in_order, is_sound, is_sound_history, takes_in,
+}
 import ./tree { Tree, max_partners }
 
 pub type Damage =
@@ -68,9 +71,23 @@ fn find_surplus(sheet: Sheet, other: Sheet) -> Id? {
 }
 
 pub fn check_tree(tree: Tree) {
-  claim if succeeds { ancestry.nobody_is_own_ancestor(tree.ties()) }
+  claim if succeeds { is_sound(tree) }
+
+  // It asks for no more than that, though a loop that the library reports is taken on trust.
+  claim if is_sound(tree) { succeeds or fails Damage.own_ancestor(_) }
 
   check_history(tree.history, tree.issued)
+  check_foundations(tree.history.merges)
+  check_items(tree)
+
+  ties = tree.ties()
+  check_partners(ties)
+  if ancestry.find_loop(ties) is some(ring) { fail Damage.own_ancestor(ring[0]) }
+}
+
+fn check_items(tree: Tree) {
+  claim succeeds == has_sound_items(tree)
+
   check_distinct(tree.facts.map(fact => fact.id), tree.issued)
   check_distinct(tree.relationships.map(relationship => relationship.id), tree.issued)
   for fact in tree.facts { check_issued(fact.origin, tree.issued) }
@@ -78,13 +95,11 @@ pub fn check_tree(tree: Tree) {
     check_issued(relationship.origin.person, tree.issued)
     check_issued(relationship.origin.family, tree.issued)
   }
-
-  ties = tree.ties()
-  check_partners(ties)
-  if ancestry.find_loop(ties) is some(ring) { fail Damage.own_ancestor(ring[0]) }
 }
 
 fn check_history(history: History, issued: Issued) {
+  claim succeeds == is_sound_history(history, issued)
+
   for merge in history.merges {
     if merge.people.whole.kind != :person
         or merge.families.any(each => each.whole.kind != :family) {
@@ -100,24 +115,44 @@ fn check_history(history: History, issued: Issued) {
 
   // A record is made once, and at any time it has ended in one way at most.
   check_distinct(unions.map(union => union.whole), issued)
-  var ended = standing.flat_map(union => union.parts)
-  for union in history.separated { ended.push(union.whole) }
-  check_distinct(ended, issued)
-  check_order(standing)
-  check_foundations(history.merges)
+  merged = merged_records(standing)
+  for union in history.separated {
+    if merged.has(union.whole) { fail Damage.used_twice(union.whole) }
+  }
 }
 
-// A record is made before it's merged into another.
-fn check_order(unions: [Union]) {
-  var merged = Set<Id>()
-  for union in unions {
-    if merged.has(union.whole) { fail Damage.impossible_merge(union.whole) }
-    merged.extend(union.parts)
+// Returns the parts of all these unions. Fails if one is merged twice, or before it's made.
+fn merged_records(unions: [Union]) -> Set<Id> {
+  proved require unions.all_distinct(union => union.whole)
+  claim succeeds == is_in_order(unions)
+  claim if succeeds {
+    every record: Id { result.has(record) == takes_in(unions, record) }
   }
+
+  var merged = Set<Id>()
+  for at, union in unions {
+    invariant is_in_order(unions[..at])
+    invariant every record: Id { merged.has(record) == takes_in(unions[..at], record) }
+
+    if merged.has(union.whole) { fail Damage.impossible_merge(union.whole) }
+    for done, part in union.parts {
+      invariant union.parts[..done].all_distinct(each => each)
+      invariant every each in union.parts[..done] { not takes_in(unions[..at], each) }
+      invariant every record: Id {
+        merged.has(record) == (takes_in(unions[..at], record) or union.parts[..done].has(record))
+      }
+
+      if not merged.add(part) { fail Damage.used_twice(part) }
+    }
+  }
+
+  merged
 }
 
 // A merge is only built on earlier ones that still stand, so refusals can't lead round in a circle.
 fn check_foundations(merges: [Merge]) {
+  claim succeeds == are_founded(merges)
+
   standing = Set<Id>.of(merges.map(merge => merge.people.whole))
   for merge in merges {
     built_on = merge.built_on else continue
@@ -139,17 +174,40 @@ fn check_issued(id: Id, issued: Issued) {
 }
 
 fn check_distinct(used: [Id], issued: Issued) {
+  claim succeeds == (used.all_distinct(id => id) and used.all(id => issued.has(id)))
+
   var seen = Set<Id>()
-  for id in used {
+  for at, id in used {
+    invariant every each: Id { seen.has(each) == used[..at].has(each) }
+    invariant used[..at].all_distinct(each => each) and used[..at].all(each => issued.has(each))
+
     check_issued(id, issued)
     if not seen.add(id) { fail Damage.used_twice(id) }
   }
 }
 
 fn check_partners(ties: [Tie]) {
-  var counts = Map<Id, Int>()
-  for tie in Set.of(ties.filter(tie => tie.role == :partner)) { counts.increment(tie.family) }
-  for family, count in counts {
-    if count > max_partners { fail Damage.third_partner(family) }
+  claim succeeds == has_couples_only(ties)
+
+  var couples = Map<Id, List<Id>>()
+  for at, tie in ties {
+    invariant every family, couple in couples {
+      couple.size <= 2 and couple.all_distinct(person => person) and every person in couple {
+        any done in ties {
+          done.role == :partner and done.family == family and done.person == person
+        }
+      }
+    }
+
+    invariant every done in ties[..at] {
+      if done.role == :partner {
+        couples.get(done.family) is some(couple) and couple.has(done.person)
+      }
+    }
+
+    if tie.role != :partner { continue }
+    edit couple = couples.get_or_insert(tie.family, [])
+    couple.push_unique(tie.person)
+    if couple.size > max_partners { fail Damage.third_partner(tie.family) }
   }
 }
