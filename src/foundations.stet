@@ -1,7 +1,7 @@
 // Which earlier merges a merge was built on. That's judged once and kept in the history, since
 // later edits can remove the evidence or add to it.
 import ./ancestry { Role, Tie }
-import ./history { Merge, Whereabouts }
+import ./history { Merge, Whereabouts, stands }
 import ./ids { Id }
 import ./tree { Tree, max_partners }
 
@@ -16,7 +16,15 @@ pub type Survey {
   partners: Map<Id, Set<Id>> = Map(),   // Those of each collapsed family today.
 }
 
+pub spec fn Survey.has_maker(self, person: Id) -> Bool {
+  any _, maker in @makers { maker == person }
+}
+
 pub fn Survey.new(tree: Tree) -> Survey {
+  claim every person: Id {
+    if result.has_maker(person) { stands(tree.history.merges, person) }
+  }
+
   whereabouts = Whereabouts(tree.history)
   var survey = Survey { removals: Removals(tree, whereabouts), whereabouts }
   for merge in tree.history.merges {
@@ -41,24 +49,31 @@ pub fn Survey.new(tree: Tree) -> Survey {
 
 // The people of the earlier merges without which this one's collapsed families can't stand.
 pub fn Survey.built_on(self, merge: Merge) -> List<Id> {
-  earlier = Set.of(merge.families.flat_map(union => @merges_under(union.whole)))
+  claim every person in result {
+    @has_maker(person) and person.number < merge.people.whole.number
+  }
+
+  later = merge.people.whole
+  earlier = Set.of(merge.families.flat_map(union => @merges_under(union.whole, later)))
 
   // A part waits for its whole anyway, and listing it would repeat the history in every merge.
   earlier
     .filter(person => {
       whole = @wholes.get(person) else return true
-      whole != merge.people.whole and not earlier.has(whole)
+      whole != later and not earlier.has(whole)
     })
     .keys()
 }
 
 // A collapsed family stands on the merges whose families it took in, and on those that made one
-// person of the members that it's known by.
-fn Survey.merges_under(self, family: Id) -> List<Id> {
+// person of the members that it's known by. `maker` is the person of the merge that collapsed it.
+fn Survey.merges_under(self, family: Id, maker: Id) -> List<Id> {
+  claim every person in result { @has_maker(person) and person.number < maker.number }
+
   var records = @within(family) + @joints(family, :partner)
   if @is_known_by_children(family) { records.append(@joints(family, :child)) }
   people = records.filter_map(record => @makers.get(record))
-  people.filter(person => is_older(person, @makers[family]))
+  people.filter(person => is_older(person, maker))
 }
 
 fn is_older(record: Id, other: Id) -> Bool { record.number < other.number }
@@ -169,7 +184,7 @@ pub fn find_dependent(tree: Tree, earlier: Merge) -> Id? {
   for family in absorbing + ancestry.families_of(tree.ties(), person) {
     maker = survey.makers.get(family) else continue
     is_dependent = dependents.any(merge => merge.people.whole == maker)
-    if is_dependent and survey.merges_under(family).has(person) { return maker }
+    if is_dependent and survey.merges_under(family, maker).has(person) { return maker }
   }
 
   latest.people.whole

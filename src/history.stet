@@ -30,6 +30,10 @@ pub fn Merge.is_built_on(self, person: Id) -> Bool {
   @built_on is some(earlier) and earlier.has(person)
 }
 
+pub spec fn stands(merges: [Merge], person: Id) -> Bool {
+  merges.any(merge => merge.people.whole == person)
+}
+
 pub data History {
   merges: List<Merge> = [],     // The oldest comes first.
   separated: List<Union> = [],  // These wholes no longer exist.

@@ -1,6 +1,6 @@
 // Takes a merge apart again.
 import ./foundations
-import ./history { Merge }
+import ./history { Merge, stands }
 import ./ids { Id, PersonId }
 import ./refusals { Refusal }
 import ./tree { Tree }
@@ -36,6 +36,13 @@ pub fn separate(edit tree: Tree, person: PersonId) -> Merge {
   claim if fails :built_on(_, later) {
     any merge in tree.history.merges { merge.people.whole == later and merge.is_built_on(person) }
   }
+
+  // It's refused for no other reason than these.
+  claim succeeds
+    == ((old tree).issued.has(person)
+      and (old tree).history.holder(person) == person
+      and stands(old tree.history.merges, person)
+      and (old tree.history.merges).all(merge => not merge.is_built_on(person)))
 
   holder = tree.find(person)
   if holder != person { fail Refusal.part_of(person, holder) }

@@ -1,7 +1,7 @@
 // What it means for a tree to be sound. The audit is proved to pass only such trees, and the
 // commands to keep them so. None of this is ever run.
 import ./ancestry { has_couples_only, nobody_is_own_ancestor }
-import ./history { History, Merge, Union, makes, standing }
+import ./history { History, Merge, Union, makes, standing, stands }
 import ./ids { Id, Issued }
 import ./tree { Tree }
 
@@ -71,8 +71,7 @@ pub spec fn are_founded(merges: [Merge]) -> Bool {
   every merge in merges {
     if merge.built_on is some(built_on) {
       every earlier in built_on {
-        earlier.number < merge.people.whole.number
-          and merges.any(other => other.people.whole == earlier)
+        earlier.number < merge.people.whole.number and stands(merges, earlier)
       }
     }
   }
