@@ -16,6 +16,16 @@ pub Tie is Shown {
 }
 
 pub fn count_partners(ties: [Tie], family: Id) -> Size {
+  claim every a in ties {
+    every b in ties {
+      every c in ties {
+        if a.family == family and are_couple(a, b) and are_couple(b, c) and are_couple(a, c) {
+          result >= 3
+        }
+      }
+    }
+  }
+
   Set.of(ties.filter(tie => tie.family == family and tie.role == :partner)).size
 }
 
@@ -103,4 +113,11 @@ proof fn lines_lead_to_elders(ties: [Tie], ranks: Map<Id, Int>, line: [Id]) {
   }
 
   if line.size > 2 { lines_lead_to_elders(ties, ranks, line[..line.size - 1]) }
+}
+
+pub proof fn fewer_ties_are_safe(ties: [Tie], fewer: [Tie]) {
+  claim if fewer.all(tie => ties.has(tie)) and has_couples_only(ties) { has_couples_only(fewer) }
+  claim if fewer.all(tie => ties.has(tie)) and nobody_is_own_ancestor(ties) {
+    nobody_is_own_ancestor(fewer)
+  }
 }

@@ -1,9 +1,10 @@
 // What was added to a merged record has no owner once that's separated, until a volunteer names
 // one.
-import ./ancestry { Tie }
+import ./ancestry { Tie, fewer_ties_are_safe }
 import ./history { Whereabouts }
 import ./ids { Id, RecordId }
 import ./refusals { Refusal }
+import ./soundness { is_sound }
 import ./tree { Fact, Relationship, Tree, check_new_tie }
 
 pub data Unassigned { facts: List<Fact> = [], relationships: List<Relationship> = [] }
@@ -24,17 +25,20 @@ pub fn unassigned(tree: Tree) -> Unassigned {
   }
 }
 
-// All that has changed is the origin of this fact.
+// All that has changed is the origin of this fact, which nobody held.
 spec fn gives_fact(before: Tree, after: Tree, id: Id, owner: RecordId) -> Bool {
   after.relationships == before.relationships and any at, was in before.facts {
-    was.id == id and after.facts == before.facts.with_item_at(at, Fact { ..was, origin: owner })
+    was.id == id
+      and before.history.holder(was.origin) is none
+      and after.facts == before.facts.with_item_at(at, Fact { ..was, origin: owner })
   }
 }
 
-// All that has changed is one end of this relationship's origin.
+// All that has changed is one end of this relationship's origin, which nobody held.
 spec fn gives_relationship(before: Tree, after: Tree, id: Id, owner: RecordId) -> Bool {
   after.facts == before.facts and any at, was in before.relationships {
     was.id == id
+      and before.history.current(was.origin) is none
       and after.relationships == before.relationships.with_item_at(at, Relationship {
         id: was.id,
         origin: with_end(was.origin, owner),
@@ -48,6 +52,7 @@ spec fn with_end(tie: Tie, end: RecordId) -> Tie {
 
 // Gives an unassigned fact, or one end of an unassigned relationship, to `owner`.
 pub fn assign(edit tree: Tree, id: Id, owner: RecordId) {
+  claim if is_sound(old tree) { is_sound(tree) }
   claim tree.history == old tree.history and tree.issued == old tree.issued
   claim if fails { tree == old tree }
   claim if succeeds {
@@ -72,10 +77,22 @@ pub fn assign(edit tree: Tree, id: Id, owner: RecordId) {
 
   if whereabouts.current(origin) is some(tie) { check_new_tie(tree.ties(), tie) }
   tree.relationships[at].origin = origin
+  spec had = (old tree).current_ties()
+  proof fewer_ties_are_safe(
+    if tree.history.current(origin) is some(now) { had + [now] } else { had },
+    tree.current_ties(),
+  )
 }
 
 // Fails unless `owner` came out of a separated one of `ends`, or is a later merge of one that did.
 fn check_inherits(whereabouts: Whereabouts, item: Id, ends: [Id], owner: Id) {
+  claim if succeeds { ends.any(end => whereabouts.holder(end) is none) }
+  claim if succeeds {
+    any heir: Id {
+      whereabouts.was_part(heir) and (heir == owner or whereabouts.holder(heir) == owner)
+    }
+  }
+
   heirs =
     ends.filter(end => whereabouts.holder(end) is none).flat_map(end => whereabouts.heirs(end))
   if heirs.is_empty() { fail Refusal.not_waiting(item) }

@@ -77,7 +77,10 @@ pub spec fn History.current(self, origin: Tie) -> Tie? {
 pub type Whereabouts { holders: Map<Id, Id>, separated: Map<Id, List<Id>> }
 
 pub spec fn Whereabouts.agrees_with(self, history: History) -> Bool {
-  every record: Id { @holder(record) == history.holder(record) }
+  (every record: Id { @holder(record) == history.holder(record) })
+    and every whole, parts in @separated {
+      history.separated.any(union => union.whole == whole and union.parts == parts)
+    }
 }
 
 pub fn Whereabouts.new(history: History) -> Whereabouts {
@@ -117,11 +120,25 @@ pub fn Whereabouts.current(self, origin: Tie) -> Tie? {
   Tie { ..origin, person: try @holder(origin.person), family: try @holder(origin.family) }
 }
 
+pub spec fn Whereabouts.was_part(self, record: Id) -> Bool {
+  any _, parts in @separated { parts.has(record) }
+}
+
 // The records that a separated one has come apart into, through any number of separations. Any
 // other record is its own heir.
 pub fn Whereabouts.heirs(self, record: Id) -> List<Id> {
+  claim every heir in result {
+    @holder(heir) is not none and (heir == record or @was_part(heir))
+  }
+
   var heirs = List<Id>(), to_visit: List<Id> = [record]
   while to_visit.pop() is some(next) {
+    invariant every heir in heirs {
+      @holder(heir) is not none and (heir == record or @was_part(heir))
+    }
+
+    invariant every each in to_visit { each == record or @was_part(each) }
+
     if @separated.get(next) is some(parts) {
       to_visit.append(parts.reversed())
     } else {

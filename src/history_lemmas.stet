@@ -1,7 +1,7 @@
 // Facts about histories, which the proofs of the commands use.
 import ./history { History, Merge, Union, follow, makes, standing, unions_of }
 import ./ids { Id, Issued }
-import ./soundness { is_sound_history, takes_in }
+import ./soundness { is_in_order, is_sound_history, is_well_made, takes_in }
 
 pub proof fn follow_stays(unions: [Union], record: Id) {
   claim if not takes_in(unions, record) { follow(unions, record) == record }
@@ -27,4 +27,30 @@ pub proof fn new_id_is_unmentioned(history: History, issued: Issued, id: Id) {
   require is_sound_history(history, issued) and not issued.has(id)
   claim not takes_in(standing(history.merges), id)
   claim not makes(standing(history.merges), id) and not makes(history.separated, id)
+}
+
+// What a record has gone into isn't part of anything else.
+pub proof fn follow_goes_to_the_end(unions: [Union], record: Id) {
+  require is_in_order(unions) and unions.all(union => is_well_made(union))
+  claim follow(unions, record).kind == record.kind
+  claim not takes_in(unions, follow(unions, record))
+
+  if unions.first() is some(union) {
+    follow_goes_to_the_end(unions[1..], if union.parts.has(record) { union.whole } else { record })
+  }
+}
+
+// A holder is a record of the same kind that exists, and so is its own holder.
+pub proof fn holder_is_current(history: History, issued: Issued, record: Id) {
+  require is_sound_history(history, issued) and issued.has(record)
+  claim if history.holder(record) is some(holder) {
+    holder.kind == record.kind
+      and issued.has(holder)
+      and history.holder(holder) == holder
+      and not takes_in(standing(history.merges), holder)
+  }
+
+  unions = standing(history.merges)
+  follow_goes_to_the_end(unions, record)
+  follow_stays(unions, follow(unions, record))
 }

@@ -1,8 +1,10 @@
 // A whole family tree in memory, and the everyday edits to it.
-import ./ancestry { Tie }
-import ./history { History, Whereabouts }
+import ./ancestry { Tie, fewer_ties_are_safe, has_couples_only, nobody_is_own_ancestor }
+import ./history { History, Whereabouts, standing }
+import ./history_lemmas { holder_is_current }
 import ./ids { FactId, FamilyId, Id, Issued, PersonId, RecordId, RelationshipId }
 import ./refusals { Refusal }
+import ./soundness { is_sound, is_sound_history, takes_in }
 
 pub const max_partners = 2
 pub const name_kind = "name"  // A name is a fact like any other, so a person may have several.
@@ -38,6 +40,14 @@ pub spec fn Tree.current_ties(self) -> List<Tie> {
 pub fn Tree.find(self, record: RecordId) -> RecordId {
   claim succeeds == (@issued.has(record) and @history.holder(record) is not none)
   claim if succeeds { @history.holder(record) == result }
+  claim if succeeds and is_sound_history(@history, @issued) {
+    result.kind == record.kind
+      and @issued.has(result)
+      and @history.holder(result) == result
+      and not takes_in(standing(@history.merges), result)
+  } by {
+    holder_is_current(@history, @issued, record)
+  }
 
   if not @issued.has(record) { fail Refusal.unknown(record) }
   whereabouts = Whereabouts(@history)
@@ -45,6 +55,7 @@ pub fn Tree.find(self, record: RecordId) -> RecordId {
 }
 
 pub fn Tree.add_person(edit self, name: Words) -> PersonId {
+  claim if is_sound(old self) { is_sound(self) }
   claim @history == old @history and @relationships == old @relationships
   claim not (old @issued).has(result)
   claim @facts.last() is some(fact)
@@ -60,12 +71,14 @@ pub fn Tree.add_person(edit self, name: Words) -> PersonId {
 }
 
 pub fn Tree.add_family(edit self) -> FamilyId {
+  claim if is_sound(old self) { is_sound(self) }
   claim self == Tree { ..old self, issued: @issued } and not (old @issued).has(result)
 
   @issued.next(:family)
 }
 
 pub fn Tree.add_fact(edit self, owner: RecordId, kind: Words, value: Words) -> FactId {
+  claim if is_sound(old self) { is_sound(self) }
   claim @history == old @history and @relationships == old @relationships
   claim if fails { self == old self }
   claim if succeeds {
@@ -85,6 +98,7 @@ pub fn Tree.add_fact(edit self, owner: RecordId, kind: Words, value: Words) -> F
 
 // Changes what a fact says, and keeps its origin.
 pub fn Tree.correct(edit self, id: FactId, value: Words) {
+  claim if is_sound(old self) { is_sound(self) }
   claim self == Tree { ..old self, facts: @facts }
   claim succeeds == any fact in old @facts { fact.id == id }
   claim if fails { @facts == old @facts }
@@ -100,6 +114,9 @@ pub fn Tree.correct(edit self, id: FactId, value: Words) {
 
 // Fails unless `tie` may be added to `ties`.
 pub fn check_new_tie(take ties: List<Tie>, tie: Tie) {
+  claim if succeeds { nobody_is_own_ancestor(old ties + [tie]) }
+  claim if succeeds and has_couples_only(old ties) { has_couples_only(old ties + [tie]) }
+
   if ties.has(tie) { fail Refusal.already_recorded(tie) }
   ties.push(tie)
 
@@ -111,6 +128,7 @@ pub fn check_new_tie(take ties: List<Tie>, tie: Tie) {
 }
 
 pub fn Tree.relate(edit self, tie: Tie) -> RelationshipId {
+  claim if is_sound(old self) { is_sound(self) }
   claim @history == old @history and @facts == old @facts
   claim if fails { self == old self }
   claim if succeeds {
@@ -124,6 +142,7 @@ pub fn Tree.relate(edit self, tie: Tie) -> RelationshipId {
   check_new_tie(@ties(), origin)
   id = @issued.next(:relationship)
   @relationships.push(Relationship { id, origin })
+  proof fewer_ties_are_safe((old self).current_ties() + [origin], @current_ties())
   id
 }
 
@@ -133,6 +152,7 @@ spec fn Tree.has_item(self, id: Id) -> Bool {
 
 // Removes a fact or a relationship.
 pub fn Tree.remove(edit self, id: Id) {
+  claim if is_sound(old self) { is_sound(self) }
   claim @history == old @history and @issued == old @issued
   claim succeeds == (old self).has_item(id)
   claim if fails { self == old self }
@@ -148,6 +168,7 @@ pub fn Tree.remove(edit self, id: Id) {
     _ = @facts.remove(at)
   } else if @relationships.find_where(relationship => relationship.id == id) is some(at) {
     _ = @relationships.remove(at)
+    proof fewer_ties_are_safe((old self).current_ties(), @current_ties())
   } else {
     fail Refusal.unknown(id)
   }
