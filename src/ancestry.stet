@@ -45,6 +45,9 @@ pub spec fn are_couple(a: Tie, b: Tie) -> Bool {
 }
 
 pub fn families_of(ties: [Tie], person: Id) -> List<Id> {
+  claim result.all_distinct(family => family)
+  claim every family in result { ties.any(tie => tie.family == family) }
+
   Set.of(ties.filter(tie => tie.person == person).map(tie => tie.family)).keys()
 }
 
@@ -57,12 +60,14 @@ fn Tie.upward(self) -> (Id, Id) {
   }
 }
 
+pub spec fn is_partner_in(ties: [Tie], person: Id, family: Id) -> Bool {
+  ties.any(tie => tie.role == :partner and tie.person == person and tie.family == family)
+}
+
 pub spec fn is_child_of(ties: [Tie], child: Id, parent: Id) -> Bool {
-  any birth in ties {
-    birth.role == :child and birth.person == child and any marriage in ties {
-      marriage.role == :partner and marriage.person == parent and marriage.family == birth.family
-    }
-  }
+  ties.any(
+    tie => tie.role == :child and tie.person == child and is_partner_in(ties, parent, tie.family)
+  )
 }
 
 // Each person in the line is a child of the next.
@@ -119,5 +124,23 @@ pub proof fn fewer_ties_are_safe(ties: [Tie], fewer: [Tie]) {
   claim if fewer.all(tie => ties.has(tie)) and has_couples_only(ties) { has_couples_only(fewer) }
   claim if fewer.all(tie => ties.has(tie)) and nobody_is_own_ancestor(ties) {
     nobody_is_own_ancestor(fewer)
+  }
+}
+
+// If `image` takes each child and parent to a child and parent, it takes a loop to a loop.
+pub proof fn loops_carry_over(ties: [Tie], others: [Tie], image: fn(Id) -> Id) {
+  require every child: Id {
+    every parent: Id {
+      if is_child_of(ties, child, parent) { is_child_of(others, image(child), image(parent)) }
+    }
+  }
+
+  require nobody_is_own_ancestor(others)
+  claim nobody_is_own_ancestor(ties)
+
+  prove every line: [Id] {
+    if line.size > 1 and leads_up(ties, line) { line[0] != line[line.size - 1] }
+  } by {
+    prove leads_up(others, line.map(image))
   }
 }

@@ -1,7 +1,7 @@
 // Facts about histories, which the proofs of the commands use.
 import ./history { History, Merge, Union, follow, makes, standing, unions_of }
 import ./ids { Id, Issued }
-import ./soundness { is_in_order, is_sound_history, is_well_made, takes_in }
+import ./soundness { is_in_order, is_sound_history, is_well_made, may_precede, takes_in }
 
 pub proof fn follow_stays(unions: [Union], record: Id) {
   claim if not takes_in(unions, record) { follow(unions, record) == record }
@@ -53,4 +53,33 @@ pub proof fn holder_is_current(history: History, issued: Issued, record: Id) {
   unions = standing(history.merges)
   follow_goes_to_the_end(unions, record)
   follow_stays(unions, follow(unions, record))
+}
+
+pub proof fn in_order_joined(first: [Union], then: [Union]) {
+  claim is_in_order(first + then)
+    == (is_in_order(first)
+      and is_in_order(then)
+      and first.all(earlier => then.all(later => may_precede(earlier, later))))
+
+  prove every at, union in first { (first + then)[at] == union }
+  prove every at, union in then { (first + then)[first.size + at] == union }
+}
+
+// A record goes straight into the union that has it as a part, if any does, and no further.
+pub spec fn is_one_step(unions: [Union], record: Id) -> Bool {
+  if takes_in(unions, record) {
+    unions.any(union => union.parts.has(record) and follow(unions, record) == union.whole)
+  } else {
+    follow(unions, record) == record
+  }
+}
+
+pub proof fn follow_one_step(unions: [Union], record: Id) {
+  require unions.all(union => not takes_in(unions, union.whole))
+  claim is_one_step(unions, record)
+
+  if unions.first() is some(union) {
+    follow_stays(unions[1..], union.whole)
+    follow_one_step(unions[1..], record)
+  }
 }

@@ -1,18 +1,48 @@
 // Makes two people one, along with the families that turn out to be the same.
-import graph
-import ./ancestry { Tie }
+import ./ancestry { Tie, has_couples_only, is_partner_in, loops_carry_over, nobody_is_own_ancestor }
 import ./foundations { Survey }
-import ./history { Merge, Union, makes, stands, unions_of }
+import ./history { Merge, Union, follow, makes, standing, stands, unions_of }
+import ./history_lemmas {
+  follow_joined, follow_one_step, holder_is_current, in_order_joined, is_one_step,
+  new_id_is_unmentioned, standing_after_merge,
+}
 import ./ids { Id, Issued, PersonId }
 import ./refusals { Refusal }
-import ./soundness { is_sound, joins_people_and_families, takes_in }
+import ./soundness {
+  are_founded, has_sound_items, is_in_order, is_sound, is_sound_history, is_well_made,
+  joins_people_and_families, may_precede, takes_in,
+}
 import ./tree { Tree, max_partners }
+
+part proofs/merging
 
 data Members { partners: Set<Id> = Set(), children: Set<Id> = Set() }
 
+spec fn has_partner(members: Map<Id, Members>, family: Id, person: Id) -> Bool {
+  members.get(family) is some(those) and those.partners.has(person)
+}
+
+spec fn lists_partners(members: Map<Id, Members>, ties: [Tie]) -> Bool {
+  every family: Id {
+    every person: Id {
+      has_partner(members, family, person) == is_partner_in(ties, person, family)
+    }
+  }
+}
+
+spec fn have_same_partners(members: Map<Id, Members>, a: Id, b: Id) -> Bool {
+  every person: Id {
+    has_partner(members, a, person) == has_partner(members, b, person)
+  }
+}
+
 fn members_by_family(ties: [Tie]) -> Map<Id, Members> {
+  claim lists_partners(result, ties)
+
   var families = Map<Id, Members>()
-  for tie in ties {
+  for at, tie in ties {
+    invariant lists_partners(families, ties[..at])
+
     edit members = families.get_or_insert(tie.family, Members {})
     match tie.role {
       :partner => members.partners.add(tie.person)
@@ -31,42 +61,108 @@ fn are_alike(a: Members, b: Members) -> Bool {
 // Groups the families that a merge makes alike. Two that were alike already, as when a couple
 // married twice, aren't joined for that reason.
 fn collapsing(families: [Id], before: Map<Id, Members>, after: Map<Id, Members>) -> List<List<Id>> {
+  proved require families.all_distinct(family => family)
+  claim are_groups_of(result, families)
   claim every group in result {
-    every family in group { families.has(family) }
+    every a in group {
+      every b in group { have_same_partners(after, a, b) }
+    }
   }
 
-  var groups = graph.UnionFind.new()
+  // Each family is labeled with one of its group.
+  var labels = copy families
   for at, a in families {
+    invariant labels.size == families.size
+    invariant every i, label in labels { have_same_partners(after, label, families[i]) }
+
     for earlier, b in families[..at] {
-      if are_alike(after[a], after[b]) and not are_alike(before[a], before[b]) {
-        _ = groups.union(at, earlier)
+      invariant labels.size == families.size
+      invariant every i, label in labels { have_same_partners(after, label, families[i]) }
+
+      (from, to) = (labels[at], labels[earlier])
+      if from != to and are_alike(after[a], after[b]) and not are_alike(before[a], before[b]) {
+        prove have_same_partners(after, a, b)
+        labels = labels.map(label => if label == from { to } else { label })
       }
     }
   }
 
-  var by_group = Map<Int, List<Id>>()
-  for at, family in families {
-    invariant every _, group in by_group {
-      every each in group { families.has(each) }
-    }
+  grouped(families, labels)
+}
 
-    by_group.get_or_insert(groups.find(at), []).push(family)
+// The groups of two or more families that have the same label.
+fn grouped(families: [Id], labels: [Id]) -> List<List<Id>> {
+  proved require families.all_distinct(family => family) and labels.size == families.size
+  claim are_groups_of(result, families)
+  claim every group in result {
+    any label: Id {
+      every family in group {
+        any i, each in families { each == family and labels[i] == label }
+      }
+    }
   }
 
-  by_group.values().filter(group => group.size > 1)
+  var by_label = Map<Id, List<Id>>()
+  for at, family in families {
+    invariant every label, group in by_label {
+      group.all_distinct(each => each) and every member in group {
+        any i in 0..at { families[i] == member and labels[i] == label }
+      }
+    }
+
+    by_label.get_or_insert(labels[at], []).push(family)
+  }
+
+  var groups = List<List<Id>>()
+  for label, group in by_label {
+    invariant are_groups_of(groups, families)
+    invariant every done in groups {
+      any key, value in by_label { value == done and not _rest.has(key) }
+    }
+
+    if group.size > 1 { groups.push(group) }
+  }
+
+  groups
+}
+
+// Each group has two or more of the families, and no family comes twice.
+spec fn are_groups_of(groups: [List<Id>], families: [Id]) -> Bool {
+  every at, group in groups {
+    group.size >= 2 and group.all_distinct(family => family) and every family in group {
+      families.has(family) and every earlier in 0..at { not groups[earlier].has(family) }
+    }
+  }
+}
+
+spec fn with_one_person(ties: [Tie], first: PersonId, second: Id) -> List<Tie> {
+  ties.map(tie => if tie.person == second { Tie { ..tie, person: first } } else { tie })
+}
+
+spec fn share_partners(ties: [Tie], group: [Id]) -> Bool {
+  every tie in ties {
+    if tie.role == :partner and group.has(tie.family) {
+      group.all(family => is_partner_in(ties, tie.person, family))
+    }
+  }
+}
+
+spec fn may_collapse(groups: [List<Id>], ties: [Tie], first: PersonId, second: Id) -> Bool {
+  joined = with_one_person(ties, first, second)
+  first != second
+    and nobody_is_own_ancestor(joined)
+    and are_groups_of(groups, ties.map(tie => Id { ..tie.family }))
+    and groups.all(group => share_partners(joined, group))
 }
 
 // Returns the groups of families that collapse if two people are one, or says why they can't be.
 fn consequences(ties: [Tie], first: PersonId, second: PersonId) -> List<List<Id>> {
-  claim if succeeds {
-    every group in result {
-      every family in group { ties.any(tie => tie.family == family) }
-    }
-  }
+  claim if succeeds { may_collapse(result, ties, first, second) }
 
   if first == second { fail Refusal.same_person(first) }
 
   joined = ties.map(tie => if tie.person == second { Tie { ..tie, person: first } } else { tie })
+  prove joined == with_one_person(ties, first, second)
   if ancestry.find_loop(joined) is some(ring) { fail Refusal.own_ancestor(ring) }
 
   before = members_by_family(ties)
@@ -77,10 +173,22 @@ fn consequences(ties: [Tie], first: PersonId, second: PersonId) -> List<List<Id>
     if partners.has(first) and partners.has(second) { fail Refusal.own_partner(family) }
   }
 
-  collapsing(families, before, after)
+  groups = collapsing(families, before, after)
+  prove every group in groups { share_partners(joined, group) } by {
+    prove every a in group {
+      every b in group { have_same_partners(after, a, b) }
+    }
+
+    prove every tie in joined {
+      if tie.role == :partner { has_partner(after, tie.family, tie.person) }
+    }
+  }
+
+  groups
 }
 
 pub fn merge(edit tree: Tree, first: PersonId, second: PersonId) -> Merge {
+  claim if is_sound(old tree) { is_sound(tree) }
   claim tree.facts == old tree.facts and tree.relationships == old tree.relationships
   claim if fails { tree == old tree }
   claim tree.history.separated == old tree.history.separated
@@ -136,5 +244,11 @@ pub fn merge(edit tree: Tree, first: PersonId, second: PersonId) -> Merge {
   tree.history.merges.push(made)
   made.built_on = Survey(tree).built_on(made)
   tree.history.merges[tree.history.merges.size - 1] = made
+  prove made.families.map(union => union.parts) == groups
+  prove adds_merge(old tree, tree, made)
+  prove if is_sound(old tree) { is_sound(tree) } by {
+    merge_keeps_soundness(old tree, tree, made, made.people.parts[0], made.people.parts[1])
+  }
+
   made
 }

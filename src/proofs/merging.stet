@@ -1,0 +1,233 @@
+// Why a merge keeps a tree sound.
+part of merging
+
+// A record that exists, and has neither been merged nor separated.
+spec fn is_free(tree: Tree, record: Id) -> Bool {
+  tree.issued.has(record)
+    and not takes_in(standing(tree.history.merges), record)
+    and not makes(tree.history.separated, record)
+}
+
+// All that has changed is that a merge has been added, whose wholes have new ids.
+spec fn adds_merge(before: Tree, after: Tree, made: Merge) -> Bool {
+  after.facts == before.facts
+    and after.relationships == before.relationships
+    and after.history.separated == before.history.separated
+    and after.history.merges == before.history.merges + [made]
+    and joins_people_and_families(made)
+    and (every id: Id {
+      if before.issued.has(id) { after.issued.has(id) }
+    })
+    and made.families.all_distinct(union => union.whole)
+    and unions_of(made)
+      .all(union => after.issued.has(union.whole) and not before.issued.has(union.whole))
+}
+
+// A merge's unions make new records out of free ones, and take in none twice.
+spec fn joins_free_records(before: Tree, made: Merge) -> Bool {
+  is_in_order(unions_of(made))
+    and unions_of(made)
+      .all(union => is_well_made(union) and union.parts.all(part => is_free(before, part)))
+}
+
+proof fn merge_keeps_soundness(
+  before: Tree,
+  after: Tree,
+  made: Merge,
+  first: PersonId,
+  second: PersonId,
+) {
+  require adds_merge(before, after, made) and made.people.parts == [first, second]
+  require may_collapse(
+    made.families.map(union => union.parts),
+    before.current_ties(),
+    first,
+    second,
+  )
+  require is_sound(before) and is_free(before, first) and is_free(before, second)
+  require made.built_on is some(built_on) and every earlier in built_on {
+    earlier.number < made.people.whole.number and stands(before.history.merges, earlier)
+  }
+
+  claim is_sound(after)
+
+  ends_are_free(before)
+  parts_are_free(before, after, made, first, second)
+  merge_keeps_history_sound(before, after, made)
+  ties_follow_merge(before, after, made)
+  prove is_sound_history(after.history, after.issued)
+  prove are_founded(after.history.merges)
+  prove has_sound_items(after)
+  prove every record: Id { is_one_step(unions_of(made), record) } by {
+    follow_one_step(unions_of(made), record)
+  }
+
+  prove before.current_ties()
+    .all(tie => tie.person != made.people.whole and not makes(made.families, tie.family))
+  collapse_is_safe(before.current_ties(), after.current_ties(), made, first, second)
+}
+
+proof fn ends_are_free(tree: Tree) {
+  require is_sound_history(tree.history, tree.issued) and has_sound_items(tree)
+  claim every tie in tree.current_ties() { is_free(tree, tie.person) and is_free(tree, tie.family) }
+
+  prove every each in tree.relationships {
+    if tree.history.current(each.origin) is some(tie) {
+      is_free(tree, tie.person) and is_free(tree, tie.family)
+    }
+  } by {
+    holder_is_current(tree.history, tree.issued, each.origin.person)
+    holder_is_current(tree.history, tree.issued, each.origin.family)
+  }
+}
+
+proof fn parts_are_free(before: Tree, after: Tree, made: Merge, first: PersonId, second: PersonId) {
+  require adds_merge(before, after, made) and made.people.parts == [first, second]
+  require first != second and is_free(before, first) and is_free(before, second)
+  require are_groups_of(
+    made.families.map(union => union.parts),
+    before.current_ties().map(tie => Id { ..tie.family }),
+  )
+  require every tie in before.current_ties() { is_free(before, tie.family) }
+  claim joins_free_records(before, made)
+
+  prove every at, union in made.families {
+    made.families.map(each => each.parts)[at] == union.parts and unions_of(made)[at + 1] == union
+  }
+
+  prove every union in made.families {
+    union.parts.all(part => part.kind == :family and is_free(before, part))
+  }
+
+  prove every union in made.families { is_well_made(union) and may_precede(made.people, union) }
+  prove is_in_order(made.families)
+  prove is_in_order([made.people])
+
+  in_order_joined([made.people], made.families)
+}
+
+proof fn merge_keeps_history_sound(before: Tree, after: Tree, made: Merge) {
+  require adds_merge(before, after, made) and joins_free_records(before, made)
+  require is_sound_history(before.history, before.issued)
+  claim is_sound_history(after.history, after.issued)
+
+  standing_after_merge(before.history.merges, made)
+  prove every union in unions_of(made) {
+    not takes_in(standing(before.history.merges), union.whole)
+      and not makes(standing(before.history.merges), union.whole)
+      and not makes(before.history.separated, union.whole)
+  } by {
+    new_id_is_unmentioned(before.history, before.issued, union.whole)
+  }
+
+  in_order_joined(standing(before.history.merges), unions_of(made))
+}
+
+spec fn is_moved(unions: [Union], was: Tie, now: Tie) -> Bool {
+  now.role == was.role
+    and now.person == follow(unions, was.person)
+    and now.family == follow(unions, was.family)
+}
+
+proof fn ties_follow_merge(before: Tree, after: Tree, made: Merge) {
+  require adds_merge(before, after, made)
+  require is_sound_history(before.history, before.issued) and has_sound_items(before)
+  claim every now in after.current_ties() {
+    any was in before.current_ties() { is_moved(unions_of(made), was, now) }
+  }
+
+  standing_after_merge(before.history.merges, made)
+  prove every each in before.relationships {
+    if after.history.current(each.origin) is some(now) {
+      before.history.current(each.origin) is some(was) and is_moved(unions_of(made), was, now)
+    }
+  } by {
+    follow_joined(standing(before.history.merges), unions_of(made), each.origin.person)
+    follow_joined(standing(before.history.merges), unions_of(made), each.origin.family)
+    holder_is_current(before.history, before.issued, each.origin.person)
+    holder_is_current(before.history, before.issued, each.origin.family)
+  }
+}
+
+// Families with the same partners give their children no new parents by collapsing. So the ties
+// are as safe as those that were checked, in which only the two people were joined.
+proof fn collapse_is_safe(
+  ties: [Tie],
+  merged: [Tie],
+  made: Merge,
+  first: PersonId,
+  second: PersonId,
+) {
+  require made.people.parts == [first, second] and joins_people_and_families(made)
+  require may_collapse(made.families.map(union => union.parts), ties, first, second)
+  require made.families.all_distinct(union => union.whole)
+    and made.families.all(union => is_well_made(union))
+  require ties.all(tie => tie.person != made.people.whole and not makes(made.families, tie.family))
+  require every record: Id { is_one_step(unions_of(made), record) }
+  require every now in merged {
+    any was in ties { is_moved(unions_of(made), was, now) }
+  }
+
+  require has_couples_only(ties)
+  claim has_couples_only(merged) and nobody_is_own_ancestor(merged)
+
+  unions = unions_of(made)
+  joined = with_one_person(ties, first, second)
+  prove has_couples_only(joined)
+  prove every union in made.families { share_partners(joined, union.parts) }
+  prove every was in ties {
+    follow(unions, was.person)
+      == if was.person == first or was.person == second { made.people.whole } else { was.person }
+  }
+
+  prove every a in ties {
+    every b in ties {
+      if a.family != b.family and follow(unions, a.family) == follow(unions, b.family) {
+        made.families.any(union => union.parts.has(a.family) and union.parts.has(b.family))
+      }
+    }
+  }
+
+  prove every now in merged { now.person != first or first == made.people.whole }
+
+  same_partners_collapse_safely(
+    joined,
+    merged,
+    person => if person == made.people.whole { first } else { person },
+    family => follow(unions, family),
+  )
+}
+
+proof fn same_partners_collapse_safely(
+  joined: [Tie],
+  merged: [Tie],
+  person_was: fn(Id) -> Id,
+  family_now: fn(Id) -> Id,
+) {
+  require every now in merged {
+    any was in joined {
+      was.role == now.role
+        and was.person == person_was(now.person)
+        and now.family == family_now(was.family)
+    }
+  }
+
+  require every a in merged {
+    every b in merged {
+      if person_was(a.person) == person_was(b.person) { a.person == b.person }
+    }
+  }
+
+  require every a in joined {
+    every b in joined {
+      if a.role == :partner and family_now(a.family) == family_now(b.family) {
+        is_partner_in(joined, a.person, b.family)
+      }
+    }
+  }
+
+  require has_couples_only(joined) and nobody_is_own_ancestor(joined)
+  claim has_couples_only(merged) and nobody_is_own_ancestor(merged)
+
+  loops_carry_over(merged, joined, person_was)
+}
