@@ -1,4 +1,5 @@
 // Facts about histories, which the proofs of the commands use.
+import ./ancestry { Tie }
 import ./history { History, Merge, Union, follow, makes, standing, unions_of }
 import ./ids { Id, Issued }
 import ./soundness { is_in_order, is_sound_history, is_well_made, may_precede, takes_in }
@@ -81,5 +82,53 @@ pub proof fn follow_one_step(unions: [Union], record: Id) {
   if unions.first() is some(union) {
     follow_stays(unions[1..], union.whole)
     follow_one_step(unions[1..], record)
+  }
+}
+
+// `now` is `was`, with both of its ends followed through these unions.
+pub spec fn is_moved(unions: [Union], was: Tie, now: Tie) -> Bool {
+  now.role == was.role
+    and now.person == follow(unions, was.person)
+    and now.family == follow(unions, was.family)
+}
+
+pub proof fn standing_around(merges: [Merge], at: Int) {
+  require 0 <= at < merges.size
+  claim standing(merges)
+    == standing(merges[..at]) + unions_of(merges[at]) + standing(merges[at + 1..])
+  claim standing(merges.without(at)) == standing(merges[..at]) + standing(merges[at + 1..])
+
+  prove merges == merges[..at] + [merges[at]] + merges[at + 1..]
+  prove merges.without(at) == merges[..at] + merges[at + 1..]
+
+  flat_map_join(merges[..at] + [merges[at]], merges[at + 1..], merge => unions_of(merge))
+  flat_map_join(merges[..at], merges[at + 1..], merge => unions_of(merge))
+  standing_after_merge(merges[..at], merges[at])
+}
+
+proof fn part_follows_whole(unions: [Union], at: Int, part: Id) {
+  require is_in_order(unions) and unions.all(union => is_well_made(union))
+  require 0 <= at < unions.size and unions[at].parts.has(part)
+  claim follow(unions, part) == follow(unions, unions[at].whole)
+
+  if at > 0 { part_follows_whole(unions[1..], at - 1, part) }
+}
+
+// Following some of a history's unions first doesn't change where a record ends up.
+pub proof fn follow_some_first(unions: [Union], chosen: [Union], record: Id) {
+  require is_in_order(unions) and unions.all(union => is_well_made(union))
+  require chosen.all(union => unions.has(union))
+  claim follow(unions, follow(chosen, record)) == follow(unions, record)
+
+  if chosen.first() is some(union) {
+    if union.parts.has(record) and unions.find(union) is some(at) {
+      part_follows_whole(unions, at, record)
+    }
+
+    follow_some_first(
+      unions,
+      chosen[1..],
+      if union.parts.has(record) { union.whole } else { record },
+    )
   }
 }

@@ -3,7 +3,7 @@ import ./ancestry { Tie, has_couples_only, is_partner_in, loops_carry_over, nobo
 import ./foundations { Survey }
 import ./history { Merge, Union, follow, makes, standing, stands, unions_of }
 import ./history_lemmas {
-  follow_joined, follow_one_step, holder_is_current, in_order_joined, is_one_step,
+  follow_joined, follow_one_step, holder_is_current, in_order_joined, is_moved, is_one_step,
   new_id_is_unmentioned, standing_after_merge,
 }
 import ./ids { Id, Issued, PersonId }

@@ -253,6 +253,8 @@ fn obstacle(take tree: Tree, person: Id) -> Id? {
     return later
   }
 
+  // No proof says that a separation leaves no third partner, and no family both merged and gone.
+  expect audit.check_tree(tree) succeeds
   none
 }
 

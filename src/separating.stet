@@ -1,9 +1,18 @@
 // Takes a merge apart again.
+import ./ancestry { Tie, is_child_of, loops_carry_over, nobody_is_own_ancestor }
 import ./foundations
-import ./history { Merge, stands }
-import ./ids { Id, PersonId }
+import ./history { History, Merge, Union, follow, makes, standing, stands, unions_of }
+import ./history_lemmas {
+  follow_goes_to_the_end, follow_some_first, in_order_joined, is_moved, standing_around,
+}
+import ./ids { Id, Issued, PersonId }
 import ./refusals { Refusal }
+import ./soundness {
+  are_founded, has_sound_items, is_in_order, is_sound, is_sound_history, takes_in,
+}
 import ./tree { Tree }
+
+part proofs/separating
 
 // Separates a merged person, and the families that collapsed with them, and returns that merge.
 // Whatever was recorded for those records themselves is left for a volunteer to assign.
@@ -44,6 +53,20 @@ pub fn separate(edit tree: Tree, person: PersonId) -> Merge {
       and stands(old tree.history.merges, person)
       and (old tree.history.merges).all(merge => not merge.is_built_on(person)))
 
+  // A sound tree stays sound, but for two things that rest on `built_on` being right: that no
+  // family gets a third partner, and that no other merge has taken in one of this one's families.
+  claim if succeeds and is_sound(old tree) {
+    has_sound_items(tree)
+      and are_founded(tree.history.merges)
+      and nobody_is_own_ancestor(tree.current_ties())
+  }
+
+  claim if succeeds
+      and is_sound(old tree)
+      and result.families.all(union => not takes_in(standing(tree.history.merges), union.whole)) {
+    is_sound_history(tree.history, tree.issued)
+  }
+
   holder = tree.find(person)
   if holder != person { fail Refusal.part_of(person, holder) }
   at = tree.history.merges.find_last_where(merge => merge.people.whole == person)
@@ -55,5 +78,18 @@ pub fn separate(edit tree: Tree, person: PersonId) -> Merge {
 
   undone = tree.history.merges.remove(at)
   tree.history.separated.append(undone.unions())
+  prove if is_sound(old tree) { nobody_is_own_ancestor(tree.current_ties()) } by {
+    separation_makes_no_loop(old tree, tree, at)
+  }
+
+  prove if is_sound(old tree)
+      and undone.families.all(union => not takes_in(standing(tree.history.merges), union.whole)) {
+    is_sound_history(tree.history, tree.issued)
+  } by {
+    standing_around(old tree.history.merges, at)
+    own_holder_is_not_merged(old tree.history, tree.issued, person)
+    separation_keeps_history_sound(old tree, tree, at)
+  }
+
   undone
 }

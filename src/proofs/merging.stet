@@ -123,12 +123,6 @@ proof fn merge_keeps_history_sound(before: Tree, after: Tree, made: Merge) {
   in_order_joined(standing(before.history.merges), unions_of(made))
 }
 
-spec fn is_moved(unions: [Union], was: Tie, now: Tie) -> Bool {
-  now.role == was.role
-    and now.person == follow(unions, was.person)
-    and now.family == follow(unions, was.family)
-}
-
 proof fn ties_follow_merge(before: Tree, after: Tree, made: Merge) {
   require adds_merge(before, after, made)
   require is_sound_history(before.history, before.issued) and has_sound_items(before)
