@@ -208,6 +208,13 @@ test "whatever fails, all of a separation is made or none" with scenarios {
   })
 }
 
+test "whatever fails, all of an edit is made or none" with scenarios {
+  with_tree(() => {
+    run_all(["merge P1 P2", "remove R3", "relate F3 -c P4", "separate P5"])
+    check_all_or_nothing(each("t assign R6 F1", "t remove N1 R1"), reads: reads)
+  })
+}
+
 test "whatever fails, a new tree is whole or can be made again" with scenarios {
   scenarios.run(main, autostart: false, () => check_all_or_nothing("t init"))
 }
