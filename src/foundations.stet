@@ -1,8 +1,9 @@
 // Which earlier merges a merge was built on. That's judged once and kept in the history, since
 // later edits can remove the evidence or add to it.
 import ./ancestry { Role, Tie }
-import ./history { Merge, Whereabouts, stands }
+import ./history { Merge, Whereabouts, standing, stands, unions_of }
 import ./ids { Id }
+import ./soundness { is_sound }
 import ./tree { Tree, max_partners }
 
 // An index of a tree's merged records.
@@ -164,11 +165,35 @@ fn Removals.most_from(self, family: Id) -> Int { @before_collapse.get(family) el
 
 // An older version didn't record what a merge was built on. This does, before any edit can hide it.
 pub fn record_missing(edit tree: Tree) {
+  claim if is_sound(old tree) { is_sound(tree) }
+  claim tree.facts == old tree.facts and tree.relationships == old tree.relationships
+  claim fills_in(old tree.history.merges, tree.history.merges)
+
   if tree.history.merges.all(merge => merge.built_on is not none) { return }
 
   survey = Survey(tree)
   for edit merge in tree.history.merges {
     if merge.built_on is none { merge.built_on = survey.built_on(merge) }
+  }
+
+  proof flat_map_same(
+    old tree.history.merges,
+    merge => unions_of(merge),
+    tree.history.merges,
+    merge => unions_of(merge),
+  )
+  prove standing(tree.history.merges) == standing(old tree.history.merges)
+  prove tree.current_ties() == (old tree).current_ties()
+  prove every person: Id {
+    stands(tree.history.merges, person) == stands(old tree.history.merges, person)
+  }
+}
+
+// Each merge is as it was, except that one with no record of what it was built on now has one.
+spec fn fills_in(before: [Merge], after: [Merge]) -> Bool {
+  after.size == before.size and every at, was in before {
+    after[at].built_on is not none
+      and after[at] == Merge { ..was, built_on: was.built_on else after[at].built_on }
   }
 }
 

@@ -58,6 +58,21 @@ pub fn commit(folder: Folder, changes: [Change]) {
 }
 
 fn prepare(folder: Folder, changes: [Change]) -> Plan {
+  // The plan has a step for each change, and is saved last, once every new file is on the disk.
+  claim if succeeds {
+    result.steps.size == changes.size and every at, change in changes {
+      result.steps[at].path == change.path and result.steps[at].is_removal == (change.after is none)
+    }
+  }
+
+  claim if succeeds { Folder.save(_, plan_path, _) returned _ }
+  claim before Folder.stage(_, _, _, _, _) { not Folder.save called }
+  claim before Folder.save(_, _, _, _) {
+    last Folder.sync_all(_, synced) returned _
+      and synced.has(journal_path)
+      and every at, change in changes { change.after is none or synced.has(staged_path(at)) }
+  }
+
   plan = Plan {
     steps: changes.map(change => Step {
       path: change.path,
@@ -70,6 +85,11 @@ fn prepare(folder: Folder, changes: [Change]) -> Plan {
   for parent in folders_of(plan.steps) { folder.make_folders(parent) }
   var written: List<Text> = [journal_path]
   for at, change in changes {
+    invariant written.has(journal_path)
+    invariant every done in 0..at {
+      changes[done].after is none or written.has(staged_path(done))
+    }
+
     contents = change.after else continue
     folder.stage(change.path, contents, at: staged_path(at), durable: false)
     written.push(staged_path(at))
@@ -116,6 +136,17 @@ fn check_unedited(folder: Folder, plan: Plan) {
 
 // This may be run again at any point. A staged file that's gone has been renamed already.
 fn carry_out(folder: Folder, plan: Plan) {
+  // The journal is only dropped once every rename and removal has succeeded, and is on the disk.
+  claim before Folder.remove_tree(_, _, _) {
+    Folder.sync_all returned _
+      and Folder.sync returned _
+      and Folder.rename never failed
+      and Folder.remove never failed
+  }
+
+  claim before Folder.rename(_, _, _, _) { not Folder.sync_all called }
+  claim before Folder.remove(_, _, _) { not Folder.sync_all called }
+
   for at, step in plan.steps {
     if step.is_removal {
       folder.remove(step.path, durable: false)

@@ -11,6 +11,7 @@ import ./merging
 import ./refusals { Refusal }
 import ./report
 import ./separating
+import ./soundness { is_sound }
 import ./store
 import ./tree { Tree, Words }
 
@@ -67,6 +68,9 @@ const exit_output_lost: u8 = 4
 
 // Returns the new relationships' ids, one on each line.
 fn add_members(edit tree: Tree, family: FamilyId, members: Members) -> Text {
+  claim tree.history == old tree.history
+  claim if is_sound(old tree) { is_sound(tree) }
+
   _ = tree.find(family)
   ties = members.partners.map(person => Tie { person, role: :partner, family })
     + members.children.map(person => Tie { person, role: :child, family })
@@ -95,6 +99,9 @@ fn run(folder: Path, command: Command) -> Text {
     command is :merge(_, _, _) | :separate(_, _)
       or (last store.tree_in returned loaded and saved.history == loaded.history)
   }
+
+  // The audit before a save has nothing to find, except perhaps after a separation.
+  claim before store.audit_edited(edited) { command is :separate(_, _) or is_sound(edited) }
 
   match command {
     :init => {

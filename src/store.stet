@@ -6,6 +6,7 @@ import ./foundations
 import ./ids { Id, Kind }
 import ./journal { Change }
 import ./layout { Index, Layout, Sheet, lay_out, record_kinds }
+import ./soundness { is_sound }
 import ./tree { Tree }
 
 const index_path = "tree.json"
@@ -66,12 +67,15 @@ pub fn change<E>(path: Path, edit_tree: fn(edit Tree) -> Text fails E) -> Text {
   loaded = load(folder)
   var tree = tree_in(loaded.layout)
   output = edit_tree(edit tree)
+  audit_edited(tree)
+  save(folder, loaded, tree)
+  output
+}
+
+fn audit_edited(tree: Tree) {
   audit.check_tree(tree) catch _ {
     panic("an edit would have damaged the tree, and wasn't saved")
   }
-
-  save(folder, loaded, tree)
-  output
 }
 
 fn check_is_tree(folder: Folder) {
@@ -117,6 +121,8 @@ fn load(folder: Folder) -> Loaded {
 }
 
 fn tree_in(found: Layout) -> Tree {
+  claim if succeeds { is_sound(result) }
+
   var tree = audit.sound_tree(found)
   foundations.record_missing(edit tree)
   tree
@@ -128,6 +134,19 @@ fn save(folder: Folder, loaded: Loaded, tree: Tree) {
 
 // Comparing all the sheets finds every affected file, so no command has to know which it touches.
 fn changes_between(was: Loaded, now: Layout) -> List<Change> {
+  claim every record, sheet in now.sheets {
+    was.layout.sheets.get(record) == sheet
+      or result.any(change => change.path == sheet_path(record) and change.after == encode(sheet))
+  }
+
+  claim every record, _ in was.sheet_texts {
+    now.sheets.has(record)
+      or result.any(change => change.path == sheet_path(record) and change.after is none)
+  }
+
+  claim now.index == was.layout.index
+    or result.any(change => change.path == index_path and change.after == encode(now.index))
+
   var changes = List<Change>()
   for record, sheet in now.sheets {
     if was.layout.sheets.get(record) == sheet { continue }
