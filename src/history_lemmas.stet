@@ -35,6 +35,7 @@ pub proof fn follow_goes_to_the_end(unions: [Union], record: Id) {
   require is_in_order(unions) and unions.all(union => is_well_made(union))
   claim follow(unions, record).kind == record.kind
   claim not takes_in(unions, follow(unions, record))
+  claim follow(unions, record).number >= record.number
 
   if unions.first() is some(union) {
     follow_goes_to_the_end(unions[1..], if union.parts.has(record) { union.whole } else { record })
@@ -130,5 +131,17 @@ pub proof fn follow_some_first(unions: [Union], chosen: [Union], record: Id) {
       chosen[1..],
       if union.parts.has(record) { union.whole } else { record },
     )
+  }
+}
+
+pub proof fn standing_members(merges: [Merge]) {
+  claim every merge in merges { standing(merges).has(merge.people) }
+  claim every union in standing(merges) {
+    any merge in merges { merge.people == union or merge.families.has(union) }
+  }
+
+  if merges.last() is some(latest) {
+    standing_members(merges[..merges.size - 1])
+    standing_after_merge(merges[..merges.size - 1], latest)
   }
 }

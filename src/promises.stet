@@ -2,9 +2,12 @@
 // says whether its rule held, and the prover shows that it always does.
 import ./ancestry { Tie }
 import ./assigning { Unassigned }
-import ./history { Merge, standing, unions_of }
-import ./history_lemmas { follow_stays, new_id_is_unmentioned, standing_after_merge }
-import ./ids { Id, PersonId, RecordId }
+import ./history { History, Merge, standing, stands, unions_of }
+import ./history_lemmas {
+  follow_goes_to_the_end, follow_stays, new_id_is_unmentioned, standing_after_merge,
+  standing_members,
+}
+import ./ids { Id, Issued, PersonId, RecordId }
 import ./layout { facts_held, has_sheet, lay_out, links_held }
 import ./merging { merge }
 import ./separating { separate }
@@ -139,4 +142,30 @@ pub fn added_relationship_waits(take tree: Tree, asked: Tie, person: PersonId) -
     and layout.sheets.all(
       (_, sheet) => sheet.relationships.all(link => link.origin != added.origin)
     )
+}
+
+// A merge that stands is either separated, or the refusal names a later one that stands. So the
+// refusals can't lead round in a circle, or to a dead end.
+pub fn refusals_lead_onward(take tree: Tree, person: PersonId) -> Bool {
+  proved require is_sound(tree) and stands(tree.history.merges, person)
+  claim result
+
+  proof merged_person_has_holder(tree.history, tree.issued, person)
+  _ = separate(edit tree, person) catch refusal {
+    (:part_of(_, later) | :built_on(_, later)) = refusal else return false
+    return later.number > person.number
+      and tree.history.merges.any(made => made.people.whole == later)
+  }
+
+  true
+}
+
+proof fn merged_person_has_holder(history: History, issued: Issued, person: PersonId) {
+  require is_sound_history(history, issued) and stands(history.merges, person)
+  claim issued.has(person)
+  claim history.holder(person) is some(holder)
+    and (holder == person or (holder.number > person.number and stands(history.merges, holder)))
+
+  standing_members(history.merges)
+  follow_goes_to_the_end(standing(history.merges), person)
 }

@@ -53,6 +53,13 @@ pub fn separate(edit tree: Tree, person: PersonId) -> Merge {
       and stands(old tree.history.merges, person)
       and (old tree.history.merges).all(merge => not merge.is_built_on(person)))
 
+  claim if fails :part_of(_, whole) { tree.history.holder(person) == whole and whole != person }
+  claim if fails :unknown(_) | :separated(_, _) | :not_merged(_) {
+    not (tree.issued.has(person)
+      and tree.history.holder(person) is not none
+      and stands(tree.history.merges, person))
+  }
+
   // A sound tree stays sound, but for two things that rest on `built_on` being right: that no
   // family gets a third partner, and that no other merge has taken in one of this one's families.
   claim if succeeds and is_sound(old tree) {
