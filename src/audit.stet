@@ -131,7 +131,6 @@ fn merged_records(unions: [Union]) -> Set<Id> {
 
   var merged = Set<Id>()
   for at, union in unions {
-    invariant is_in_order(unions[..at])
     invariant every record: Id { merged.has(record) == takes_in(unions[..at], record) }
 
     if merged.has(union.whole) { fail Damage.impossible_merge(union.whole) }
@@ -179,7 +178,6 @@ fn check_distinct(used: [Id], issued: Issued) {
   var seen = Set<Id>()
   for at, id in used {
     invariant every each: Id { seen.has(each) == used[..at].has(each) }
-    invariant used[..at].all_distinct(each => each) and used[..at].all(each => issued.has(each))
 
     check_issued(id, issued)
     if not seen.add(id) { fail Damage.used_twice(id) }

@@ -14,20 +14,12 @@ pub proof fn follow_joined(first: [Union], then: [Union], record: Id) {
   claim follow(first + then, record) == follow(then, follow(first, record))
 
   if first.first() is some(union) {
-    prove (first + then)[1..] == first[1..] + then
     follow_joined(first[1..], then, if union.parts.has(record) { union.whole } else { record })
   }
 }
 
 pub proof fn standing_after_merge(merges: [Merge], made: Merge) {
   claim standing(merges + [made]) == standing(merges) + unions_of(made)
-}
-
-// A sound history doesn't mention an id that hasn't been given out.
-pub proof fn new_id_is_unmentioned(history: History, issued: Issued, id: Id) {
-  require is_sound_history(history, issued) and not issued.has(id)
-  claim not takes_in(standing(history.merges), id)
-  claim not makes(standing(history.merges), id) and not makes(history.separated, id)
 }
 
 // What a record has gone into isn't part of anything else.
@@ -62,9 +54,6 @@ pub proof fn in_order_joined(first: [Union], then: [Union]) {
     == (is_in_order(first)
       and is_in_order(then)
       and first.all(earlier => then.all(later => may_precede(earlier, later))))
-
-  prove every at, union in first { (first + then)[at] == union }
-  prove every at, union in then { (first + then)[first.size + at] == union }
 }
 
 // A record goes straight into the union that has it as a part, if any does, and no further.
@@ -80,10 +69,7 @@ pub proof fn follow_one_step(unions: [Union], record: Id) {
   require unions.all(union => not takes_in(unions, union.whole))
   claim is_one_step(unions, record)
 
-  if unions.first() is some(union) {
-    follow_stays(unions[1..], union.whole)
-    follow_one_step(unions[1..], record)
-  }
+  if unions.first() is some(union) { follow_one_step(unions[1..], record) }
 }
 
 // `now` is `was`, with both of its ends followed through these unions.
@@ -98,13 +84,6 @@ pub proof fn standing_around(merges: [Merge], at: Int) {
   claim standing(merges)
     == standing(merges[..at]) + unions_of(merges[at]) + standing(merges[at + 1..])
   claim standing(merges.without(at)) == standing(merges[..at]) + standing(merges[at + 1..])
-
-  prove merges == merges[..at] + [merges[at]] + merges[at + 1..]
-  prove merges.without(at) == merges[..at] + merges[at + 1..]
-
-  flat_map_join(merges[..at] + [merges[at]], merges[at + 1..], merge => unions_of(merge))
-  flat_map_join(merges[..at], merges[at + 1..], merge => unions_of(merge))
-  standing_after_merge(merges[..at], merges[at])
 }
 
 proof fn part_follows_whole(unions: [Union], at: Int, part: Id) {
@@ -140,8 +119,5 @@ pub proof fn standing_members(merges: [Merge]) {
     any merge in merges { merge.people == union or merge.families.has(union) }
   }
 
-  if merges.last() is some(latest) {
-    standing_members(merges[..merges.size - 1])
-    standing_after_merge(merges[..merges.size - 1], latest)
-  }
+  if merges.last() is some(latest) { standing_members(merges[..merges.size - 1]) }
 }

@@ -85,7 +85,6 @@ fn prepare(folder: Folder, changes: [Change]) -> Plan {
   for parent in folders_of(plan.steps) { folder.make_folders(parent) }
   var written: List<Text> = [journal_path]
   for at, change in changes {
-    invariant written.has(journal_path)
     invariant every done in 0..at {
       changes[done].after is none or written.has(staged_path(done))
     }

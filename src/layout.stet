@@ -111,13 +111,7 @@ fn blank_sheets(tree: Tree, whereabouts: Whereabouts) -> Map<Id, Sheet> {
 
   var sheets = Map<Id, Sheet>()
   for done, kind in record_kinds {
-    invariant every _, sheet in sheets { sheet == Sheet {} }
-    invariant every record: Id {
-      sheets.has(record) == (has_sheet(tree, record) and record_kinds[..done].has(record.kind))
-    }
-
     for before in 0..tree.issued.count(kind) {
-      invariant every _, sheet in sheets { sheet == Sheet {} }
       invariant every record: Id {
         sheets.has(record)
           == (has_sheet(tree, record)

@@ -4,37 +4,19 @@ import ./foundations { Survey }
 import ./history { Merge, Union, follow, makes, standing, stands, unions_of }
 import ./history_lemmas {
   follow_joined, follow_one_step, holder_is_current, in_order_joined, is_moved, is_one_step,
-  new_id_is_unmentioned, standing_after_merge,
+  standing_after_merge,
 }
 import ./ids { Id, Issued, PersonId }
 import ./refusals { Refusal }
 import ./soundness {
   are_founded, has_sound_items, is_in_order, is_sound, is_sound_history, is_well_made,
-  joins_people_and_families, may_precede, takes_in,
+  joins_people_and_families, takes_in,
 }
 import ./tree { Tree, max_partners }
 
 part proofs/merging
 
 data Members { partners: Set<Id> = Set(), children: Set<Id> = Set() }
-
-spec fn has_partner(members: Map<Id, Members>, family: Id, person: Id) -> Bool {
-  members.get(family) is some(those) and those.partners.has(person)
-}
-
-spec fn lists_partners(members: Map<Id, Members>, ties: [Tie]) -> Bool {
-  every family: Id {
-    every person: Id {
-      has_partner(members, family, person) == is_partner_in(ties, person, family)
-    }
-  }
-}
-
-spec fn have_same_partners(members: Map<Id, Members>, a: Id, b: Id) -> Bool {
-  every person: Id {
-    has_partner(members, a, person) == has_partner(members, b, person)
-  }
-}
 
 fn members_by_family(ties: [Tie]) -> Map<Id, Members> {
   claim lists_partners(result, ties)
@@ -126,35 +108,6 @@ fn grouped(families: [Id], labels: [Id]) -> List<List<Id>> {
   groups
 }
 
-// Each group has two or more of the families, and no family comes twice.
-spec fn are_groups_of(groups: [List<Id>], families: [Id]) -> Bool {
-  every at, group in groups {
-    group.size >= 2 and group.all_distinct(family => family) and every family in group {
-      families.has(family) and every earlier in 0..at { not groups[earlier].has(family) }
-    }
-  }
-}
-
-spec fn with_one_person(ties: [Tie], first: PersonId, second: Id) -> List<Tie> {
-  ties.map(tie => if tie.person == second { Tie { ..tie, person: first } } else { tie })
-}
-
-spec fn share_partners(ties: [Tie], group: [Id]) -> Bool {
-  every tie in ties {
-    if tie.role == :partner and group.has(tie.family) {
-      group.all(family => is_partner_in(ties, tie.person, family))
-    }
-  }
-}
-
-spec fn may_collapse(groups: [List<Id>], ties: [Tie], first: PersonId, second: Id) -> Bool {
-  joined = with_one_person(ties, first, second)
-  first != second
-    and nobody_is_own_ancestor(joined)
-    and are_groups_of(groups, ties.map(tie => Id { ..tie.family }))
-    and groups.all(group => share_partners(joined, group))
-}
-
 // Returns the groups of families that collapse if two people are one, or says why they can't be.
 fn consequences(ties: [Tie], first: PersonId, second: PersonId) -> List<List<Id>> {
   claim if succeeds { may_collapse(result, ties, first, second) }
@@ -175,10 +128,6 @@ fn consequences(ties: [Tie], first: PersonId, second: PersonId) -> List<List<Id>
 
   groups = collapsing(families, before, after)
   prove every group in groups { share_partners(joined, group) } by {
-    prove every a in group {
-      every b in group { have_same_partners(after, a, b) }
-    }
-
     prove every tie in joined {
       if tie.role == :partner { has_partner(after, tie.family, tie.person) }
     }
@@ -221,7 +170,6 @@ pub fn merge(edit tree: Tree, first: PersonId, second: PersonId) -> Merge {
   var families = List<Union>()
   for done, parts in groups {
     invariant families.size == done
-    invariant every at, union in families { union.parts == groups[at] }
     invariant tree.issued == Issued {
       ..old tree.issued,
       people: people.whole.number,
@@ -230,11 +178,6 @@ pub fn merge(edit tree: Tree, first: PersonId, second: PersonId) -> Merge {
 
     invariant every at, union in families {
       union.whole.kind == :family and union.whole.number == old tree.issued.families + at + 1
-    }
-
-    invariant every id: Id {
-      makes(families, id)
-        == (id.kind == :family and old tree.issued.families < id.number <= tree.issued.families)
     }
 
     families.push(Union { whole: tree.issued.next(:family), parts })

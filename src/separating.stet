@@ -1,15 +1,13 @@
 // Takes a merge apart again.
-import ./ancestry { Tie, is_child_of, loops_carry_over, nobody_is_own_ancestor }
+import ./ancestry { loops_carry_over, nobody_is_own_ancestor }
 import ./foundations
-import ./history { History, Merge, Union, follow, makes, standing, stands, unions_of }
+import ./history { Merge, follow, makes, standing, stands, unions_of }
 import ./history_lemmas {
   follow_goes_to_the_end, follow_some_first, in_order_joined, is_moved, standing_around,
 }
-import ./ids { Id, Issued, PersonId }
+import ./ids { Id, PersonId }
 import ./refusals { Refusal }
-import ./soundness {
-  are_founded, has_sound_items, is_in_order, is_sound, is_sound_history, takes_in,
-}
+import ./soundness { are_founded, has_sound_items, is_sound, is_sound_history, takes_in }
 import ./tree { Tree }
 
 part proofs/separating
@@ -93,8 +91,6 @@ pub fn separate(edit tree: Tree, person: PersonId) -> Merge {
       and undone.families.all(union => not takes_in(standing(tree.history.merges), union.whole)) {
     is_sound_history(tree.history, tree.issued)
   } by {
-    standing_around(old tree.history.merges, at)
-    own_holder_is_not_merged(old tree.history, tree.issued, person)
     separation_keeps_history_sound(old tree, tree, at)
   }
 

@@ -1,6 +1,54 @@
 // Why a merge keeps a tree sound.
 part of merging
 
+spec fn has_partner(members: Map<Id, Members>, family: Id, person: Id) -> Bool {
+  members.get(family) is some(those) and those.partners.has(person)
+}
+
+spec fn lists_partners(members: Map<Id, Members>, ties: [Tie]) -> Bool {
+  every family: Id {
+    every person: Id {
+      has_partner(members, family, person) == is_partner_in(ties, person, family)
+    }
+  }
+}
+
+spec fn have_same_partners(members: Map<Id, Members>, a: Id, b: Id) -> Bool {
+  every person: Id {
+    has_partner(members, a, person) == has_partner(members, b, person)
+  }
+}
+
+// Each group has two or more of the families, and no family comes twice.
+spec fn are_groups_of(groups: [List<Id>], families: [Id]) -> Bool {
+  every at, group in groups {
+    group.size >= 2 and group.all_distinct(family => family) and every family in group {
+      families.has(family) and every earlier in 0..at { not groups[earlier].has(family) }
+    }
+  }
+}
+
+spec fn with_one_person(ties: [Tie], first: PersonId, second: Id) -> List<Tie> {
+  ties.map(tie => if tie.person == second { Tie { ..tie, person: first } } else { tie })
+}
+
+spec fn share_partners(ties: [Tie], group: [Id]) -> Bool {
+  every tie in ties {
+    if tie.role == :partner and group.has(tie.family) {
+      group.all(family => is_partner_in(ties, tie.person, family))
+    }
+  }
+}
+
+// Joining the two people makes no loop, and then the families of each group have the same partners.
+spec fn may_collapse(groups: [List<Id>], ties: [Tie], first: PersonId, second: Id) -> Bool {
+  joined = with_one_person(ties, first, second)
+  first != second
+    and nobody_is_own_ancestor(joined)
+    and are_groups_of(groups, ties.map(tie => tie.family))
+    and groups.all(group => share_partners(joined, group))
+}
+
 // A record that exists, and has neither been merged nor separated.
 spec fn is_free(tree: Tree, record: Id) -> Bool {
   tree.issued.has(record)
@@ -55,15 +103,10 @@ proof fn merge_keeps_soundness(
   parts_are_free(before, after, made, first, second)
   merge_keeps_history_sound(before, after, made)
   ties_follow_merge(before, after, made)
-  prove is_sound_history(after.history, after.issued)
-  prove are_founded(after.history.merges)
-  prove has_sound_items(after)
   prove every record: Id { is_one_step(unions_of(made), record) } by {
     follow_one_step(unions_of(made), record)
   }
 
-  prove before.current_ties()
-    .all(tie => tie.person != made.people.whole and not makes(made.families, tie.family))
   collapse_is_safe(before.current_ties(), after.current_ties(), made, first, second)
 }
 
@@ -77,6 +120,8 @@ proof fn ends_are_free(tree: Tree) {
     }
   } by {
     holder_is_current(tree.history, tree.issued, each.origin.person)
+
+    // The same goes for the other end.
     holder_is_current(tree.history, tree.issued, each.origin.family)
   }
 }
@@ -86,24 +131,14 @@ proof fn parts_are_free(before: Tree, after: Tree, made: Merge, first: PersonId,
   require first != second and is_free(before, first) and is_free(before, second)
   require are_groups_of(
     made.families.map(union => union.parts),
-    before.current_ties().map(tie => Id { ..tie.family }),
+    before.current_ties().map(tie => tie.family),
   )
   require every tie in before.current_ties() { is_free(before, tie.family) }
   claim joins_free_records(before, made)
 
-  prove every at, union in made.families {
-    made.families.map(each => each.parts)[at] == union.parts and unions_of(made)[at + 1] == union
-  }
-
   prove every union in made.families {
     union.parts.all(part => part.kind == :family and is_free(before, part))
   }
-
-  prove every union in made.families { is_well_made(union) and may_precede(made.people, union) }
-  prove is_in_order(made.families)
-  prove is_in_order([made.people])
-
-  in_order_joined([made.people], made.families)
 }
 
 proof fn merge_keeps_history_sound(before: Tree, after: Tree, made: Merge) {
@@ -116,8 +151,6 @@ proof fn merge_keeps_history_sound(before: Tree, after: Tree, made: Merge) {
     not takes_in(standing(before.history.merges), union.whole)
       and not makes(standing(before.history.merges), union.whole)
       and not makes(before.history.separated, union.whole)
-  } by {
-    new_id_is_unmentioned(before.history, before.issued, union.whole)
   }
 
   in_order_joined(standing(before.history.merges), unions_of(made))
@@ -139,6 +172,8 @@ proof fn ties_follow_merge(before: Tree, after: Tree, made: Merge) {
     follow_joined(standing(before.history.merges), unions_of(made), each.origin.person)
     follow_joined(standing(before.history.merges), unions_of(made), each.origin.family)
     holder_is_current(before.history, before.issued, each.origin.person)
+
+    // The same goes for the other end.
     holder_is_current(before.history, before.issued, each.origin.family)
   }
 }
@@ -169,10 +204,6 @@ proof fn collapse_is_safe(
   joined = with_one_person(ties, first, second)
   prove has_couples_only(joined)
   prove every union in made.families { share_partners(joined, union.parts) }
-  prove every was in ties {
-    follow(unions, was.person)
-      == if was.person == first or was.person == second { made.people.whole } else { was.person }
-  }
 
   prove every a in ties {
     every b in ties {
@@ -181,8 +212,6 @@ proof fn collapse_is_safe(
       }
     }
   }
-
-  prove every now in merged { now.person != first or first == made.people.whole }
 
   same_partners_collapse_safely(
     joined,
