@@ -143,6 +143,13 @@ pub fn merge(edit tree: Tree, first: PersonId, second: PersonId) -> Merge {
   claim tree.history.separated == old tree.history.separated
   claim if succeeds { tree.history.merges == old tree.history.merges + [result] }
 
+  // It joins the two people who were named, and nobody else.
+  claim if succeeds {
+    result.people.parts is [a, b]
+      and (old tree).history.holder(first) == a
+      and (old tree).history.holder(second) == b
+  }
+
   claim if succeeds {
     result.built_on is some(built_on) and every earlier in built_on {
       earlier.number < result.people.whole.number and stands(old tree.history.merges, earlier)
