@@ -67,27 +67,57 @@ A partner who joined a family after it collapsed is seen through, unless enough 
 been removed that they may have replaced another. If in doubt, separate the later merge first.
 
 ## How sure it is
+A tree is *sound* (src/soundness.stet) if nobody is their own ancestor, no family has three partners,
+no two items share an id, its history doesn't contradict itself, and each merge is recorded as built
+only on earlier ones that still stand.
+
+The proofs are about a tree in memory, the contents that its files should have, and the order of the
+journal's steps. They cover calls that return, so they don't rule out a crash. Turning those contents
+into JSON and back, what the disk does, and what's printed are only tested.
+
 **Proved**
-- In the files that a tree is laid out as, every relationship points to a person and a family that
-  have files, and is in both. Every fact and relationship is in a file with its origin, or waits to
-  be assigned. That it's the right file, and that the files reach the disk, is only tested.
-- A merge or a separation changes no fact, relationship or origin, and a refused one changes nothing.
-- Separating a merge straight after it's made leaves the facts, the relationships and the other
-  merges as they were. That it's never refused, and brings the same files back, is only tested.
-- A merge is never separated while another is recorded as built on it, and a refusal for that reason
-  names such a merge. That the record is right, and that edits leave it alone, is only tested.
-- A dry run journals no change. A new change is carried out only if preparing its journal succeeded.
+- Each person and family that hasn't been merged or separated has a file, and nothing else does. It
+  holds just the facts and relationships that the merges lead to it, each with its origin. All the
+  rest wait to be assigned, so nothing is lost.
+- Every relationship in a file points to a person and a family that have files, and is in both.
+- What's added to a merged person or family, by any of its ids, is in nobody's file after the
+  separation, and waits to be assigned.
+- A merge joins the two people who were named. A merge or a separation changes no fact, relationship
+  or origin, and a refused one changes nothing.
+- In a sound tree, separating a merge straight after it's made is never refused. It brings back just
+  the old people's and families' files, and the same items wait as before.
+- Only a merge or a separation changes the history, apart from filling in what an older tree's merges
+  were built on. `correct` changes only its fact's value, `remove` only its item, and `assign` only
+  the origin of an item that was waiting. Adding something changes no other item.
+- A merge is never separated while another is recorded as built on it. In a sound tree, a merge that
+  stands is either separated, or the refusal names a later one that stands.
+- Every tree that's read or journaled is sound, because the audit passes no other.
+- Every command but `separate` keeps a sound tree sound by itself. So no merge, relationship or
+  assignment that's accepted makes anyone their own ancestor. That the harmless ones are accepted is
+  only tested.
+- A separation makes nobody their own ancestor. It keeps the rest of soundness too, except for the two
+  things that are checked below.
+- The list of files to change leaves out none that differs. A new change's plan is saved only after
+  a sync of its new files, and is carried out only once it's saved. Carrying it out drops the journal
+  only if no rename or removal failed, and after a sync. That this last sync covers the right folders
+  is only tested. A dry run journals no change.
 
 **Checked on every load and before every save**
-- Nobody is their own ancestor. The check is proved to miss no loop among the relationships that
-  it's given, and to have passed for every tree that's journaled.
-- A family has two partners at most, and no id is used twice. A load also checks that the files agree.
-- Whatever a merge is recorded as built on is an earlier merge that still stands.
+- The audit checks soundness. On a load it also checks that the files agree, and exits with 3 if
+  anything is wrong. Before a save it panics, and nothing is saved.
+- Two things rest on that check and on tests, since they need the record of what each merge was built
+  on to be right: that a separation leaves no family with a third partner, and that it takes apart no
+  family that a later merge has collapsed again.
+- Loops are looked for by a library. Its "no loop" is checked on every call. That a loop which it
+  reports is real is only tested.
 
 **Only tested**
-- A merge or a separation is all or nothing: with a simulated kill, power cut or disk failure at
-  each file operation, and with real kills, including during recovery.
+- A command is all or nothing. A merge, a separation, an assignment, a removal and `init` are tried
+  with a simulated kill, power cut or disk failure at each file operation. Every command that writes,
+  and its recovery, is killed for real after each system call that creates, writes, renames or removes
+  a file. That script is skipped on a machine that doesn't allow ptrace.
 - Commands that run at once act as if one ran after the other.
-- Following the refusals separates every merge.
-- Which families collapse, which merges and separations are refused, and where each fact and
-  relationship ends up: by examples, and by random sessions against a plain model.
+- Which families collapse, what a merge is built on, who may be assigned an item, and which merges,
+  relationships and assignments are refused: by examples, and by random sessions against a plain
+  model that works each answer out by itself.
+- Following the refusals to the end separates every merge, and no id is given out twice.
