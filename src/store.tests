@@ -87,3 +87,10 @@ test "a tree isn't made over another, even one that has lost its index" {
   expect create("t") fails Trouble.tree_exists
   expect view("t") fails Trouble.no_tree
 }
+
+test "a tree isn't made beside another program's journal" {
+  io.make_folders("t/.journal")
+  io.save("t/.journal/diary.txt", "dear diary")
+  expect create("t") fails
+  expect not io.exists("t/tree.json")
+}
