@@ -94,3 +94,21 @@ test "a tree isn't made beside another program's journal" {
   expect create("t") fails
   expect not io.exists("t/tree.json")
 }
+
+test "whatever else a folder holds, making a tree there and editing it leaves that alone" {
+  parent = each("", ".journal/", ".journal/0/", ".git/", "people/", "families/", "photos/")
+  stray = parent + each("0", "plan.json", "notes.txt", "P01.json", "P1.json.bak", ".journal")
+  contents = each("mine", `{"steps": []}`)
+  folder = Folder.open_or_create("t")
+  if parent != "" { folder.make_folders(parent.trim_suffix("/")) }
+  folder.save(stray, contents)
+
+  var is_made = true
+  _ = save_sample() catch _ { is_made = false }
+  if is_made {
+    edit_saved((edit edited) => { _ = merge(edit edited, id("P1"), id("P2")) })
+  }
+
+  expect folder.read_text(stray) == contents
+  expect is_made == not stray.starts_with(".journal")
+}
