@@ -7,7 +7,7 @@
 import io { Folder }
 import json { Json }
 
-const journal_path = ".journal"
+pub const journal_path = ".journal"
 const plan_path = ".journal/plan.json"
 
 // `before` is none for a new file, and `after` is none for one that's removed.

@@ -4,20 +4,21 @@ import json { Json }
 import ./audit
 import ./foundations
 import ./ids { Id, Kind }
-import ./journal { Change }
+import ./journal { Change, journal_path }
 import ./layout { Index, Layout, Sheet, lay_out, record_kinds }
 import ./soundness { is_sound }
 import ./tree { Tree }
 
 const index_path = "tree.json"
 
-pub type Trouble = no_tree | tree_exists | unreadable(path: Text, why: Text)
+pub type Trouble = no_tree | tree_exists | journal_exists | unreadable(path: Text, why: Text)
 
 pub Trouble is Shown {
   fn text(self) -> Text {
     match self {
       :no_tree => "that folder has no {index_path}, so it isn't a tree"
       :tree_exists => "that folder has a tree's files already"
+      :journal_exists => "that folder has a {journal_path} already, and a tree needs that name"
       :unreadable(path, why) => "{path} can't be read: {why}"
     }
   }
@@ -38,6 +39,7 @@ pub fn create(path: Path) {
   folder = Folder.open_or_create(path)
   _lock = folder.lock()
   if folder.exists(index_path) or not list_records(folder).is_empty() { fail Trouble.tree_exists }
+  if folder.exists(journal_path) { fail Trouble.journal_exists }  // Recovery would delete it.
   folder.save_new(index_path, encode(lay_out(Tree {}).index))
 }
 

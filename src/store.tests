@@ -91,7 +91,7 @@ test "a tree isn't made over another, even one that has lost its index" {
 test "a tree isn't made beside another program's journal" {
   io.make_folders("t/.journal")
   io.save("t/.journal/diary.txt", "dear diary")
-  expect create("t") fails
+  expect create("t") fails Trouble.journal_exists
   expect not io.exists("t/tree.json")
 }
 
