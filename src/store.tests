@@ -112,3 +112,27 @@ test "whatever else a folder holds, making a tree there and editing it leaves th
   expect folder.read_text(stray) == contents
   expect is_made == not stray.starts_with(".journal")
 }
+
+fn is_interrupted() -> Bool { journal.needs_recovery(Folder.open_to_read("t")) }
+
+// Leaves a merge of P1 and P2 in the journal, by cutting the power as soon as it's committed.
+fn interrupt_merge() {
+  for changes in 0..100 {
+    Disk.power_loss_after = changes
+    edit_saved((edit edited) => { _ = merge(edit edited, id("P1"), id("P2")) }) catch _ {}
+    Disk.restart(0)
+    if is_interrupted() { return }
+  }
+
+  panic("the merge was never committed")
+}
+
+test "recovery goes on once an edited index has been moved away, as it asks" {
+  _ = save_sample()
+  interrupt_merge()
+  io.save("t/tree.json", "mine")
+  expect view("t") fails journal.Trouble.edited("tree.json")
+
+  io.rename("t/tree.json", "kept")
+  expect view("t").history.merges.size == 1
+}
