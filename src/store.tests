@@ -136,3 +136,40 @@ test "recovery goes on once an edited index has been moved away, as it asks" {
   io.rename("t/tree.json", "kept")
   expect view("t").history.merges.size == 1
 }
+
+type Meddling = edited | removed
+
+test "whichever file is meddled with after a kill, following the advice finishes the merge" {
+  var merged = save_sample()
+  _ = merge(edit merged, id("P1"), id("P2"))
+  changes = changes_between(loaded(), lay_out(merged))
+  interrupt_merge()
+
+  folder = Folder.open_to_edit("t")
+  victim = changes[each(0..changes.size)]
+  match each(Meddling.all) {
+    :removed => folder.remove(victim.path)
+    :edited => {
+      folder.save(victim.path, "mine")
+      expect view("t") fails journal.Trouble.edited(_)
+      folder.rename(victim.path, "kept")
+      expect folder.read_text("kept") == "mine"
+    }
+  }
+
+  if each(false, true) {
+    edit_saved(_ => {})
+  }
+
+  expect view("t") == merged
+  expect not is_interrupted()
+}
+
+test "a journal is left alone in a folder that isn't a tree" {
+  plan = each("mine", `{"steps": []}`, `{"steps": [{"path": "notes", "is_removal": true}]}`)
+  io.make_folders("t/.journal")
+  io.save("t/.journal/plan.json", plan)
+  expect view("t") fails Trouble.no_tree
+  expect edit_saved(_ => {}) fails Trouble.no_tree
+  expect io.read_text("t/.journal/plan.json") == plan
+}
