@@ -103,6 +103,13 @@ fn prepare(folder: Folder, changes: [Change]) -> Plan {
 // Whether the files may show part of a change.
 pub fn needs_recovery(folder: Folder) -> Bool { folder.exists(plan_path) }
 
+// Whether there's an interrupted change to this file.
+pub fn is_changing(folder: Folder, path: Str) -> Bool {
+  saved = read_if_present(folder, plan_path) else return false
+  plan = json.decode_saved<Plan>(saved) catch _ { return false }  // It may be another program's.
+  plan.steps.any(step => step.path == path)
+}
+
 // Finishes a change that was committed, or drops one that wasn't. Returns true if it finished one.
 pub fn recover(folder: Folder) -> Bool {
   if not folder.exists(journal_path) { return false }

@@ -80,8 +80,11 @@ fn audit_edited(tree: Tree) {
   }
 }
 
+// Recovery may have asked a volunteer to move the index away, and then the journal has the new one.
 fn check_is_tree(folder: Folder) {
-  if not folder.exists(index_path) { fail Trouble.no_tree }
+  if not folder.exists(index_path) and not journal.is_changing(folder, index_path) {
+    fail Trouble.no_tree
+  }
 }
 
 fn recover(folder: Folder) {
