@@ -68,6 +68,16 @@ test "a file that was edited after a kill holds recovery up until it's moved awa
   expect contents(folder) == "- new new" and folder.read_text("kept") == "mine"
 }
 
+test "a new file that's removed or put back after a kill is written again" {
+  folder = old_folder()
+  _ = prepare(folder, changes)
+  for at in [1, 2] { folder.rename(staged_path(at), changes[at].path) }
+  if each(true, false) { folder.remove("b/made") } else { folder.save("changed", "old") }
+
+  expect recover(folder)
+  expect contents(folder) == "- new new"
+}
+
 test "a damaged plan is reported, and kept" {
   folder = old_folder()
   _ = prepare(folder, changes)
