@@ -137,18 +137,29 @@ test "recovery goes on once an edited index has been moved away, as it asks" {
   expect view("t").history.merges.size == 1
 }
 
-type Meddling = edited | removed
+type Meddling = edited | removed | put_back
 
 test "whichever file is meddled with after a kill, following the advice finishes the merge" {
+  set_time_limit(120s)
   var merged = save_sample()
   _ = merge(edit merged, id("P1"), id("P2"))
   changes = changes_between(loaded(), lay_out(merged))
   interrupt_merge()
 
+  // The kill may have come after any number of the plan's steps.
   folder = Folder.open_to_edit("t")
+  for at, done in changes[..each(0..=changes.size)] {
+    if done.after is none {
+      folder.remove(done.path)
+    } else {
+      folder.rename(".journal/{at}", done.path)
+    }
+  }
+
   victim = changes[each(0..changes.size)]
   match each(Meddling.all) {
     :removed => folder.remove(victim.path)
+    :put_back => folder.save(victim.path, victim.before else return)
     :edited => {
       folder.save(victim.path, "mine")
       expect view("t") fails journal.Trouble.edited(_)
