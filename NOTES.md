@@ -41,5 +41,6 @@
 - So does a history that contradicts itself, as when a record is merged again before it was made.
 - In a tree, .journal/ is the editor's to delete. So `init` refuses a folder that already has one.
 - Recovery stops at a file that was edited by hand after the kill, until that file is moved away.
+- If one of the change's files was removed since the kill, or put back as it was, recovery writes it anew.
 - A command that only reads, or a dry run, still finishes an interrupted change, and says so.
 - Volunteers who share a tree all need to be able to write its folders, as with one group and umask 002.

@@ -13,17 +13,23 @@ const plan_path = ".journal/plan.json"
 // `before` is none for a new file, and `after` is none for one that's removed.
 pub data Change { path: Text, before: Text?, after: Text? }
 
-data Step { path: Text, before: Text?, is_removal: Bool }
+// An older version's plan has no `after`.
+data Step { path: Text, before: Text?, is_removal: Bool, after: Text? = none }
 data Plan { steps: List<Step> }
 
 Plan is Json { is_saved = true }
 
-pub type Trouble = edited(path: Text) | unreadable_plan | unfinished(cause: io.Error)
+pub type Trouble =
+  | edited(path: Text)
+  | lost(path: Text)
+  | unreadable_plan
+  | unfinished(cause: io.Error)
 
 pub Trouble is Shown {
   fn text(self) -> Text {
     match self {
       :edited(path) => "{path} was edited while a change to it was under way. If this happens again, move that file out of the tree"
+      :lost(path) => "the new {path} is gone, so an interrupted change can't be finished without it"
       :unreadable_plan => "{plan_path} is damaged, so an interrupted change can't be finished"
       :unfinished(cause) =>
         "{cause}. The change is in the journal, and the next command will finish it"
@@ -61,7 +67,10 @@ fn prepare(folder: Folder, changes: [Change]) -> Plan {
   // The plan has a step for each change, and is saved last, once every new file is on the disk.
   claim if succeeds {
     result.steps.size == changes.size and every at, change in changes {
-      result.steps[at].path == change.path and result.steps[at].is_removal == (change.after is none)
+      result.steps[at].path == change.path
+        and result.steps[at].before == change.before
+        and result.steps[at].after == change.after
+        and result.steps[at].is_removal == (change.after is none)
     }
   }
 
@@ -78,6 +87,7 @@ fn prepare(folder: Folder, changes: [Change]) -> Plan {
       path: change.path,
       before: change.before,
       is_removal: change.after is none,
+      after: change.after,
     }),
   }
 
@@ -124,19 +134,34 @@ pub fn recover(folder: Folder) -> Bool {
   // The last run may have been killed before it synced the plan, or a rename.
   sync_names(folder, plan)
   folder.sync(journal_path)
+  rewrite_lost(folder, plan)
   carry_out(folder, plan)
   true
 }
 
-// Fails if the steps that are left would wipe out an edit that someone has made by hand.
+// Fails if a file is neither the old one nor the new, since someone has then edited it by hand.
 fn check_unedited(folder: Folder, plan: Plan) {
   for at, step in plan.steps {
     current = read_if_present(folder, step.path) else continue
-    if step.before is some(before) and current == before.bytes { continue }
+    if step.is_old(current) { continue }
+    if step.is_removal { fail Trouble.edited(step.path) }
 
-    staged = read_if_present(folder, staged_path(at))
-    is_done = not step.is_removal and (staged is none or staged == current)
-    if not is_done { fail Trouble.edited(step.path) }
+    after = step.after?.into_bytes() else read_if_present(folder, staged_path(at))
+    if after is some(wanted) and current != wanted { fail Trouble.edited(step.path) }
+  }
+}
+
+fn Step.is_old(self, contents: [u8]) -> Bool {
+  @before is some(before) and contents == before.bytes
+}
+
+// Since the kill, someone may have removed a file that was in place, or put the old one back.
+fn rewrite_lost(folder: Folder, plan: Plan) {
+  for at, step in plan.steps {
+    if step.is_removal or folder.exists(staged_path(at)) { continue }
+    if read_if_present(folder, step.path) is some(current) and not step.is_old(current) { continue }
+    after = step.after else fail Trouble.lost(step.path)
+    folder.save(step.path, after)
   }
 }
 

@@ -78,6 +78,25 @@ test "a new file that's removed or put back after a kill is written again" {
   expect contents(folder) == "- new new"
 }
 
+test "an older version's plan is finished, but removes nothing while a new file is lost" {
+  folder = old_folder()
+  _ = prepare(folder, changes)
+  folder.save(plan_path, """
+    \{"steps":[\{"path":"a/gone","before":"old","is_removal":true},
+    \{"path":"b/made","is_removal":false},\{"path":"changed","before":"old","is_removal":false}]}
+    """)
+
+  if each(false, true) {
+    folder.rename(staged_path(1), "kept")
+    expect recover(folder) fails Trouble.lost("b/made")
+    expect contents(folder) == "old - old"
+    folder.rename("kept", "b/made")
+  }
+
+  expect recover(folder)
+  expect contents(folder) == "- new new"
+}
+
 test "a damaged plan is reported, and kept" {
   folder = old_folder()
   _ = prepare(folder, changes)
