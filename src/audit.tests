@@ -76,3 +76,11 @@ test "a third partner and a loop are found, even if both ends record them" {
   tree.relationships[2].origin = child("P1", "F1")
   expect sound_tree(lay_out(tree)) fails :own_ancestor(_)
 }
+
+test "a merge that denies what its families are built on is found" {
+  var tree = sample(4, ["P1 P3", "P2 P4"])
+  _ = merge(edit tree, id("P1"), id("P2"))
+  _ = merge(edit tree, id("P3"), id("P4"))
+  tree.history.merges[1].built_on = []
+  expect sound_tree(lay_out(tree)) fails :impossible_merge(Id { number: 6, .. })
+}
