@@ -5,6 +5,7 @@ import random
 import ./ancestry { Role, Tie }
 import ./assigning
 import ./audit
+import ./foundations
 import ./history { Union }
 import ./ids { FactId, Id, Kind, RelationshipId }
 import ./layout { lay_out }
@@ -527,6 +528,57 @@ test "following the refusals separates every merge" (seed: u64, start: Start) {
   while session.model.merges.first() is some(oldest) { session.separate(oldest.person) }
   session.compare()
   expect session.tree.history.merges.is_empty()
+}
+
+// Makes one change that no command would, as a volunteer might in a text editor.
+fn Session.edit_by_hand(edit self) {
+  edit merges = @tree.history.merges
+  if merges.is_empty() { return }
+  (at, other) = (@rng.below(merges.size), @rng.below(merges.size))
+  match @rng.below(6) {
+    0 => merges[at].built_on = []
+    1 => merges[at].built_on = none
+    2 => merges[at].built_on = [merges[other].people.whole]
+    3 => merges.swap(at, other)
+    4 => if merges[at].families.pop() is some(union) { merges[other].families.push(union) }
+    else => {
+      edit all = @tree.relationships
+      (from, to) = (@rng.below(all.size), @rng.below(all.size))
+      all[to].origin.family = all[from].origin.family
+    }
+  }
+}
+
+fn couples(tree: Tree) -> List<(Id, Id)> {
+  partners = tree.ties().filter(tie => tie.role == :partner)
+  partners.flat_map(a => {
+    others = partners.filter(b => b.family == a.family and b.person != a.person)
+    others.map(b => (a.person, b.person))
+  })
+}
+
+test "a hand-edited tree that passes the audit comes apart safely" (seed: u64, start: Start) {
+  var session = merged_session(seed, start)
+  for _ in 0..30 {
+    before = copy session.tree
+    session.edit_by_hand()
+    var tree = {
+      audit.check_tree(session.tree)  // Otherwise it may have no layout.
+      audit.sound_tree(lay_out(session.tree))
+    } catch _ {
+      session.tree = before
+      continue
+    }
+
+    foundations.record_missing(edit tree)
+    while not tree.history.merges.is_empty() {
+      allowed = separable(tree)
+      whole = copy tree
+      _ = separating.separate(edit tree, allowed[session.rng.below(allowed.size)])
+      expect audit.sound_tree(lay_out(tree)) == tree
+      for (a, b) in couples(tree) { expect whole.find(a) != whole.find(b) }
+    }
+  }
 }
 
 // What an older version answered, which went by the tree as it is now.
