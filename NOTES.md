@@ -38,7 +38,8 @@
 - A relationship whose person and family were both separated waits until both ends are assigned.
 - People and families can't be deleted, though all their facts and relationships can.
 - Files that disagree stop every command, which names the first problem. Nothing is repaired by guessing.
-- So does a history that contradicts itself, as when a record is merged again before it was made.
+- So does a history that contradicts itself, as when a record is merged again before it was made, or a
+  merge leaves out an earlier one that its families or their partners show it was built on.
 - In a tree, .journal/ is the editor's to delete. So `init` refuses a folder that already has one.
 - Recovery stops at a file that was edited by hand after the kill, until that file is moved away.
 - If one of the change's files was removed since the kill, or put back as it was, recovery writes it anew.

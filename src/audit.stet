@@ -1,5 +1,6 @@
 // Finds what's wrong with a tree. Its files are plain text, so anyone may have edited or lost one.
 import ./ancestry { Tie, has_couples_only }
+import ./foundations
 import ./history { History, Merge, Union, Whereabouts }
 import ./ids { Id, Issued }
 import ./layout { Layout, Sheet, lay_out, record_kinds }
@@ -37,6 +38,7 @@ pub Damage is Shown {
 pub fn sound_tree(found: Layout) -> Tree {
   tree = found.gather()
   check_tree(tree)
+  check_separable(tree)
   check_sheets_exist(found)
 
   expected = lay_out(tree).sheets
@@ -83,6 +85,23 @@ pub fn check_tree(tree: Tree) {
   ties = tree.ties()
   check_partners(ties)
   if ancestry.find_loop(ties) is some(ring) { fail Damage.own_ancestor(ring[0]) }
+}
+
+// Fails if a sound tree has a merge whose separation would leave its parts as partners in one
+// family, or take apart a family that has collapsed again.
+pub fn check_separable(tree: Tree) {
+  if foundations.find_understated(tree) is some(person) { fail Damage.impossible_merge(person) }
+
+  whereabouts = Whereabouts(tree.history)
+  var recorded_as = Map<(Id, Id), Id>()
+  for each in tree.relationships {
+    tie = each.origin
+    if tie.role != :partner or whereabouts.holder(tie.family) is none { continue }
+    holder = whereabouts.holder(tie.person) else continue
+    if recorded_as.get_or_insert((holder, tie.family), tie.person) != tie.person {
+      fail Damage.impossible_merge(holder)
+    }
+  }
 }
 
 fn check_items(tree: Tree) {

@@ -84,3 +84,9 @@ test "a merge that denies what its families are built on is found" {
   tree.history.merges[1].built_on = []
   expect sound_tree(lay_out(tree)) fails :impossible_merge(Id { number: 6, .. })
 }
+
+test "a merge of two partners of one family is found" {
+  var tree = merged_tree()
+  tree.relationships[3].origin = partner("P2", "F1")
+  expect sound_tree(lay_out(tree)) fails :impossible_merge(Id { number: 5, .. })
+}

@@ -214,3 +214,27 @@ pub fn find_dependent(tree: Tree, earlier: Merge) -> Id? {
 
   latest.people.whole
 }
+
+// Finds the person of a merge that's built on more than it records. No command adds to what a
+// collapsed family took in or to its joint partners, so those can be checked at any time.
+pub fn find_understated(tree: Tree) -> Id? {
+  survey = Survey(tree)
+  for merge in tree.history.merges {
+    records = merge.families.flat_map(union => union.parts + survey.joints(union.whole, :partner))
+    people = records.filter_map(record => survey.makers.get(record))
+    if not people.all(person => survey.holds_up(merge, person)) { return merge.people.whole }
+  }
+
+  none
+}
+
+// Whether a merged person stays merged for as long as `merge` stands.
+fn Survey.holds_up(self, merge: Merge, person: Id) -> Bool {
+  later = merge.people.whole
+  if merge.built_on is none { return not is_older(later, person) }  // `record_missing` sees to it.
+
+  var next = person
+  while next != later and not merge.is_built_on(next) { next = @wholes.get(next) else return false }
+
+  true
+}

@@ -100,7 +100,7 @@ fn run(folder: Path, command: Command) -> Text {
       or (last store.tree_in returned loaded and saved.history == loaded.history)
   }
 
-  // The audit before a save has nothing to find, except perhaps after a separation.
+  // What's about to be saved is sound without the audit's help, except perhaps after a separation.
   claim before store.audit_edited(edited) { command is :separate(_, _) or is_sound(edited) }
 
   match command {
