@@ -39,3 +39,9 @@ test "cousins may marry" {
   tree = sample(6, ["P1 > P2 P3", "P2 > P4", "P3 > P5", "P4 P5 > P6"])
   expect tree.relationships.size == 10
 }
+
+test "a fact is refused once there's no id left for it" {
+  var tree = sample(1)
+  tree.issued.facts = 1 << 56
+  expect tree.add_fact(id("P1"), "birth", "1801") fails
+}
