@@ -1,6 +1,7 @@
 // These tests run the real main on a simulated machine, with a tree in the folder t.
 import server/scenarios {
-  CommandResult, check_all_or_nothing, check_concurrent, run_command, start_command, write_file,
+  CommandResult, check_all_or_nothing, check_concurrent, read_file, run_command, start_command,
+  write_file,
 }
 
 fn output(command: Str) -> Text {
@@ -234,5 +235,28 @@ test "two commands at once act as if one ran after the other" (
   with_tree(() => {
     if starts_merged { _ = output("merge P1 P2") }
     check_concurrent(first.arguments, second.arguments)
+  })
+}
+
+test "however high a count in the index is, no command crashes or spoils the tree" with scenarios {
+  set_time_limit(120s)
+  with_tree(() => {
+    (count, was) = each(("people", 4), ("families", 2), ("facts", 4), ("relationships", 5))
+    index = read_file("t/tree.json") else panic("the tree has no index")
+    wild = (1 << 56) - each(0, 1)
+    write_file("t/tree.json", index.replace("\"{count}\": {was}", "\"{count}\": {wild}"))
+
+    is_damaged = count is "people" | "families"
+    for (command, uses, wanted) in [
+      ("family -c P1 -c P2", "relationships", 2),
+      ("relate F2 -c P4", "relationships", 1),
+      (each("person Ann", "fact P1 birth 1801"), "facts", 1),
+      ("merge P1 P2", "people", 1),
+    ] {
+      is_refused = uses == count and wild + wanted > 1 << 56
+      exit_code = if is_damaged { 3 } else if is_refused { 1 } else { 0 }
+      expect run_command("t {command}").exit_code == exit_code
+      expect run_command("t check").exit_code == if is_damaged { 3 } else { 0 }
+    }
   })
 }
