@@ -58,6 +58,10 @@ pub fn Issued.count(self, kind: Kind) -> Size {
 
 pub fn Issued.has(self, id: Id) -> Bool { id.number <= @count(id.kind) }
 
+const max_number = 1 << 56  // The largest Size.
+
+pub fn Issued.has_room(self, kind: Kind) -> Bool { @count(kind) < max_number }
+
 pub fn Issued.next(edit self, kind: Kind) -> Id {
   claim result.kind == kind and @has(result) and not (old self).has(result)
 

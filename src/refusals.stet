@@ -1,9 +1,10 @@
 // The reasons for which a volunteer's request is turned down, and how each is worded.
 import ./ancestry { Tie }
-import ./ids { Id }
+import ./ids { Id, Kind }
 
 pub type Refusal =
   | unknown(Id)
+  | no_ids_left(Kind)
   | already_recorded(Tie)
   | third_partner(family: Id)
   | own_ancestor(ring: List<Id>)
@@ -20,6 +21,7 @@ pub Refusal is Shown {
   fn text(self) -> Text {
     match self {
       :unknown(id) => "there is no {id.kind.name} {id}"
+      :no_ids_left(kind) => "the index says that every id for a {kind.name} has been given out"
       :already_recorded(tie) => "{tie} already"
       :third_partner(family) => "{family} has two partners already"
       :own_ancestor(ring) => {

@@ -2,7 +2,7 @@
 import ./ancestry { Tie, fewer_ties_are_safe, has_couples_only, nobody_is_own_ancestor }
 import ./history { History, Whereabouts, standing }
 import ./history_lemmas { holder_is_current }
-import ./ids { FactId, FamilyId, Id, Issued, PersonId, RecordId, RelationshipId }
+import ./ids { FactId, FamilyId, Id, Issued, Kind, PersonId, RecordId, RelationshipId }
 import ./refusals { Refusal }
 import ./soundness { is_sound, is_sound_history, takes_in }
 
@@ -54,16 +54,26 @@ pub fn Tree.find(self, record: RecordId) -> RecordId {
   whereabouts.holder(record) else fail Refusal.separated(record, whereabouts.heirs(record))
 }
 
+// A count may have been raised by hand. The audit finds that for records, whose files are missing.
+fn Tree.check_room(self, kind: Kind) {
+  if not @issued.has_room(kind) { fail Refusal.no_ids_left(kind) }
+}
+
 pub fn Tree.add_person(edit self, name: Words) -> PersonId {
   claim if is_sound(old self) { is_sound(self) }
   claim @history == old @history and @relationships == old @relationships
-  claim not (old @issued).has(result)
-  claim @facts.last() is some(fact)
-    and @facts == old @facts + [fact]
-    and fact.kind == name_kind
-    and fact.value == name
-    and fact.origin == result
+  claim succeeds == (old @issued).has_room(:fact)
+  claim if fails { self == old self }
+  claim if succeeds { not (old @issued).has(result) }
+  claim if succeeds {
+    @facts.last() is some(fact)
+      and @facts == old @facts + [fact]
+      and fact.kind == name_kind
+      and fact.value == name
+      and fact.origin == result
+  }
 
+  @check_room(:fact)
   person = @issued.next(:person)
   id = @issued.next(:fact)
   @facts.push(Fact { id, kind: name_kind, value: name, origin: person })
@@ -91,6 +101,7 @@ pub fn Tree.add_fact(edit self, owner: RecordId, kind: Words, value: Words) -> F
   }
 
   origin = @find(owner)
+  @check_room(:fact)
   id = @issued.next(:fact)
   @facts.push(Fact { id, kind, value, origin })
   id
@@ -140,6 +151,7 @@ pub fn Tree.relate(edit self, tie: Tie) -> RelationshipId {
 
   origin = Tie { ..tie, person: @find(tie.person), family: @find(tie.family) }
   check_new_tie(@ties(), origin)
+  @check_room(:relationship)
   id = @issued.next(:relationship)
   @relationships.push(Relationship { id, origin })
   proof fewer_ties_are_safe((old self).current_ties() + [origin], @current_ties())

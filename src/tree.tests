@@ -43,5 +43,5 @@ test "cousins may marry" {
 test "a fact is refused once there's no id left for it" {
   var tree = sample(1)
   tree.issued.facts = 1 << 56
-  expect tree.add_fact(id("P1"), "birth", "1801") fails
+  expect tree.add_fact(id("P1"), "birth", "1801") fails :no_ids_left(:fact)
 }
