@@ -41,12 +41,20 @@ fn staged_path(step: Int) -> Text { "{journal_path}/{step}" }
 
 // The folders that hold these files, apart from the top one.
 fn folders_of(steps: [Step]) -> List<Text> {
+  claim covers_folders(result, steps)
+
   var folders = List<Text>()
   for step in steps {
     if step.path.cut_last('/') is (parent, some(_)) { folders.push_unique(parent) }
   }
 
   folders
+}
+
+spec fn covers_folders(folders: [Text], steps: [Step]) -> Bool {
+  every step in steps {
+    if step.path.cut_last('/') is (parent, some(_)) { folders.any(each => each == parent) }
+  }
 }
 
 pub fn commit(folder: Folder, changes: [Change]) {
@@ -75,7 +83,7 @@ fn prepare(folder: Folder, changes: [Change]) -> Plan {
   }
 
   claim if succeeds { Folder.save(_, plan_path, _) returned _ }
-  claim before Folder.stage(_, _, _, _, _) { not Folder.save called }
+  claim before Folder.stage(_, _, _, _, _) { not Folder.sync_all called and not Folder.save called }
   claim before Folder.save(_, _, _, _) {
     last Folder.sync_all(_, synced) returned _
       and synced.has(journal_path)
@@ -122,6 +130,13 @@ pub fn is_changing(folder: Folder, path: Str) -> Bool {
 
 // Finishes a change that was committed, or drops one that wasn't. Returns true if it finished one.
 pub fn recover(folder: Folder) -> Bool {
+  // It goes on only once it has looked for edited and lost files, and synced the journal.
+  claim before carry_out(_, plan) {
+    check_unedited(_, plan) returned _
+      and rewrite_lost(_, plan) returned _
+      and Folder.sync(_, journal_path) returned _
+  }
+
   if not folder.exists(journal_path) { return false }
   saved = read_if_present(folder, plan_path) else {
     folder.remove_tree(journal_path)
@@ -169,8 +184,9 @@ fn rewrite_lost(folder: Folder, plan: Plan) {
 fn carry_out(folder: Folder, plan: Plan) {
   // The journal is only dropped once every rename and removal has succeeded, and is on the disk.
   claim before Folder.remove_tree(_, _, _) {
-    Folder.sync_all returned _
-      and Folder.sync returned _
+    last Folder.sync_all(_, synced) returned _
+      and covers_folders(synced, plan.steps)
+      and Folder.sync(_, "") returned _
       and Folder.rename never failed
       and Folder.remove never failed
   }
