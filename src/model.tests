@@ -530,6 +530,32 @@ test "following the refusals separates every merge" (seed: u64, start: Start) {
   expect session.tree.history.merges.is_empty()
 }
 
+fn parents(tree: Tree) -> List<(Id, Id)> {
+  ties = tree.ties()
+  ties.filter(tie => tie.role == :child).flat_map(child => {
+    partners = ties.filter(tie => tie.role == :partner and tie.family == child.family)
+    partners.map(parent => (child.person, parent.person))
+  })
+}
+
+// The model shares the program's rules, so this judges by the parents that were first entered.
+test "no order of merges and separations changes a child's parents" (seed: u64, start: Start) {
+  entered = parents(Session(seed, start).tree)
+  var session = merged_session(seed, start)
+  for _ in 0..30 {
+    allowed = separable(session.tree)
+    if session.rng.below(3) == 0 and session.rng.choice(allowed) is some(person) {
+      session.separate(person)
+    } else {
+      session.merge(session.pick(:person), session.pick(:person))
+    }
+
+    tree = session.tree
+    expected: List<(Id, Id)> = entered.map(pair => (tree.find(pair.0), tree.find(pair.1)))
+    expect Set.of(parents(tree)) == Set.of(expected)
+  }
+}
+
 // Makes one change that no command would, as a volunteer might in a text editor.
 fn Session.edit_by_hand(edit self) {
   edit merges = @tree.history.merges

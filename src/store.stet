@@ -44,6 +44,11 @@ pub fn create(path: Path) {
 }
 
 pub fn view(path: Path) -> Tree {
+  claim before recover(_) { Folder.lock(shared: false) returned _ }
+  claim before load(_) {
+    journal.recover returned _ or journal.needs_recovery returned false
+  }
+
   if view_if_settled(Folder.open_to_read(path)) is some(tree) { return tree }
 
   folder = Folder.open_to_edit(path)
@@ -54,6 +59,9 @@ pub fn view(path: Path) -> Tree {
 
 // Readers share the lock and write nothing, unless there's an interrupted change to finish.
 fn view_if_settled(folder: Folder) -> Tree? {
+  claim before journal.needs_recovery(_) { Folder.lock returned _ }
+  claim before load(_) { last journal.needs_recovery returned false }
+
   _lock = folder.lock(shared: true)
   check_is_tree(folder)
   if journal.needs_recovery(folder) { return none }
@@ -62,6 +70,10 @@ fn view_if_settled(folder: Folder) -> Tree? {
 
 // Every command that edits a tree goes through here. Returns what `edit_tree` has to say.
 pub fn change<E>(path: Path, edit_tree: fn(edit Tree) -> Text fails E) -> Text {
+  claim before recover(_) { Folder.lock(shared: false) returned _ }
+  claim before load(_) { journal.recover returned _ }
+  claim if succeeds { journal.commit returned _ }
+
   folder = Folder.open_to_edit(path)
   _lock = folder.lock()
   recover(folder)
