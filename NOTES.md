@@ -1,5 +1,18 @@
 # Notes
 
+## Open questions
+- **Should a duplicate of a couple who married twice collapse both marriages?** Today it does: if John
+  has two families with Mary and Jon has one, merging the men makes one family of the three. They could
+  all be left apart, or the volunteer could choose.
+- **Should a separation list what was corrected or removed during the merge?** Today it doesn't, and
+  the old value is gone. So John may keep a date that was corrected from Jon's papers.
+- **Will a tree be shared over NFS or SMB?** The lock is on the folder, which there may keep out only
+  volunteers on the same machine. Rule 7 would then need a lock file.
+- **Should a file's permissions outlast a merge?** An edit keeps them. A merged or separated person's
+  file is a new one with the default permissions, even if the old files were private.
+- **Should words that aren't UTF-8 be refused?** Today a Latin-1 "Müller" is accepted. The odd byte is
+  saved as a private-use character, and shown as a replacement mark.
+
 ## Rules that always hold
 1. A kill or a power cut leaves all of my merge, separation or edit, or none of it.
 2. Every relationship points to a person and a family that exist, and is in the files of both.
@@ -36,6 +49,7 @@
 - An unassigned item can only go to a record that its owner came apart into, or to the merged record
   that now holds one. If it belongs to neither, or the relationship is there already, `remove` drops it.
 - A relationship whose person and family were both separated waits until both ends are assigned.
+- `list` searches the line that it prints, so an id matches too.
 - People and families can't be deleted, though all their facts and relationships can.
 - Files that disagree stop every command, which names the first problem. Nothing is repaired by guessing.
 - So does a history that contradicts itself, as when a record is merged again before it was made, or a

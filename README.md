@@ -41,7 +41,8 @@ Build it with `stet build`, and put tmp/main on your PATH as `ancestors`.
 P is a person, F a family, N a fact and R a relationship. With `--dry-run`, `merge` and `separate`
 only say what they would do. `ancestors --help` has the other commands: `relate`, `correct`,
 `remove`, `list`, `merges` and `unassigned`. The exit code is 1 for a refusal, 2 for a wrong command
-line, 3 for trouble with the files, and 4 if the command worked but its output was lost.
+line, 3 for trouble with the files, and 4 if the command worked but its output was lost. If that's
+because a pipe was closed, it's 141.
 
 A merge can't be separated while a later one that was built on it stands, as when two families
 collapsed because first the husbands and then the wives were merged. That's judged when the later
@@ -52,13 +53,14 @@ people/ and families/ have a file for each record, in which every fact and relat
 origin. tree.json has the history of merges, what each was built on, and what waits to be assigned.
 A command locks the folder with flock, writes every affected file to .journal/, commits by saving a
 plan there, and then renames the files into place. After a kill, the next command finishes a
-committed change before it does anything else.
+committed change before it does anything else. The plan has each file's old and new text.
 
 Every command reads and audits the whole tree. With 100,000 people that took about 2 s and 230 MB.
 
 ### Trees from an older version
 An older tree.json doesn't say what its merges were built on. That's worked out from the files, and
-saved with the first change, after which the older version can't open the tree.
+saved with the first change, after which the older version can't open the tree. Nor can an older
+version finish a change that this one began.
 
 The files can't always settle it, since they don't say what a removed relationship was, or when one
 was assigned. Then the answer is the older version's, which goes by the relationships as they are
@@ -99,12 +101,18 @@ into JSON and back, what the disk does, and what's printed are only tested.
   things that are checked below.
 - The list of files to change leaves out none that differs. A new change's plan is saved only after
   a sync of its new files, and is carried out only once it's saved. Carrying it out drops the journal
-  only if no rename or removal failed, and after a sync. That this last sync covers the right folders
-  is only tested. A dry run journals no change.
+  only if no rename or removal failed, and after a sync of every folder that it changed. A dry run
+  journals no change.
+- A tree is only read once the lock has been taken, and recovery has run or there's no plan. An edit
+  takes the lock for itself alone, and succeeds only if the journal did. That the lock is held to the
+  end is only tested.
 
 **Checked on every load and before every save**
-- The audit checks soundness. On a load it also checks that the files agree, and exits with 3 if
+- The audit checks soundness, and that each merge records the earlier ones that its families and their
+  partners show it was built on. On a load it also checks that the files agree, and exits with 3 if
   anything is wrong. Before a save it panics, and nothing is saved.
+- If a merge was built on another only through a child, or through a relationship that has since been
+  removed, the audit can't tell when that's deleted from tree.json by hand.
 - Two things rest on that check and on tests, since they need the record of what each merge was built
   on to be right: that a separation leaves no family with a third partner, and that it takes apart no
   family that a later merge has collapsed again.
@@ -116,8 +124,11 @@ into JSON and back, what the disk does, and what's printed are only tested.
   with a simulated kill, power cut or disk failure at each file operation. Every command that writes,
   and its recovery, is killed for real after each system call that creates, writes, renames or removes
   a file. That script is skipped on a machine that doesn't allow ptrace.
+- Recovery finishes a merge though one of its files was removed or put back after the kill, or was
+  edited and then moved away.
 - Commands that run at once act as if one ran after the other.
 - Which families collapse, what a merge is built on, who may be assigned an item, and which merges,
   relationships and assignments are refused: by examples, and by random sessions against a plain
   model that works each answer out by itself.
+- No order of merges and separations changes who a child's parents are.
 - Following the refusals to the end separates every merge, and no id is given out twice.
