@@ -232,6 +232,7 @@ test "two commands at once act as if one ran after the other" (
   second: Concurrent,
   starts_merged: Bool,
 ) with scenarios {
+  set_time_limit(120s)
   with_tree(() => {
     if starts_merged { _ = output("merge P1 P2") }
     check_concurrent(first.arguments, second.arguments)
