@@ -101,11 +101,11 @@ into JSON and back, what the disk does, and what's printed are only tested.
   things that are checked below.
 - The list of files to change leaves out none that differs. A new change's plan is saved only after
   a sync of its new files, and is carried out only once it's saved. Carrying it out drops the journal
-  only if no rename or removal failed, and after a sync of every folder that it changed. A dry run
+  only if no rename or removal failed, and after a sync of the folder of each changed file. A dry run
   journals no change.
 - A tree is only read once the lock has been taken, and recovery has run or there's no plan. An edit
-  takes the lock for itself alone, and succeeds only if the journal did. That the lock is held to the
-  end is only tested.
+  asks for the lock alone, and succeeds only if the journal's commit did. That the lock is held to the
+  end, and that recovery finishes every plan that it finds, is only tested.
 
 **Checked on every load and before every save**
 - The audit checks soundness, and that each merge records the earlier ones that its families and their
