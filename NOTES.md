@@ -1,17 +1,10 @@
 # Notes
 
 ## Open questions
-- **Should a duplicate of a couple who married twice collapse both marriages?** Today it does: if John
-  has two families with Mary and Jon has one, merging the men makes one family of the three. They could
-  all be left apart, or the volunteer could choose.
-- **Should a separation list what was corrected or removed during the merge?** Today it doesn't, and
-  the old value is gone. So John may keep a date that was corrected from Jon's papers.
-- **Will a tree be shared over NFS or SMB?** The lock is on the folder, which there may keep out only
-  volunteers on the same machine. Rule 7 would then need a lock file.
-- **Should a file's permissions outlast a merge?** An edit keeps them. A merged or separated person's
-  file is a new one with the default permissions, even if the old files were private.
-- **Should words that aren't UTF-8 be refused?** Today a Latin-1 "Müller" is accepted. The odd byte is
-  saved as a private-use character, and shown as a replacement mark.
+- **Is an item that's assigned to a merged record itself "added since the merge"?** Today it is, however
+  old it is, as the separation's list of things to assign has always said. So edits to it aren't listed.
+- **Does a correction count if it's made while the fact waits to be assigned?** Today it doesn't. If the
+  fact is then assigned and corrected again, its line has the value that it was assigned with.
 
 ## Rules that always hold
 1. A kill or a power cut leaves all of my merge, separation or edit, or none of it.
@@ -21,9 +14,12 @@
    relationships that I had.
 5. A merge or a separation never loses a fact or a relationship, or forgets whose it was.
 6. What was added since a merge goes to nobody until a volunteer says whose it is.
-7. Volunteers who work at the same time don't overwrite each other, or see half of a change.
+7. Volunteers who work at once, on one machine, don't overwrite each other or see half of a change.
 8. No edit lets me separate a merge while a later one that was built on it stands.
 9. By following the refusals, I can always separate every merge.
+10. Two families that were alike before a merge are still two after it.
+11. Whatever a separation doesn't give back as it was, because I corrected or removed it, is listed
+    with what it said, and I can read that list even after a kill.
 
 ## Other rules
 - A merge collapses the families that it leaves with the same couple. Where a partner is unknown, they
@@ -42,10 +38,22 @@
 - A merged person or family gets a new id, and the old ids lead to it. No id is ever used again.
 - What's added by an old id while it's merged counts as added since the merge.
 - A correction or a removal that's made while two people are merged outlasts their separation.
+- The separation lists it if the item was in the file of the merged person or of a family that collapsed
+  with them, and wasn't added since that merge or waiting to be assigned.
+- While those records are part of a later merge, edits to their own items are listed for both merges.
+  Edits to what only the later merge brought in are listed for that one alone.
+- An item has one line, with its origin and its value before the first correction under that merge. If
+  it was then removed it's listed as removed, and if it's back at that value it isn't listed.
+- That list has facts and then relationships, each by number. It has no heading if it's empty.
+- `changes` refuses a person whom no merge made, even one who is now part of a merged person.
 - A merge keeps both of two facts or relationships that say the same, each with its own origin.
 - A family has two partners at most, and two partners in one family can't be merged with each other.
 - A person may be a child in several families. All of those count as ancestry.
 - Families that were alike before a merge, as when a couple married twice, don't collapse for that reason.
+- If a group that would collapse has two such families, none of it does. The merge names each such group
+  after its "become" lines, lowest ids first. Groups that an older version collapsed stay collapsed.
+- A name, kind or value that isn't UTF-8 is a wrong command line. One that's in a tree already stays
+  until it's corrected or removed, and `list` still takes any bytes.
 - An unassigned item can only go to a record that its owner came apart into, or to the merged record
   that now holds one. If it belongs to neither, or the relationship is there already, `remove` drops it.
 - A relationship whose person and family were both separated waits until both ends are assigned.
