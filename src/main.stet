@@ -127,8 +127,8 @@ fn run(folder: Path, command: Command) -> Text {
       ""
     })
     :merge(first, second, proposal) => propose(folder, proposal, (edit tree) => {
-      made = merging.merge(edit tree, first, second)
-      report.merged(tree, made)
+      outcome = merging.merge(edit tree, first, second)
+      report.merged(tree, outcome)
     })
     :separate(person, proposal) => propose(folder, proposal, (edit tree) => {
       undone = separating.separate(edit tree, person)

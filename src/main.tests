@@ -195,6 +195,31 @@ test "boys wait for their fathers' merge, though a mother was added" with scenar
   })
 }
 
+// John married Mary twice, and Jon has one family with her. Each has one with Ann.
+fn with_two_marriages(scene: fn()) {
+  with_people(["'John Smith'", "'John Smith'", "'Mary Hill'", "'Ann Lee'"], () => {
+    run_all(["family -p P1 -p P3", "family -p P1 -p P3", "family -p P2 -p P3"])
+    run_all(["family -p P1 -p P4", "family -p P2 -p P4", "fact P1 birth 1801"])
+    run_all(["fact P2 birth 1810", "fact F1 marriage 1820", "fact F2 marriage 1830"])
+    run_all(["fact F5 marriage 1841"])
+    scene()
+  })
+}
+
+test "a merge and its dry run say which families stay apart" with scenarios {
+  with_two_marriages(() => {
+    lines: List<Str> = [
+      "P1 and P2 become P5",
+      "F4 and F5 become F6",
+      "F1, F2 and F3 stay apart, since some were alike before the merge",
+    ]
+    expect output("merge P1 P2 -n").lines()
+      == lines + ["this was a dry run, so nothing has changed"]
+    expect output("merge P1 P2").lines() == lines
+    expect output("check") == "the tree is sound: 3 people, 4 families, 9 facts, 10 relationships\n"
+  })
+}
+
 // `check` compares every file with the others, so these see any part of a change that's missing.
 const reads: List<Text> = ["t check", "t show F1", "t show P1", "t unassigned"]
 

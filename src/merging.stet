@@ -42,7 +42,7 @@ fn are_alike(a: Members, b: Members) -> Bool {
 
 // Groups the families that a merge makes alike. Two that were alike already, as when a couple
 // married twice, aren't joined for that reason.
-fn collapsing(families: [Id], before: Map<Id, Members>, after: Map<Id, Members>) -> List<List<Id>> {
+fn made_alike(families: [Id], before: Map<Id, Members>, after: Map<Id, Members>) -> List<List<Id>> {
   proved require families.all_distinct(family => family)
   claim are_groups_of(result, families)
   claim every group in result {
@@ -108,9 +108,35 @@ fn grouped(families: [Id], labels: [Id]) -> List<List<Id>> {
   groups
 }
 
-// Returns the groups of families that collapse if two people are one, or says why they can't be.
-fn consequences(ties: [Tie], first: PersonId, second: PersonId) -> List<List<Id>> {
-  claim if succeeds { may_collapse(result, ties, first, second) }
+fn has_two_alike(group: [Id], members: Map<Id, Members>) -> Bool {
+  for at, family in group {
+    those = members[family]
+    if group[..at].any(earlier => are_alike(those, members[earlier])) { return true }
+  }
+
+  false
+}
+
+data Groups { collapsed: List<List<Id>> = [], kept_apart: List<List<Id>> = [] }
+
+// Two families that were alike already may be two marriages, and the files can't say which of them
+// the others are. So none of their group collapses.
+fn sort_out(groups: [List<Id>], before: Map<Id, Members>) -> Groups {
+  var sorted = Groups {}
+  for group in groups {
+    if has_two_alike(group, before) {
+      sorted.kept_apart.push(group)
+    } else {
+      sorted.collapsed.push(group)
+    }
+  }
+
+  sorted
+}
+
+// Returns what becomes of the families if two people are one, or says why they can't be.
+fn consequences(ties: [Tie], first: PersonId, second: PersonId) -> Groups {
+  claim if succeeds { may_collapse(result.collapsed, ties, first, second) }
 
   if first == second { fail Refusal.same_person(first) }
 
@@ -126,48 +152,56 @@ fn consequences(ties: [Tie], first: PersonId, second: PersonId) -> List<List<Id>
     if partners.has(first) and partners.has(second) { fail Refusal.own_partner(family) }
   }
 
-  groups = collapsing(families, before, after)
+  groups = made_alike(families, before, after)
   prove every group in groups { share_partners(joined, group) } by {
     prove every tie in joined {
       if tie.role == :partner { has_partner(after, tie.family, tie.person) }
     }
   }
 
-  groups
+  sort_out(groups, before)
 }
 
-pub fn merge(edit tree: Tree, first: PersonId, second: PersonId) -> Merge {
+// `kept_apart` has the groups of families that would have collapsed, had none been alike before.
+pub data Outcome { made: Merge, kept_apart: List<List<Id>> }
+
+pub fn merge(edit tree: Tree, first: PersonId, second: PersonId) -> Outcome {
   claim if is_sound(old tree) { is_sound(tree) }
   claim tree.facts == old tree.facts and tree.relationships == old tree.relationships
   claim if fails { tree == old tree }
   claim tree.history.separated == old tree.history.separated
-  claim if succeeds { tree.history.merges == old tree.history.merges + [result] }
+  claim if succeeds {
+    tree.history.merges == old tree.history.merges + [result.made]
+  }
 
   // It joins the two people who were named, and nobody else.
   claim if succeeds {
-    result.people.parts is [a, b]
+    result.made.people.parts is [a, b]
       and (old tree).history.holder(first) == a
       and (old tree).history.holder(second) == b
   }
 
   claim if succeeds {
-    result.built_on is some(built_on) and every earlier in built_on {
-      earlier.number < result.people.whole.number and stands(old tree.history.merges, earlier)
+    result.made.built_on is some(built_on) and every earlier in built_on {
+      earlier.number < result.made.people.whole.number and stands(old tree.history.merges, earlier)
     }
   }
 
   // The records that it makes are new ones, and it gives out no other id.
   claim if succeeds {
     every id: Id {
-      tree.issued.has(id) == ((old tree.issued).has(id) or makes(unions_of(result), id))
+      tree.issued.has(id) == ((old tree.issued).has(id) or makes(unions_of(result.made), id))
     }
   }
 
-  claim if succeeds { joins_people_and_families(result) }
-  claim if succeeds and is_sound(old tree) { not takes_in(unions_of(result), result.people.whole) }
-  claim if succeeds { not (old tree.issued).has(result.people.whole) }
+  claim if succeeds { joins_people_and_families(result.made) }
+  claim if succeeds and is_sound(old tree) {
+    not takes_in(unions_of(result.made), result.made.people.whole)
+  }
+
+  claim if succeeds { not (old tree.issued).has(result.made.people.whole) }
   claim if succeeds {
-    every union in result.families { not (old tree.issued).has(union.whole) }
+    every union in result.made.families { not (old tree.issued).has(union.whole) }
   }
 
   pair: List<Id> = [tree.find(first), tree.find(second)]
@@ -175,7 +209,7 @@ pub fn merge(edit tree: Tree, first: PersonId, second: PersonId) -> Merge {
 
   people = Union { whole: tree.issued.next(:person), parts: pair }
   var families = List<Union>()
-  for done, parts in groups {
+  for done, parts in groups.collapsed {
     invariant families.size == done
     invariant tree.issued == Issued {
       ..old tree.issued,
@@ -194,11 +228,11 @@ pub fn merge(edit tree: Tree, first: PersonId, second: PersonId) -> Merge {
   tree.history.merges.push(made)
   made.built_on = Survey(tree).built_on(made)
   tree.history.merges[tree.history.merges.size - 1] = made
-  prove made.families.map(union => union.parts) == groups
+  prove made.families.map(union => union.parts) == groups.collapsed
   prove adds_merge(old tree, tree, made)
   prove if is_sound(old tree) { is_sound(tree) } by {
     merge_keeps_soundness(old tree, tree, made, made.people.parts[0], made.people.parts[1])
   }
 
-  made
+  Outcome { made, kept_apart: groups.kept_apart }
 }

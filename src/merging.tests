@@ -3,12 +3,17 @@ import ./samples { child, id, id_list, partner, sample }
 // Merges P1 and P2 in a tree of six people, and returns the groups of families that collapse.
 fn collapsed(families: [Str]) -> List<List<Id>> {
   var tree = sample(6, families)
-  merge(edit tree, id("P1"), id("P2")).families.map(union => union.parts)
+  merge(edit tree, id("P1"), id("P2")).made.families.map(union => union.parts)
+}
+
+fn kept_apart(families: [Str]) -> List<List<Id>> {
+  var tree = sample(6, families)
+  merge(edit tree, id("P1"), id("P2")).kept_apart
 }
 
 test "a merged person has the relationships of both, in one family" {
   var tree = sample(5, ["P1 P3 > P4", "P2 P3 > P5"])
-  expect merge(edit tree, id("P1"), id("P2")) == Merge {
+  expect merge(edit tree, id("P1"), id("P2")).made == Merge {
     people: Union { whole: id("P6"), parts: id_list("P1 P2") },
     families: [Union { whole: id("F3"), parts: id_list("F1 F2") }],
     built_on: [],
@@ -34,6 +39,24 @@ test "different parents stay apart" { expect collapsed(["P3 P4 > P1", "P5 P6 > P
 
 test "a couple who married twice keep both families" {
   expect collapsed(["P1 P3", "P1 P3"]).is_empty()
+  expect kept_apart(["P1 P3", "P1 P3"]).is_empty()
+  expect kept_apart(["P3 P4 > P1", "P3 P4 > P2"]).is_empty()
+}
+
+test "no family collapses in a group that has two marriages, and other groups still do" {
+  families = ["P2 P4", "P1 P3", "P1 P5", "P1 P3", "P2 P5", "P2 P3", "P2 P4", "P1 P4"]
+  expect kept_apart(families) == [id_list("F1 F7 F8"), id_list("F2 F4 F6")]
+  expect collapsed(families) == [id_list("F3 F5")]
+}
+
+test "families that were alike by a child keep their whole group apart" {
+  families = ["P1 > P3", "P1 > P3", "P2 > P3 P4", "P1 > P4"]
+  expect kept_apart(families) == [id_list("F1 F2 F3 F4")] and collapsed(families).is_empty()
+}
+
+test "a family may collapse though it was like one outside its group" {
+  families = ["P1 > P3", "P1 > P3 P4", "P2 > P4"]
+  expect collapsed(families) == [id_list("F2 F3")] and kept_apart(families).is_empty()
 }
 
 test "nobody is merged with an ancestor or a descendant" {
@@ -61,7 +84,7 @@ test "nobody is merged with their partner, themselves or a stranger" {
 test "an old id leads to the merged person, however many merges ago it was" {
   var tree = sample(3)
   _ = merge(edit tree, id("P1"), id("P2"))
-  expect merge(edit tree, id("P1"), id("P3")).people.parts == id_list("P4 P3")
+  expect merge(edit tree, id("P1"), id("P3")).made.people.parts == id_list("P4 P3")
   expect tree.find(id(each("P1", "P2", "P3", "P4", "P5"))) == id("P5")
   expect merge(edit tree, id("P2"), id("P3")) fails :same_person(_)
 }

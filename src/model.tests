@@ -213,7 +213,8 @@ fn linked(family: Id, pairs: [(Id, Id)]) -> List<Id> {
   group.sorted_by(each => each.number)
 }
 
-fn Model.merge(edit self, first: Id, second: Id) -> List<Union> {
+// Returns the unions, and the groups that stay apart.
+fn Model.merge(edit self, first: Id, second: Id) -> (List<Union>, List<List<Id>>) {
   (a, b) = (@find(first), @find(second))
   @check_merge(a, b)
 
@@ -221,17 +222,22 @@ fn Model.merge(edit self, first: Id, second: Id) -> List<Union> {
   people = @join([a, b])
   made_alike = @alike_pairs().filter(pair => not alike_before.has(pair))
 
-  var unions: List<Union> = [people]
+  var unions: List<Union> = [people], apart = List<List<Id>>()
   for family in @families() {
     group = linked(family, made_alike)
-    if group.size > 1 and group[0] == family { unions.push(@join(group)) }
+    if group.size == 1 or group[0] != family { continue }
+    if alike_before.any(pair => group.has(pair.0) and group.has(pair.1)) {
+      apart.push(group)
+    } else {
+      unions.push(@join(group))
+    }
   }
 
   families: List<Id> = unions[1..].map(union => union.whole)
   below = @merges.filter(earlier => families.any(family => @depends_on(family, earlier)))
   built_on = below.map(earlier => earlier.person)
   @merges.push(Standing { person: people.whole, families, unions, built_on })
-  unions
+  (unions, apart)
 }
 
 fn Model.separate(edit self, person: Id) -> List<Union> {
@@ -331,9 +337,15 @@ fn Session.remove(edit self) {
 
 fn Session.merge(edit self, a: Id, b: Id) {
   before = lay_out(@tree)
-  outcome = answer(() => merging.merge(edit @tree, a, b).unions())
+  alike = @model.alike_pairs()
+  outcome = answer(() => {
+    merging.Outcome { made, kept_apart } = merging.merge(edit @tree, a, b)
+    (made.unions(), kept_apart)
+  })
+
   expect outcome == answer(() => @model.merge(a, b))
-  :done(unions) = outcome else return
+  :done((unions, _)) = outcome else return
+  for (family, other) in alike { expect @tree.find(family) != @tree.find(other) }
 
   var undone = copy @tree
   _ = separating.separate(edit undone, unions[0].whole)

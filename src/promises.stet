@@ -6,7 +6,7 @@ import ./history { History, Merge, standing, stands, unions_of }
 import ./history_lemmas { follow_goes_to_the_end, follow_stays, standing_members }
 import ./ids { Id, Issued, PersonId, RecordId }
 import ./layout { facts_held, has_sheet, lay_out, links_held }
-import ./merging { merge }
+import ./merging { Outcome, merge }
 import ./separating { separate }
 import ./soundness { has_sound_items, is_sound, is_sound_history, takes_in }
 import ./tree { Tree, Words }
@@ -18,7 +18,7 @@ pub fn separation_undoes_merge(before: Tree, first: PersonId, second: PersonId) 
   claim if succeeds { result }
 
   var tree = copy before
-  made = merge(edit tree, first, second)
+  made = merge(edit tree, first, second).made
   _ = separate(edit tree, made.people.whole)
   tree.facts == before.facts
     and tree.relationships == before.relationships
@@ -32,7 +32,7 @@ pub fn separation_restores_files(before: Tree, first: PersonId, second: PersonId
   claim result
 
   var tree = copy before
-  made = merge(edit tree, first, second) catch _ { return true }
+  Outcome { made, .. } = merge(edit tree, first, second) catch _ { return true }
   proof new_merge_is_free(before, tree, made)
   _ = separate(edit tree, made.people.whole) catch _ { return false }
 

@@ -5,6 +5,7 @@ import ./assigning { Unassigned }
 import ./history { Merge, Union, Whereabouts }
 import ./ids { Id, RecordId }
 import ./layout { Layout, Link, lay_out }
+import ./merging { Outcome }
 import ./tree { Fact, Tree, name_kind }
 
 // One volunteer's words are shown on another's terminal, so they mustn't be able to control it.
@@ -85,9 +86,13 @@ pub fn summary(tree: Tree) -> Text {
 
 fn union_line(union: Union) -> Text { "{ids.listed(union.parts)} become {union.whole}" }
 
-pub fn merged(tree: Tree, merge: Merge) -> Text {
-  var lines = merge.unions().map(union => union_line(union))
-  person = merge.people.whole
+pub fn merged(tree: Tree, outcome: Outcome) -> Text {
+  var lines = outcome.made.unions().map(union => union_line(union))
+  for group in outcome.kept_apart {
+    lines.push("{ids.listed(group)} stay apart, since some were alike before the merge")
+  }
+
+  person = outcome.made.people.whole
   as_child = Set.of(tree.ties().filter(tie => tie.person == person and tie.role == :child))
   if as_child.size > 1 {
     families = ids.listed(as_child.map(tie => tie.family))

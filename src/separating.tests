@@ -2,7 +2,7 @@ import ./merging { merge }
 import ./samples { child, id, partner, sample }
 
 fn Tree.merged(edit self, first: Str, second: Str) -> Id {
-  merge(edit self, id(first), id(second)).people.whole
+  merge(edit self, id(first), id(second)).made.people.whole
 }
 
 test "a separation gives each person and family their own relationships back" {

@@ -1,7 +1,8 @@
 import system { FakeDisk }
+import ./history { Union }
 import ./merging { merge }
 import ./refusals { Refusal }
-import ./samples { id, sample }
+import ./samples { id, id_list, sample }
 import ./separating { separate }
 
 with Fs, Disk, FileInfo, FileControl = FakeDisk.new()
@@ -71,6 +72,20 @@ test "an older version's tree records what its merges were built on, before an e
   expect edit_saved((edit edited) => {
     _ = separate(edit edited, id("P5"))
   }) fails Refusal.built_on(_, _)
+}
+
+test "two marriages that an older version collapsed still open, and come apart" {
+  before = sample(3, ["P1 P3", "P1 P3", "P2 P3"])
+  var saved = copy before
+  _ = merge(edit saved, id("P1"), id("P2"))
+  collapsed = Union { whole: saved.add_family(), parts: id_list("F1 F2 F3") }
+  saved.history.merges[0].families = [collapsed]
+  create("t")
+  edit_saved((edit edited) => edited = copy saved)
+  expect view("t") == saved
+
+  edit_saved((edit edited) => { _ = separate(edit edited, id("P4")) })
+  expect loaded().layout.sheets == lay_out(before).sheets
 }
 
 test "a field that this version doesn't know stops it, since a save would lose it" {
