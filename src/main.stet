@@ -25,13 +25,17 @@ data Options {
   command: Command,
 }
 
+// An argument's stray bytes arrive as escapes. Older trees have those, so `Words` still allows
+// them.
+type NewWords = Words where system.raw_name_bytes(it).utf8() is not none, "has to be UTF-8"
+
 type Command =
   | init  // start an empty tree
-  | person(name: Words)  // add a person
+  | person(name: NewWords)  // add a person
   | family(Members)  // add a family
   | relate(family: FamilyId, Members)  // add people to a family
-  | fact(owner: RecordId, kind: Words, value: Words)  // add a fact about a person or a family
-  | correct(fact: FactId, value: Words)  // change what a fact says
+  | fact(owner: RecordId, kind: NewWords, value: NewWords)  // add a fact about a person or a family
+  | correct(fact: FactId, value: NewWords)  // change what a fact says
   | remove(items: Items)  // remove facts or relationships
   | merge(first: PersonId, second: PersonId, Proposal)  // make two people one
   | separate(merged: PersonId, Proposal)  // undo the merge that made a person

@@ -1,4 +1,5 @@
 // These tests run the real main on a simulated machine, with a tree in the folder t.
+import system
 import server/scenarios {
   CommandResult, check_all_or_nothing, check_concurrent, read_file, run_command, start_command,
   write_file,
@@ -83,6 +84,35 @@ test "a wrong command line exits with 2, and a damaged tree with 3" with scenari
       "the file of F1 disagrees with the others about R3",
     )
     expect run_command("elsewhere check").exit_code == 3
+  })
+}
+
+fn latin1_name() -> Text { system.decode_file_name(['M', 0xfc, 'l', 'l', 'e', 'r']) }
+
+test "words that aren't UTF-8 are refused" with scenarios {
+  with_tree(() => {
+    before = output("check") + output("show P1")
+    name = latin1_name()
+    for wrong in ["person {name}", "fact P1 {name} x", "fact P1 name {name}", "correct N1 {name}"] {
+      ran = run_command("t {wrong}")
+      expect ran.exit_code == 2 and ran.stdout == "" and ran.stderr.contains("UTF-8")
+    }
+
+    expect output("check") + output("show P1") == before
+    expect output("person 'Müller \u{e000}\u{fffd}'") == "P5\n"
+  })
+}
+
+test "words that an older version garbled can be corrected or removed" with scenarios {
+  with_tree(() => {
+    sheet = read_file("t/people/P1.json") else panic("P1 has no file")
+    write_file("t/people/P1.json", sheet.replace("John", latin1_name()))
+    expect output("list ller").starts_with("P1 M")
+
+    (command, found) =
+      each(("correct N1 Müller", "P1 Müller\nF1 Müller & Mary\n"), ("remove N1", ""))
+    expect output(command) == ""
+    expect output("list ller") == found
   })
 }
 

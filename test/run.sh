@@ -27,6 +27,12 @@ chmod 640 tree/people/P1.json
 expect_exit 0 "$PROGRAM" tree fact P1 birth 1801
 [ "$(stat -c %a tree/people/P1.json)" = 640 ]
 
+# Latin-1, half a character and a surrogate aren't UTF-8, and so there's still no P2 below.
+for bytes in 'M\374ller' 'Zo\303' '\355\240\200'; do
+  expect_exit 2 "$PROGRAM" tree person "$(printf "$bytes")"
+  expect_text err UTF-8
+done
+
 expect_exit 1 "$PROGRAM" tree show P2
 expect_exit 2 "$PROGRAM" tree show
 expect_exit 3 "$PROGRAM" missing check
