@@ -26,6 +26,16 @@ pub fn Merge.unions(self) -> List<Union> {
 
 pub spec fn unions_of(merge: Merge) -> List<Union> { [merge.people] + merge.families }
 
+// The record that this merge took `record` into, or else `record` itself.
+pub fn Merge.holder(self, record: Id) -> Id {
+  var holder: Id = if @people.parts.has(record) { @people.whole } else { record }
+  for union in @families {
+    if union.parts.has(holder) { holder = union.whole }
+  }
+
+  holder
+}
+
 pub fn Merge.is_built_on(self, person: Id) -> Bool {
   @built_on is some(earlier) and earlier.has(person)
 }

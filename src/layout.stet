@@ -4,6 +4,7 @@ import ./ancestry { Tie }
 import ./assigning { Unassigned }
 import ./history { History, Whereabouts }
 import ./ids { Id, Issued, Kind, RelationshipId }
+import ./revisions { Revisions }
 import ./tree { Fact, Relationship, Tree }
 
 // A relationship, as it's written in the sheets of both `now.person` and `now.family`.
@@ -11,7 +12,12 @@ pub data Link { id: RelationshipId, now: Tie, origin: Tie }
 
 pub data Sheet { facts: List<Fact> = [], relationships: List<Link> = [] }
 
-pub data Index { issued: Issued, history: History, unassigned: Unassigned }
+pub data Index {
+  issued: Issued,
+  history: History,
+  unassigned: Unassigned,
+  revisions: Revisions = Revisions {},  // An older version didn't keep these.
+}
 
 pub Sheet is Json { is_saved = true }
 pub Index is Json { is_saved = true }
@@ -68,6 +74,7 @@ pub fn lay_out(tree: Tree) -> Layout {
 
   claim result.index.unassigned.is_all_that_waits_in(tree)
   claim result.index.issued == tree.issued and result.index.history == tree.history
+  claim result.index.revisions == tree.revisions
 
   claim is_linked_at_both_ends(result.sheets)
 
@@ -99,6 +106,7 @@ pub fn lay_out(tree: Tree) -> Layout {
     issued: tree.issued,
     history: tree.history,
     unassigned: assigning.unassigned(tree),
+    revisions: tree.revisions,
   }
 
   Layout { index, sheets }
@@ -203,6 +211,7 @@ spec fn keeps_facts(before: Map<Id, Sheet>, after: Map<Id, Sheet>) -> Bool {
 pub fn Layout.gather(self) -> Tree {
   // Nothing in the index is dropped, which the audit's comparison of the sheets wouldn't notice.
   claim result.issued == @index.issued and result.history == @index.history
+  claim result.revisions == @index.revisions
   claim every fact in @index.unassigned.facts { result.facts.has(fact) }
   claim every each in @index.unassigned.relationships { result.relationships.has(each) }
 
@@ -218,5 +227,11 @@ pub fn Layout.gather(self) -> Tree {
 
   facts.sort_by_int(fact => fact.id.number)
   relationships.sort_by_int(relationship => relationship.id.number)
-  Tree { issued: @index.issued, history: @index.history, facts, relationships }
+  Tree {
+    issued: @index.issued,
+    history: @index.history,
+    facts,
+    relationships,
+    revisions: @index.revisions,
+  }
 }

@@ -74,6 +74,20 @@ test "an older version's tree records what its merges were built on, before an e
   }) fails Refusal.built_on(_, _)
 }
 
+test "old values are saved in the index, which an edit outside every merge leaves alone" {
+  var expected = save_sample()
+  _ = merge(edit expected, id("P1"), id("P2"))
+  edit_saved((edit edited) => edited = copy expected)
+  index_text = loaded().index_text
+  edit_saved((edit edited) => edited.correct(id("N3"), "Mary"))
+  expect loaded().index_text == index_text
+
+  expected.correct(id("N1"), "John")
+  for item in id_list("N2 R1") { expected.remove(item) }
+  edit_saved((edit edited) => edited = copy expected)
+  expect view("t") == expected and expected.revisions.facts.size == 2
+}
+
 test "two marriages that an older version collapsed still open, and come apart" {
   before = sample(3, ["P1 P3", "P1 P3", "P2 P3"])
   var saved = copy before

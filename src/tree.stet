@@ -4,6 +4,7 @@ import ./history { History, Whereabouts, standing }
 import ./history_lemmas { holder_is_current }
 import ./ids { FactId, FamilyId, Id, Issued, Kind, PersonId, RecordId, RelationshipId }
 import ./refusals { Refusal }
+import ./revisions { Revisions }
 import ./soundness { is_sound, is_sound_history, takes_in }
 
 pub const max_partners = 2
@@ -22,6 +23,7 @@ pub data Tree {
   history: History = History {},
   facts: List<Fact> = [],
   relationships: List<Relationship> = [],
+  revisions: Revisions = Revisions {},
 }
 
 // Every relationship as it is today, apart from those that wait to be assigned.
@@ -110,9 +112,9 @@ pub fn Tree.add_fact(edit self, owner: RecordId, kind: Words, value: Words) -> F
 // Changes what a fact says, and keeps its origin.
 pub fn Tree.correct(edit self, id: FactId, value: Words) {
   claim if is_sound(old self) { is_sound(self) }
-  claim self == Tree { ..old self, facts: @facts }
+  claim self == Tree { ..old self, facts: @facts, revisions: @revisions }
   claim succeeds == any fact in old @facts { fact.id == id }
-  claim if fails { @facts == old @facts }
+  claim if fails { self == old self }
   claim if succeeds {
     any at, was in old @facts {
       was.id == id and @facts == (old @facts).with_item_at(at, Fact { ..was, value })
@@ -120,6 +122,7 @@ pub fn Tree.correct(edit self, id: FactId, value: Words) {
   }
 
   edit fact = @facts.first_where(fact => fact.id == id) else fail Refusal.unknown(id)
+  @revisions.note_fact(@history, fact, value)
   fact.value = value
 }
 
@@ -177,9 +180,9 @@ pub fn Tree.remove(edit self, id: Id) {
   }
 
   if @facts.find_where(fact => fact.id == id) is some(at) {
-    _ = @facts.remove(at)
+    @revisions.note_fact(@history, @facts.remove(at), none)
   } else if @relationships.find_where(relationship => relationship.id == id) is some(at) {
-    _ = @relationships.remove(at)
+    @revisions.note_relationship(@history, @relationships.remove(at))
     proof fewer_ties_are_safe((old self).current_ties(), @current_ties())
   } else {
     fail Refusal.unknown(id)

@@ -1,0 +1,70 @@
+import ./assigning { assign }
+import ./merging { merge }
+import ./samples { child, id, id_list, sample }
+import ./separating { separate }
+import ./tree { Tree }
+
+fn Tree.merged(edit self, first: Str, second: Str) -> Id {
+  merge(edit self, id(first), id(second)).made.people.whole
+}
+
+// P6 is the merge of P1 and P2, whose F1 and F2 became F4. P4 is a child in F1 and F3.
+fn merged_tree() -> Tree {
+  var tree = sample(5, ["P1 P3 > P4", "P2 P3", "P1 > P4"])
+  _ = tree.merged("P1", "P2")
+  tree
+}
+
+// Removes an item, and returns the merges that it's noted for.
+fn noted_for(take tree: Tree, item: Id) -> List<Id> {
+  tree.revisions = Revisions {}
+  tree.remove(item)
+  tree.revisions.facts.flat_map(each => each.merges)
+    + tree.revisions.relationships.flat_map(each => each.merges)
+}
+
+test "a correction keeps what the fact said, unless it changes nothing" {
+  var tree = merged_tree()
+  was = copy tree.facts[0]
+  tree.correct(was.id, was.value)
+  tree.correct(was.id, "John")
+  expect tree.revisions.facts == [FactRevision { was, now: "John", merges: id_list("P6") }]
+}
+
+test "an edit is noted if it's in the file of the merged person or of a collapsed family" {
+  expect noted_for(merged_tree(), id(each("N1", "N2", "R1", "R2", "R3", "R6"))) == id_list("P6")
+  expect noted_for(merged_tree(), id(each("N3", "N4", "R7"))).is_empty()
+}
+
+test "an item that was added since the merge, or that waits, isn't noted" {
+  var tree = merged_tree()
+  added: Id = match each(0..3) {
+    0 => tree.add_fact(id(each("P1", "F1")), "note", "new")
+    1 => tree.relate(child("P5", "F1"))
+    else => tree.relate(child("P1", "{tree.add_family()}"))
+  }
+
+  expect noted_for(tree, added).is_empty()
+  _ = separate(edit tree, id("P6"))
+  _ = tree.merged(each("P1", "P5"), "P2")
+  expect noted_for(tree, added).is_empty()
+}
+
+test "an item that waited is noted once it's assigned to a part, and not to the whole" {
+  var tree = merged_tree()
+  added = tree.add_fact(id("P6"), "death", "1870")
+  _ = separate(edit tree, id("P6"))
+  _ = tree.merged("P1", "P2")
+  (owner, expected) = each(("P2", "P7"), ("P7", ""))
+  assign(edit tree, added, id(owner))
+  expect noted_for(tree, added) == id_list(expected)
+}
+
+test "inside a later merge, an item is noted for each merge that took it in" {
+  var tree = merged_tree()
+  between = tree.add_fact(id("P6"), "death", "1870")
+  _ = tree.merged("P6", "P5")
+  expect noted_for(tree, id("N1")) == id_list("P6 P7")
+  expect noted_for(tree, id("R2")) == id_list("P6")
+  expect noted_for(tree, each(between, id("N5"))) == id_list("P7")
+}
