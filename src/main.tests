@@ -204,6 +204,8 @@ fn expect_built_on(earlier: Str, later: Str) {
   expect_failure("separate {earlier}", 1, message)
 }
 
+const check_heading = "corrected or removed since the merge, for you to check:"
+
 test "husbands wait for their wives' merge, though a relationship was removed" with scenarios {
   with_people(["John", "Jon", "Mary", "Maria", "Tom", "Will"], () => {
     run_all(["family -p P1 -p P3 -c P5", "family -p P2 -p P4 -c P6", "merge P1 P2"])
@@ -211,8 +213,10 @@ test "husbands wait for their wives' merge, though a relationship was removed" w
     expect output("remove R4") == ""
     expect_built_on("P7", "P8")
 
-    expect output("separate P8") == "P8 becomes P3 and P4 again\nF3 becomes F1 and F2 again\n"
-    expect output("separate P7") == "P7 becomes P1 and P2 again\n"
+    listed = "{check_heading}\n  R4 partner [from P2 in F2] was removed\n"
+    expect output("separate P8")
+      == "P8 becomes P3 and P4 again\nF3 becomes F1 and F2 again\n{listed}"
+    expect output("separate P7") == "P7 becomes P1 and P2 again\n{listed}"
   })
 }
 
@@ -247,6 +251,48 @@ test "a merge and its dry run say which families stay apart" with scenarios {
       == lines + ["this was a dry run, so nothing has changed"]
     expect output("merge P1 P2").lines() == lines
     expect output("check") == "the tree is sound: 3 people, 4 families, 9 facts, 10 relationships\n"
+  })
+}
+
+fn merge_and_revise() {
+  run_all(["merge P1 P2", "correct N5 1805", "correct N5 1810", "remove R10 R9 R4 N9 N2 N8"])
+  expect output("fact P5 death 1870") == "N10\n"
+}
+
+const revised: List<Text> = [
+  "N2 name: John Smith [from P2] was removed",
+  "N5 birth: 1801 [from P1] was corrected to 1810",
+  "N9 marriage: 1841 [from F5] was removed",
+  "R9 partner [from P2 in F5] was removed",
+  "R10 partner [from P4 in F5] was removed",
+]
+
+test "a separation and its dry run list what was corrected or removed" with scenarios {
+  with_two_marriages(() => {
+    merge_and_revise()
+    expected = """
+      P5 becomes P1 and P2 again
+      F6 becomes F4 and F5 again
+      added since the merge, for you to assign:
+        N10 death: 1870 (P1 or P2)
+      {check_heading}
+      {revised.map(line => "  {line}\n").join("")}
+      """
+    expect output("separate P5 -n") == "{expected}this was a dry run, so nothing has changed\n"
+    expect output("separate P5") == expected
+    expect output("show P1").contains("N5 birth: 1810\n")
+  })
+}
+
+test "a fact is listed once, safely, and not if it's back as it was" with scenarios {
+  with_tree(() => {
+    run_all(["correct N2 'Jon\nSmyth'", "merge P1 P2", "correct N1 Jack", "correct N1 John"])
+    unions = "P5 becomes P1 and P2 again\nF3 becomes F1 and F2 again\n"
+    expect output("separate P5 -n") == "{unions}this was a dry run, so nothing has changed\n"
+
+    run_all(["correct N2 Jonathan", "remove N2"])
+    expect output("separate P5")
+      == "{unions}{check_heading}\n  N2 name: Jon\u{fffd}Smyth [from P2] was removed\n"
   })
 }
 

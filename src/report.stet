@@ -1,6 +1,7 @@
 // What volunteers read.
 import printf
 import text_search
+import ./ancestry { Tie }
 import ./assigning { Unassigned }
 import ./history { Merge, Union, Whereabouts }
 import ./ids { Id, RecordId }
@@ -32,6 +33,8 @@ fn title(layout: Layout, record: Id) -> Text {
 
 fn fact_line(fact: Fact) -> Text { "{fact.id} {fact.kind}: {fact.value}" }
 
+fn origin_note(origin: Tie) -> Text { "[from {origin.person} in {origin.family}]" }
+
 fn link_line(layout: Layout, link: Link, record: Id) -> Text {
   other_end = if record.kind == :person {
     "in {title(layout, link.now.family)}"
@@ -39,12 +42,7 @@ fn link_line(layout: Layout, link: Link, record: Id) -> Text {
     title(layout, link.now.person)
   }
 
-  origin = if link.origin == link.now {
-    ""
-  } else {
-    " [from {link.origin.person} in {link.origin.family}]"
-  }
-
+  origin = if link.origin == link.now { "" } else { " {origin_note(link.origin)}" }
   "{link.id} {link.now.role.name} {other_end}{origin}"
 }
 
@@ -118,7 +116,29 @@ pub fn separated(tree: Tree, merge: Merge) -> Text {
   var lines = unions.map(union => "{union.whole} becomes {ids.listed(union.parts)} again")
   if added != Unassigned {} { lines.push("added since the merge, for you to assign:") }
   for line in waiting_lines(tree, added) { lines.push("  {line}") }
+
+  revised = revision_lines(tree, merge.people.whole)
+  if not revised.is_empty() {
+    lines.push("corrected or removed since the merge, for you to check:")
+  }
+
+  for line in revised { lines.push("  {line}") }
   page(lines)
+}
+
+fn revision_lines(tree: Tree, person: Id) -> List<Text> {
+  listed = tree.revisions.listed_for(person)
+  var lines = listed.facts.map(each => {
+    fate: Text = if each.now is some(value) { "corrected to {value}" } else { "removed" }
+    "{fact_line(each.was)} [from {each.was.origin}] was {fate}"
+  })
+
+  for each in listed.relationships {
+    origin = each.was.origin
+    lines.push("{each.was.id} {origin.role.name} {origin_note(origin)} was removed")
+  }
+
+  lines
 }
 
 pub fn unassigned(tree: Tree) -> Text { page(waiting_lines(tree, assigning.unassigned(tree))) }

@@ -41,3 +41,20 @@ fn merges_over(history: History, ends: [Id]) -> List<Id> {
 
   people
 }
+
+// What a merge lists: one revision for each item that isn't as it was, in the order of their ids.
+pub fn Revisions.listed_for(self, person: Id) -> Revisions {
+  var overall = Map<Id, FactRevision>()
+  for revision in @facts {
+    if revision.merges.has(person) {
+      overall.get_or_insert(revision.was.id, revision).now = revision.now
+    }
+  }
+
+  facts = overall.values().filter(each => each.now != each.was.value)
+  relationships = @relationships.filter(each => each.merges.has(person))
+  Revisions {
+    facts: facts.sorted_by(each => each.was.id.number),
+    relationships: relationships.sorted_by(each => each.was.id.number),
+  }
+}
