@@ -42,6 +42,7 @@ type Command =
   | assign(item: ItemId, owners: Owners)  // say whose an unassigned item is
   | unassigned  // list what separations have left to assign
   | merges  // list the merges that stand
+  | changes(merged: PersonId)  // list what was corrected or removed while a merge stood
   | list(name: Text?)  // list people and families, or search them by name
   | show(record: RecordId)  // print a person or a family
   | check  // check that all the files agree
@@ -144,6 +145,7 @@ fn run(folder: Path, command: Command) -> Text {
     })
     :unassigned => report.unassigned(store.view(folder))
     :merges => report.merges(store.view(folder))
+    :changes(person) => report.changes(store.view(folder), person)
     :list(name) => report.list(store.view(folder), name)
     :show(record) => report.show(store.view(folder), record)
     :check => report.summary(store.view(folder))

@@ -259,7 +259,7 @@ fn merge_and_revise() {
   expect output("fact P5 death 1870") == "N10\n"
 }
 
-const revised: List<Text> = [
+const revised: List<Str> = [
   "N2 name: John Smith [from P2] was removed",
   "N5 birth: 1801 [from P1] was corrected to 1810",
   "N9 marriage: 1841 [from F5] was removed",
@@ -296,6 +296,52 @@ test "a fact is listed once, safely, and not if it's back as it was" with scenar
   })
 }
 
+test "a separated merge's changes stay as they were, whatever happens later" with scenarios {
+  with_two_marriages(() => {
+    merge_and_revise()
+    expect output("changes P5").lines() == revised
+    run_all(["separate P5", "correct N5 1801"])
+    expect output("changes P5").lines() == revised
+
+    run_all(["merge P1 P2", "remove N5"])
+    expect output("changes P5").lines() == revised
+    expect output("changes P6") == "N5 birth: 1801 [from P1] was removed\n"
+  })
+}
+
+test "each of two nested merges has its own old value" with scenarios {
+  with_people(["John", "Jon", "Jack"], () => {
+    run_all(["merge P1 P2", "correct N1 Johann", "merge P4 P3", "correct N1 Hans", "remove N3"])
+    expect output("changes P4") == "N1 name: John [from P1] was corrected to Hans\n"
+    expect output("changes P5").lines()
+      == ["N1 name: Johann [from P1] was corrected to Hans", "N3 name: Jack [from P3] was removed"]
+  })
+}
+
+test "only a person whom a merge made has changes" with scenarios {
+  with_tree(() => {
+    _ = output("merge P1 P2")
+    expect output("changes P5") == ""
+    expect_failure("changes P1", 1, "P1 isn't a merged person")
+    expect_failure("changes P3", 1, "P3 isn't a merged person")
+    expect_failure("changes P6", 1, "there is no person P6")
+    expect run_command("t changes F3").exit_code == 2
+  })
+}
+
+test "an older tree lists just the edits that are made from now on" with scenarios {
+  with_tree(() => {
+    run_all(["merge P1 P2", "correct N1 Jack", "remove N2"])
+    index = read_file("t/tree.json") else panic("the tree has no index")
+    (older, some(_)) = index.cut_text(",\n  \"revisions\"") else panic("the index has no revisions")
+    write_file("t/tree.json", older + "}")
+    expect output("changes P5") == ""
+
+    _ = output("correct N1 Johann")
+    expect output("changes P5") == "N1 name: Jack [from P1] was corrected to Johann\n"
+  })
+}
+
 // `check` compares every file with the others, so these see any part of a change that's missing.
 const reads: List<Text> = ["t check", "t show F1", "t show P1", "t unassigned"]
 
@@ -305,8 +351,17 @@ test "whatever fails, all of a merge is made or none" with scenarios {
 
 test "whatever fails, all of a separation is made or none" with scenarios {
   with_tree(() => {
-    for command in ["merge P1 P2", "fact P5 death 1870"] { _ = output(command) }
-    check_all_or_nothing("t separate P5", reads: reads)
+    run_all(["merge P1 P2", "fact P5 death 1870", "remove N2"])
+    check_all_or_nothing("t separate P5", reads: reads + ["t changes P5"])
+  })
+}
+
+test "whatever fails, an edit under a merge is made and listed, or neither" with scenarios {
+  with_tree(() => {
+    _ = output("merge P1 P2")
+    check_all_or_nothing(each("t correct N1 Jack", "t remove N2 R4"), reads: [
+      "t check", "t show P5", "t changes P5",
+    ])
   })
 }
 
@@ -325,6 +380,8 @@ table Concurrent | arguments: Str {
   merge          | "t merge P1 P2"
   separate       | "t separate P5"
   fact           | "t fact P1 birth 1801"
+  correct        | "t correct N1 Jack"
+  changes        | "t changes P5"
   show           | "t show F1"
 }
 

@@ -4,9 +4,10 @@ import text_search
 import ./ancestry { Tie }
 import ./assigning { Unassigned }
 import ./history { Merge, Union, Whereabouts }
-import ./ids { Id, RecordId }
+import ./ids { Id, PersonId, RecordId }
 import ./layout { Layout, Link, lay_out }
 import ./merging { Outcome }
+import ./refusals { Refusal }
 import ./tree { Fact, Tree, name_kind }
 
 // One volunteer's words are shown on another's terminal, so they mustn't be able to control it.
@@ -124,6 +125,14 @@ pub fn separated(tree: Tree, merge: Merge) -> Text {
 
   for line in revised { lines.push("  {line}") }
   page(lines)
+}
+
+// The merge may stand, be part of a later one, or have been separated.
+pub fn changes(tree: Tree, person: PersonId) -> Text {
+  if not tree.issued.has(person) { fail Refusal.unknown(person) }
+  unions = tree.history.unions() + tree.history.separated
+  if not unions.any(union => union.whole == person) { fail Refusal.not_merged(person) }
+  page(revision_lines(tree, person))
 }
 
 fn revision_lines(tree: Tree, person: Id) -> List<Text> {

@@ -32,6 +32,8 @@ COMMANDS = [
     "merge P1 P2",
     "fact P4 death 1807",
     "correct N4 1870",
+    "correct N1 Jack",
+    "remove N2",
     "separate P4",
     "assign N4 P2",
     "remove R4 N4",
@@ -157,3 +159,8 @@ for command in COMMANDS:
     states, torn = survive_kills(command)
     print(f"{command}: {states} states, {torn} with part of the change")
     assert torn > 0 or command in ("init", "correct N4 1870"), "those alone change just one file"
+
+assert run("work", "changes", "P4").stdout.splitlines() == [
+    "N1 name: John [from P1] was corrected to Jack",
+    "N2 name: Jon [from P2] was removed",
+]
