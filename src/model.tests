@@ -11,6 +11,7 @@ import ./ids { FactId, Id, Kind, RelationshipId }
 import ./layout { lay_out }
 import ./merging
 import ./refusals { Refusal }
+import ./report
 import ./samples { reopened_as_older, sample }
 import ./separating
 import ./tree { Tree }
@@ -19,8 +20,17 @@ import ./tree { Tree }
 // to be assigned to one of its heirs.
 data Item { id: Id, kind: Kind, role: Role?, trail: List<Id>, heirs: List<Id> = [] }
 
+// How an item read before a merge's first edit to it. A relationship has no value.
+data Original { line: Text, value: Text? }
+
 // A merge that stands, and the earlier ones that it was built on when it was made.
-data Standing { person: Id, families: List<Id>, unions: List<Union>, built_on: List<Id> }
+data Standing {
+  person: Id,
+  families: List<Id>,
+  unions: List<Union>,
+  built_on: List<Id>,
+  edited: Map<Id, Original> = Map(),
+}
 
 data Model {
   issued: List<Id>,
@@ -28,6 +38,8 @@ data Model {
   items: List<Item> = [],
   went_into: Map<Id, Id> = Map(),
   merges: List<Standing> = [],
+  words: Map<Id, (Text, Text)> = Map(),        // Each fact's kind and value.
+  final_changes: Map<Id, List<Text>> = Map(),  // By the person of each separated merge.
 }
 
 fn Model.issue(edit self, kind: Kind) -> Id {
@@ -103,11 +115,57 @@ fn Model.relate(edit self, asked: Tie) -> RelationshipId {
   @add_ends(tie)
 }
 
-fn Model.add_fact(edit self, asked: Id) -> FactId {
+fn Model.add_fact(edit self, asked: Id, kind: Text, value: Text) -> FactId {
   owner = @find(asked)
   id = @issue(:fact)
   @items.push(Item { id, kind: owner.kind, role: none, trail: [owner] })
+  @words[id] = (kind, value)
   id
+}
+
+// Before an item is edited, each merge that carried it into a file remembers how it read.
+fn Model.remember(edit self, id: Id) {
+  ends = @placed().filter(item => item.id == id)
+  origin = ends.map(end => "{end.trail[0]}").join(" in ")
+  original = if @words.get(id) is some((kind, value)) {
+    Original { line: "{id} {kind}: {value} [from {origin}]", value }
+  } else {
+    role = ends.first()?.role else return
+    Original { line: "{id} {role.name} [from {origin}]", value: none }
+  }
+
+  for edit merge in @merges {
+    files = [merge.person] + merge.families
+    is_filed = ends.any(end => files.any(file => end.trail.has(file)))
+    is_new = ends.any(end => files.has(end.trail[0]))
+    if is_filed and not is_new and not merge.edited.has(id) { merge.edited[id] = original }
+  }
+}
+
+fn Model.correct(edit self, id: Id, value: Text) {
+  @remember(id)
+  @words[id].1 = value
+}
+
+fn Model.remove(edit self, id: Id) {
+  @remember(id)
+  @items.retain(item => item.id != id)
+  _ = @words.swap_remove(id)
+}
+
+fn Model.changes(self, merge: Standing) -> List<Text> {
+  var lines = List<Text>()
+  for id in merge.edited.keys().sorted_by(id => (id.kind != :fact, id.number)) {
+    was = merge.edited[id]
+    match @words.get(id) {
+      none => lines.push("{was.line} was removed")
+      some((_, value)) => if was.value != value {
+        lines.push("{was.line} was corrected to {value}")
+      }
+    }
+  }
+
+  lines
 }
 
 fn Model.assign(edit self, id: Id, owner: Id) {
@@ -243,6 +301,7 @@ fn Model.merge(edit self, first: Id, second: Id) -> (List<Union>, List<List<Id>>
 fn Model.separate(edit self, person: Id) -> List<Union> {
   at = @merges.find_where(merge => merge.person == person) else panic("no such merge")
   undone = @merges.remove(at)
+  @final_changes[person] = @changes(undone)
   for union in undone.unions { @split(union) }
   undone.unions
 }
@@ -287,7 +346,7 @@ fn Session.new(seed: u64, start: Start) -> Session {
 fn Session.of(take tree: Tree, seed: u64) -> Session {
   records = lay_out(tree).sheets.keys()
   var model = Model { issued: records, records: Set.of(records) }
-  for fact in tree.facts { _ = model.add_fact(fact.origin) }
+  for fact in tree.facts { _ = model.add_fact(fact.origin, fact.kind, fact.value) }
   for relationship in tree.relationships { _ = model.add_ends(relationship.origin) }
   Session { tree, model, rng: random.new(seed) }
 }
@@ -319,7 +378,7 @@ fn answer<T>(request: fn() -> T fails Refusal) -> Answer<T> {
 
 fn Session.add_fact(edit self, owner: Id) {
   expect answer(() => @tree.add_fact(owner, "note", "found in a register"))
-    == answer(() => @model.add_fact(owner))
+    == answer(() => @model.add_fact(owner, "note", "found in a register"))
 }
 
 fn Session.relate(edit self, person: Id, family: Id) {
@@ -332,7 +391,16 @@ fn Session.relate_any(edit self) { @relate(@pick(:person), @pick(:family)) }
 fn Session.remove(edit self) {
   id = (@rng.choice(@model.items) else return).id
   @tree.remove(id)
-  @model.items.retain(item => item.id != id)
+  @model.remove(id)
+}
+
+// There are few values, so a fact often gets an earlier one back.
+fn Session.correct(edit self) {
+  id = copy (@rng.choice(@model.words.keys()) else return)
+  values: List<Text> = ["Person {id.number}", "found in a register", "illegible"]
+  value = values[@rng.below(values.size)]
+  @tree.correct(id, value)
+  @model.correct(id, value)
 }
 
 fn Session.merge(edit self, a: Id, b: Id) {
@@ -402,6 +470,15 @@ fn Session.compare(self) {
   for fact in layout.index.unassigned.facts { waiting.add(fact.id) }
   for relationship in layout.index.unassigned.relationships { waiting.add(relationship.id) }
   expect waiting == Set.of(@model.items.filter(item => item.trail.is_empty()).map(item => item.id))
+}
+
+fn changes(tree: Tree, person: Id) -> List<Text> {
+  report.changes(tree, person).lines().map(line => copy line)
+}
+
+fn Session.compare_changes(self) {
+  for merge in @model.merges { expect changes(@tree, merge.person) == @model.changes(merge) }
+  for person, lines in @model.final_changes { expect changes(@tree, person) == lines }
 }
 
 fn Session.step(edit self) {
@@ -478,6 +555,54 @@ fn session_with_leftovers(seed: u64, start: Start) -> Session {
 
   for _ in 0..3 { session.merge(session.pick(:person), session.pick(:person)) }
   session
+}
+
+test "each merge lists the changes that the model does" (seed: u64, start: Start) {
+  var session = session_with_leftovers(seed, start)
+  for _ in 0..80 {
+    match session.rng.below(6) {
+      0 | 1 => session.correct()
+      2 => session.assign_any()
+      else => session.step()
+    }
+
+    session.compare_changes()
+  }
+
+  session.compare()
+}
+
+// The model shares the program's rules, so this judges by the files before and after.
+test "a separation lists just what it doesn't give back as it was" (seed: u64, start: Start) {
+  var session = session_with_leftovers(seed, start)
+  before = lay_out(session.tree).sheets
+  earlier = session.model.merges.size
+  session.merge(session.pick(:person), session.pick(:person))
+  merge = copy (session.model.merges.get(earlier) else return)
+  for _ in 0..30 {
+    match session.rng.below(6) {
+      0 => session.merge(session.pick(:person), session.pick(:person))
+      1 => session.relate_any()
+      2 | 3 => session.remove()
+      else => session.correct()
+    }
+  }
+
+  while session.model.merges[earlier..].last() is some(latest) { session.separate(latest.person) }
+  after = lay_out(session.tree).sheets
+  var lost = Set<Text>()
+  for part in merge.unions.flat_map(union => union.parts) {
+    for fact in before[part].facts {
+      if not after[part].facts.has(fact) { lost.add("{fact.id} {fact.kind}: {fact.value}") }
+    }
+
+    for link in before[part].relationships {
+      if not after[part].relationships.has(link) { lost.add("{link.id} {link.now.role.name}") }
+    }
+  }
+
+  listed = changes(session.tree, merge.person).map(line => copy line.cut_text(" [from ").0)
+  expect Set.of(listed) == lost and listed.size == lost.size
 }
 
 test "of all the ways to assign an item, just the model's are allowed" (seed: u64, start: Start) {
