@@ -39,3 +39,13 @@ assert read_sheets("tree") == before
 timed("assign", fact, "P2")
 timed("family", "-p", "P4", *(f"-cP{child}" for child in range(5, 15)))
 assert "sound" in timed("check")
+
+# Merged again, they lose their children, whose relationships are R3 to R102 and R105 to R204.
+merged = f"P{people + 2}"
+removed = [f"R{number}" for number in [*range(3, 103), *range(105, 205)]]
+run("tree", "merge", "P1", "P2")
+timed("remove", *reversed(removed))
+timed("correct", "N1", "John")
+listed = timed("changes", merged).splitlines()
+assert [line.split()[0] for line in listed] == ["N1", *removed]
+assert timed("separate", merged).splitlines()[-len(listed):] == [f"  {line}" for line in listed]
