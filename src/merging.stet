@@ -1,10 +1,12 @@
 // Makes two people one, along with the families that turn out to be the same.
-import ./ancestry { Tie, has_couples_only, is_partner_in, loops_carry_over, nobody_is_own_ancestor }
+import ./ancestry {
+  Tie, are_couple, has_couples_only, is_partner_in, loops_carry_over, nobody_is_own_ancestor,
+}
 import ./foundations { Survey }
 import ./history { Merge, Union, follow, makes, standing, stands, unions_of }
 import ./history_lemmas {
-  follow_joined, follow_one_step, holder_is_current, in_order_joined, is_moved, is_one_step,
-  standing_after_merge,
+  follow_joined, follow_one_step, follow_stays, holder_is_current, in_order_joined, is_moved,
+  is_one_step, standing_after_merge,
 }
 import ./ids { Id, Issued, PersonId }
 import ./refusals { Refusal }
@@ -19,11 +21,12 @@ part proofs/merging
 data Members { partners: Set<Id> = Set(), children: Set<Id> = Set() }
 
 fn members_by_family(ties: [Tie]) -> Map<Id, Members> {
-  claim lists_partners(result, ties)
+  claim lists_partners(result, ties) and lists_children(result, ties)
 
   var families = Map<Id, Members>()
   for at, tie in ties {
     invariant lists_partners(families, ties[..at])
+    invariant lists_children(families, ties[..at])
 
     edit members = families.get_or_insert(tie.family, Members {})
     match tie.role {
@@ -109,7 +112,11 @@ fn grouped(families: [Id], labels: [Id]) -> List<List<Id>> {
 }
 
 fn has_two_alike(group: [Id], members: Map<Id, Members>) -> Bool {
+  claim result != are_unlike(group, members)
+
   for at, family in group {
+    invariant are_unlike(group[..at], members)
+
     those = members[family]
     if group[..at].any(earlier => are_alike(those, members[earlier])) { return true }
   }
@@ -122,8 +129,14 @@ data Groups { collapsed: List<List<Id>> = [], kept_apart: List<List<Id>> = [] }
 // Two families that were alike already may be two marriages, and the files can't say which of them
 // the others are. So none of their group collapses.
 fn sort_out(groups: [List<Id>], before: Map<Id, Members>) -> Groups {
+  claim result.collapsed == groups.filter(group => are_unlike(group, before))
+  claim result.kept_apart == groups.filter(group => not are_unlike(group, before))
+
   var sorted = Groups {}
-  for group in groups {
+  for at, group in groups {
+    invariant sorted.collapsed == groups[..at].filter(each => are_unlike(each, before))
+    invariant sorted.kept_apart == groups[..at].filter(each => not are_unlike(each, before))
+
     if has_two_alike(group, before) {
       sorted.kept_apart.push(group)
     } else {
@@ -137,6 +150,9 @@ fn sort_out(groups: [List<Id>], before: Map<Id, Members>) -> Groups {
 // Returns what becomes of the families if two people are one, or says why they can't be.
 fn consequences(ties: [Tie], first: PersonId, second: PersonId) -> Groups {
   claim if succeeds { may_collapse(result.collapsed, ties, first, second) }
+  claim if succeeds and has_couples_only(ties) {
+    every group in result.collapsed { has_no_two_alike(ties, group) }
+  }
 
   if first == second { fail Refusal.same_person(first) }
 
@@ -159,7 +175,20 @@ fn consequences(ties: [Tie], first: PersonId, second: PersonId) -> Groups {
     }
   }
 
-  sort_out(groups, before)
+  sorted = sort_out(groups, before)
+  prove are_groups_of(groups, ties.map(tie => tie.family))
+  proof some_groups_are_groups(
+    groups,
+    ties.map(tie => tie.family),
+    group => are_unlike(group, before),
+  )
+  prove if has_couples_only(ties) {
+    every group in sorted.collapsed { has_no_two_alike(ties, group) }
+  } by {
+    unlike_members_have_unlike_ties(ties, before, sorted.collapsed)
+  }
+
+  sorted
 }
 
 // `kept_apart` has the groups of families that would have collapsed, had none been alike before.
@@ -186,6 +215,9 @@ pub fn merge(edit tree: Tree, first: PersonId, second: PersonId) -> Outcome {
       earlier.number < result.made.people.whole.number and stands(old tree.history.merges, earlier)
     }
   }
+
+  // Two families that were alike are still two.
+  claim if succeeds and is_sound(old tree) { keeps_alike_apart(old tree, tree) }
 
   // The records that it makes are new ones, and it gives out no other id.
   claim if succeeds {
@@ -230,8 +262,19 @@ pub fn merge(edit tree: Tree, first: PersonId, second: PersonId) -> Outcome {
   tree.history.merges[tree.history.merges.size - 1] = made
   prove made.families.map(union => union.parts) == groups.collapsed
   prove adds_merge(old tree, tree, made)
-  prove if is_sound(old tree) { is_sound(tree) } by {
+  prove every id: Id {
+    if tree.issued.has(id) and not (old tree.issued).has(id) {
+      id == made.people.whole or made.families[id.number - old tree.issued.families - 1].whole == id
+    }
+  }
+
+  prove every id: Id {
+    tree.issued.has(id) == ((old tree.issued).has(id) or makes(unions_of(made), id))
+  }
+
+  prove if is_sound(old tree) { is_sound(tree) and keeps_alike_apart(old tree, tree) } by {
     merge_keeps_soundness(old tree, tree, made, made.people.parts[0], made.people.parts[1])
+    alike_families_stay_two(old tree, tree, made, made.people.parts[0], made.people.parts[1])
   }
 
   Outcome { made, kept_apart: groups.kept_apart }

@@ -1,4 +1,4 @@
-// Why a merge keeps a tree sound.
+// Why a merge keeps a tree sound, and keeps families apart that were alike.
 part of merging
 
 spec fn has_partner(members: Map<Id, Members>, family: Id, person: Id) -> Bool {
@@ -10,6 +10,111 @@ spec fn lists_partners(members: Map<Id, Members>, ties: [Tie]) -> Bool {
     every person: Id {
       has_partner(members, family, person) == is_partner_in(ties, person, family)
     }
+  }
+}
+
+spec fn is_child_in(ties: [Tie], person: Id, family: Id) -> Bool {
+  ties.any(tie => tie.role == :child and tie.person == person and tie.family == family)
+}
+
+spec fn lists_children(members: Map<Id, Members>, ties: [Tie]) -> Bool {
+  every tie in ties {
+    if tie.role == :child {
+      members.get(tie.family) is some(those) and those.children.has(tie.person)
+    }
+  }
+}
+
+// Two families have the same couple. If a partner is unknown, they also share a child.
+spec fn were_alike(ties: [Tie], a: Id, b: Id) -> Bool {
+  (every person: Id {
+    is_partner_in(ties, person, a) == is_partner_in(ties, person, b)
+  })
+    and any tie in ties {
+      tie.family == a
+        and (ties.any(other => are_couple(tie, other))
+          or (tie.role == :child and is_child_in(ties, tie.person, b)))
+    }
+}
+
+spec fn has_no_two_alike(ties: [Tie], group: [Id]) -> Bool {
+  every a in group {
+    every b in group { a == b or not were_alike(ties, a, b) }
+  }
+}
+
+spec fn are_unlike(group: [Id], members: Map<Id, Members>) -> Bool {
+  every at, family in group {
+    every earlier in 0..at {
+      not (members.get(family) is some(a)
+        and members.get(group[earlier]) is some(b)
+        and are_alike(a, b))
+    }
+  }
+}
+
+proof fn alike_ties_have_alike_members(ties: [Tie], members: Map<Id, Members>, a: Id, b: Id) {
+  require lists_partners(members, ties) and lists_children(members, ties)
+  require has_couples_only(ties)
+  claim if were_alike(ties, a, b) {
+    members.has(a)
+      and members.has(b)
+      and are_alike(members[a], members[b])
+      and are_alike(members[b], members[a])
+  }
+
+  if not were_alike(ties, a, b) { return }
+  prove members.has(a) and members.has(b)
+  prove every person: Id {
+    members[a].partners.has(person) == has_partner(members, a, person)
+  }
+
+  prove every person: Id {
+    members[b].partners.has(person) == has_partner(members, b, person)
+  }
+
+  prove members[a].partners == members[b].partners
+  prove every tie in ties {
+    every other in ties {
+      if tie.family == a and are_couple(tie, other) {
+        members[a].partners.size == 2 and members[b].partners.size == 2
+      }
+    }
+  } by {
+    set_of_two(members[a].partners, tie.person, other.person)
+    set_of_two(members[b].partners, tie.person, other.person)
+  }
+}
+
+proof fn set_of_two(people: Set<Id>, first: Id, second: Id) {
+  require first != second and people.has(first) and people.has(second)
+  require every person in people { person == first or person == second }
+  claim people.size == 2
+
+  pigeonhole(people.keys(), person => person, [first, second])
+  pigeonhole([first, second], person => person, people.keys())
+}
+
+proof fn unlike_members_have_unlike_ties(
+  ties: [Tie],
+  members: Map<Id, Members>,
+  groups: [List<Id>],
+) {
+  require lists_partners(members, ties) and lists_children(members, ties)
+  require has_couples_only(ties) and groups.all(group => are_unlike(group, members))
+  claim every group in groups { has_no_two_alike(ties, group) }
+
+  prove every a: Id {
+    every b: Id {
+      if were_alike(ties, a, b) {
+        members.has(a)
+          and members.has(b)
+          and are_alike(members[a], members[b])
+          and are_alike(members[b], members[a])
+      }
+    }
+  } by {
+    alike_ties_have_alike_members(ties, members, a, b)
   }
 }
 
@@ -25,6 +130,15 @@ spec fn are_groups_of(groups: [List<Id>], families: [Id]) -> Bool {
     group.size >= 2 and group.all_distinct(family => family) and every family in group {
       families.has(family) and every earlier in 0..at { not groups[earlier].has(family) }
     }
+  }
+}
+
+proof fn some_groups_are_groups(groups: [List<Id>], families: [Id], keep: fn(List<Id>) -> Bool) {
+  require are_groups_of(groups, families)
+  claim are_groups_of(groups.filter(keep), families)
+
+  if groups.size > 0 {
+    some_groups_are_groups(groups[..groups.size - 1], families, keep)
   }
 }
 
@@ -253,4 +367,46 @@ proof fn same_partners_collapse_safely(
   claim has_couples_only(merged) and nobody_is_own_ancestor(merged)
 
   loops_carry_over(merged, joined, person_was)
+}
+
+spec fn keeps_alike_apart(before: Tree, after: Tree) -> Bool {
+  ties = before.current_ties()
+  every a in ties {
+    every b in ties {
+      if a.family != b.family and were_alike(ties, a.family, b.family) {
+        after.history.holder(a.family) != after.history.holder(b.family)
+      }
+    }
+  }
+}
+
+proof fn alike_families_stay_two(
+  before: Tree,
+  after: Tree,
+  made: Merge,
+  first: PersonId,
+  second: PersonId,
+) {
+  require adds_merge(before, after, made) and made.people.parts == [first, second]
+  require may_collapse(
+    made.families.map(union => union.parts),
+    before.current_ties(),
+    first,
+    second,
+  )
+  require is_sound(before) and is_free(before, first) and is_free(before, second)
+  require made.families.all(union => has_no_two_alike(before.current_ties(), union.parts))
+  claim keeps_alike_apart(before, after)
+
+  ends_are_free(before)
+  parts_are_free(before, after, made, first, second)
+  standing_after_merge(before.history.merges, made)
+  prove every tie in before.current_ties() {
+    after.history.holder(tie.family) == follow(unions_of(made), tie.family)
+      and is_one_step(unions_of(made), tie.family)
+  } by {
+    follow_stays(standing(before.history.merges), tie.family)
+    follow_joined(standing(before.history.merges), unions_of(made), tie.family)
+    follow_one_step(unions_of(made), tie.family)
+  }
 }
