@@ -54,6 +54,7 @@ spec fn with_end(tie: Tie, end: RecordId) -> Tie {
 pub fn assign(edit tree: Tree, id: Id, owner: RecordId) {
   claim if is_sound(old tree) { is_sound(tree) }
   claim tree.history == old tree.history and tree.issued == old tree.issued
+  claim tree.revisions == old tree.revisions
   claim if fails { tree == old tree }
   claim if succeeds {
     gives_fact(old tree, tree, id, owner) or gives_relationship(old tree, tree, id, owner)

@@ -167,6 +167,7 @@ fn Removals.most_from(self, family: Id) -> Int { @before_collapse.get(family) el
 pub fn record_missing(edit tree: Tree) {
   claim if is_sound(old tree) { is_sound(tree) }
   claim tree.facts == old tree.facts and tree.relationships == old tree.relationships
+  claim tree.revisions == old tree.revisions
   claim tree.issued == old tree.issued and tree.history.separated == old tree.history.separated
   claim fills_in(old tree.history.merges, tree.history.merges)
 

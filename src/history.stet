@@ -28,8 +28,13 @@ pub spec fn unions_of(merge: Merge) -> List<Union> { [merge.people] + merge.fami
 
 // The record that this merge took `record` into, or else `record` itself.
 pub fn Merge.holder(self, record: Id) -> Id {
+  claim result == follow(unions_of(self), record)
+
   var holder: Id = if @people.parts.has(record) { @people.whole } else { record }
-  for union in @families {
+  prove unions_of(self)[1..] == @families
+  for at, union in @families {
+    invariant follow(@families[at..], holder) == follow(unions_of(self), record)
+
     if union.parts.has(holder) { holder = union.whole }
   }
 

@@ -73,7 +73,7 @@ const exit_output_lost: u8 = 4
 
 // Returns the new relationships' ids, one on each line.
 fn add_members(edit tree: Tree, family: FamilyId, members: Members) -> Text {
-  claim tree.history == old tree.history
+  claim tree.history == old tree.history and tree.revisions == old tree.revisions
   claim if is_sound(old tree) { is_sound(tree) }
 
   _ = tree.find(family)
@@ -103,6 +103,13 @@ fn run(folder: Path, command: Command) -> Text {
   claim before store.save(_, _, saved) {
     command is :merge(_, _, _) | :separate(_, _)
       or (last store.tree_in returned loaded and saved.history == loaded.history)
+  }
+
+  // No command loses an old value, or adds to the list of a merge that has been separated.
+  claim before store.save(_, _, saved) {
+    last store.tree_in returned loaded
+      and saved.revisions.continues(loaded.revisions, loaded.history)
+      and (command is :correct(_, _) | :remove(_) or saved.revisions == loaded.revisions)
   }
 
   // What's about to be saved is sound without the audit's help, except perhaps after a separation.

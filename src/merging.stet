@@ -197,6 +197,7 @@ pub data Outcome { made: Merge, kept_apart: List<List<Id>> }
 pub fn merge(edit tree: Tree, first: PersonId, second: PersonId) -> Outcome {
   claim if is_sound(old tree) { is_sound(tree) }
   claim tree.facts == old tree.facts and tree.relationships == old tree.relationships
+  claim tree.revisions == old tree.revisions
   claim if fails { tree == old tree }
   claim tree.history.separated == old tree.history.separated
   claim if succeeds {

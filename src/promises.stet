@@ -2,11 +2,12 @@
 // says whether its rule held, and the prover shows that it always does.
 import ./ancestry { Tie }
 import ./assigning { Unassigned }
-import ./history { History, Merge, standing, stands, unions_of }
+import ./history { History, Merge, Whereabouts, standing, stands, unions_of }
 import ./history_lemmas { follow_goes_to_the_end, follow_stays, standing_members }
-import ./ids { Id, Issued, PersonId, RecordId }
+import ./ids { FactId, Id, Issued, PersonId, RecordId, RelationshipId }
 import ./layout { facts_held, has_sheet, lay_out, links_held }
 import ./merging { Outcome, merge }
+import ./revisions
 import ./separating { separate }
 import ./soundness { has_sound_items, is_sound, is_sound_history, takes_in }
 import ./tree { Tree, Words }
@@ -81,6 +82,50 @@ pub fn added_relationship_waits(take tree: Tree, asked: Tie, person: PersonId) -
     and layout.sheets.all(
       (_, sheet) => sheet.relationships.all(link => link.origin != added.origin)
     )
+}
+
+// If a separation would have handed a fact to another record, but it was corrected or removed, then
+// what it said has been kept for that merge.
+pub fn revised_fact_is_kept(before: Tree, id: FactId, now: Words?, person: PersonId) -> Bool {
+  claim if succeeds { result }
+
+  was = before.facts.first_where(fact => fact.id == id) else return true
+  var tree = copy before
+  if now is some(value) { tree.correct(id, value) } else { tree.remove(id) }
+  _ = separate(edit tree, person)
+
+  owner = Whereabouts(tree.history).holder(was.origin) else return true
+  now == was.value
+    or Whereabouts(before.history).holder(was.origin) == owner
+    or (tree.revisions.facts.last() is some(kept)
+      and kept.was == was
+      and kept.now == now
+      and kept.merges.has(person))
+}
+
+// The same for a relationship, which is then in the separation's list.
+pub fn removed_relationship_is_listed(before: Tree, id: RelationshipId, person: PersonId) -> Bool {
+  claim if succeeds { result }
+
+  was = before.relationships.first_where(each => each.id == id) else return true
+  var tree = copy before
+  tree.remove(id)
+  prove tree.revisions.ends_with_relationship(before.history, was)
+  _ = separate(edit tree, person)
+
+  tie = Whereabouts(tree.history).current(was.origin) else return true
+  if Whereabouts(before.history).current(was.origin) == tie { return true }
+
+  prove tree.history.current(was.origin) == tie and before.history.current(was.origin) != tie
+  prove any at, undone in before.history.merges {
+    undone.people.whole == person
+      and revisions.hands_back(before.history, at, [was.origin.person, was.origin.family])
+  }
+
+  prove tree.revisions.relationships.last() is some(kept)
+    and kept.was == was
+    and kept.merges.has(person)
+  tree.revisions.listed_for(person).relationships.any(each => each.was == was)
 }
 
 // A merge that stands is either separated, or the refusal names a later one that stands. So the

@@ -16,6 +16,7 @@ part proofs/separating
 // Whatever was recorded for those records themselves is left for a volunteer to assign.
 pub fn separate(edit tree: Tree, person: PersonId) -> Merge {
   claim tree.facts == old tree.facts and tree.relationships == old tree.relationships
+  claim tree.revisions == old tree.revisions
   claim if fails { tree == old tree }
   claim if succeeds {
     tree.history.separated == old tree.history.separated + result.unions()

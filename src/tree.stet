@@ -64,6 +64,7 @@ fn Tree.check_room(self, kind: Kind) {
 pub fn Tree.add_person(edit self, name: Words) -> PersonId {
   claim if is_sound(old self) { is_sound(self) }
   claim @history == old @history and @relationships == old @relationships
+  claim @revisions == old @revisions
   claim succeeds == (old @issued).has_room(:fact)
   claim if fails { self == old self }
   claim if succeeds { not (old @issued).has(result) }
@@ -92,6 +93,7 @@ pub fn Tree.add_family(edit self) -> FamilyId {
 pub fn Tree.add_fact(edit self, owner: RecordId, kind: Words, value: Words) -> FactId {
   claim if is_sound(old self) { is_sound(self) }
   claim @history == old @history and @relationships == old @relationships
+  claim @revisions == old @revisions
   claim if fails { self == old self }
   claim if succeeds {
     @facts.last() is some(fact)
@@ -121,6 +123,11 @@ pub fn Tree.correct(edit self, id: FactId, value: Words) {
     }
   }
 
+  claim @revisions.continues(old @revisions, @history)
+  claim if (old @facts).first_where(fact => fact.id == id) is some(was) and was.value != value {
+    @revisions.ends_with_fact(@history, was, value)
+  }
+
   edit fact = @facts.first_where(fact => fact.id == id) else fail Refusal.unknown(id)
   @revisions.note_fact(@history, fact, value)
   fact.value = value
@@ -143,7 +150,7 @@ pub fn check_new_tie(take ties: List<Tie>, tie: Tie) {
 
 pub fn Tree.relate(edit self, tie: Tie) -> RelationshipId {
   claim if is_sound(old self) { is_sound(self) }
-  claim @history == old @history and @facts == old @facts
+  claim @history == old @history and @facts == old @facts and @revisions == old @revisions
   claim if fails { self == old self }
   claim if succeeds {
     @relationships.last() is some(added)
@@ -177,6 +184,13 @@ pub fn Tree.remove(edit self, id: Id) {
       or (@facts == old @facts and any at, each in old @relationships {
         each.id == id and @relationships == (old @relationships).without(at)
       })
+  }
+
+  claim @revisions.continues(old @revisions, @history)
+  claim if (old @facts).first_where(fact => fact.id == id) is some(was) {
+    @revisions.ends_with_fact(@history, was, none)
+  } else if (old @relationships).first_where(each => each.id == id) is some(was) {
+    @revisions.ends_with_relationship(@history, was)
   }
 
   if @facts.find_where(fact => fact.id == id) is some(at) {
