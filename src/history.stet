@@ -31,7 +31,6 @@ pub fn Merge.holder(self, record: Id) -> Id {
   claim result == follow(unions_of(self), record)
 
   var holder: Id = if @people.parts.has(record) { @people.whole } else { record }
-  prove unions_of(self)[1..] == @families
   for at, union in @families {
     invariant follow(@families[at..], holder) == follow(unions_of(self), record)
 

@@ -115,8 +115,6 @@ fn has_two_alike(group: [Id], members: Map<Id, Members>) -> Bool {
   claim result != are_unlike(group, members)
 
   for at, family in group {
-    invariant are_unlike(group[..at], members)
-
     those = members[family]
     if group[..at].any(earlier => are_alike(those, members[earlier])) { return true }
   }
@@ -134,7 +132,6 @@ fn sort_out(groups: [List<Id>], before: Map<Id, Members>) -> Groups {
 
   var sorted = Groups {}
   for at, group in groups {
-    invariant sorted.collapsed == groups[..at].filter(each => are_unlike(each, before))
     invariant sorted.kept_apart == groups[..at].filter(each => not are_unlike(each, before))
 
     if has_two_alike(group, before) {
@@ -176,7 +173,6 @@ fn consequences(ties: [Tie], first: PersonId, second: PersonId) -> Groups {
   }
 
   sorted = sort_out(groups, before)
-  prove are_groups_of(groups, ties.map(tie => tie.family))
   proof some_groups_are_groups(
     groups,
     ties.map(tie => tie.family),
@@ -262,15 +258,10 @@ pub fn merge(edit tree: Tree, first: PersonId, second: PersonId) -> Outcome {
   made.built_on = Survey(tree).built_on(made)
   tree.history.merges[tree.history.merges.size - 1] = made
   prove made.families.map(union => union.parts) == groups.collapsed
-  prove adds_merge(old tree, tree, made)
   prove every id: Id {
     if tree.issued.has(id) and not (old tree.issued).has(id) {
       id == made.people.whole or made.families[id.number - old tree.issued.families - 1].whole == id
     }
-  }
-
-  prove every id: Id {
-    tree.issued.has(id) == ((old tree.issued).has(id) or makes(unions_of(made), id))
   }
 
   prove if is_sound(old tree) { is_sound(tree) and keeps_alike_apart(old tree, tree) } by {

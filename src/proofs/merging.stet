@@ -90,9 +90,6 @@ proof fn set_of_two(people: Set<Id>, first: Id, second: Id) {
   require first != second and people.has(first) and people.has(second)
   require every person in people { person == first or person == second }
   claim people.size == 2
-
-  pigeonhole(people.keys(), person => person, [first, second])
-  pigeonhole([first, second], person => person, people.keys())
 }
 
 proof fn unlike_members_have_unlike_ties(
@@ -319,6 +316,7 @@ proof fn collapse_is_safe(
   prove has_couples_only(joined)
   prove every union in made.families { share_partners(joined, union.parts) }
 
+  // Two families only end up as one if a union has them both, and so they share their partners.
   prove every a in ties {
     every b in ties {
       if a.family != b.family and follow(unions, a.family) == follow(unions, b.family) {
@@ -400,7 +398,6 @@ proof fn alike_families_stay_two(
 
   ends_are_free(before)
   parts_are_free(before, after, made, first, second)
-  standing_after_merge(before.history.merges, made)
   prove every tie in before.current_ties() {
     after.history.holder(tie.family) == follow(unions_of(made), tie.family)
       and is_one_step(unions_of(made), tie.family)

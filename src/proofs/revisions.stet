@@ -16,7 +16,6 @@ proof fn follow_next_merge(merges: [Merge], at: Int, record: Id) {
   claim follow(standing(merges[..at + 1]), record)
     == follow(unions_of(merges[at]), follow(standing(merges[..at]), record))
 
-  standing_after_merge(merges[..at], merges[at])
   follow_joined(standing(merges[..at]), unions_of(merges[at]), record)
 }
 
@@ -32,7 +31,6 @@ proof fn follow_without(merges: [Merge], at: Int, record: Id) {
   (earlier, own, later) =
     (standing(merges[..at]), unions_of(merges[at]), standing(merges[at + 1..]))
   standing_around(merges, at)
-  follow_joined(earlier, own, record)
   follow_joined(earlier + own, later, record)
   follow_joined(earlier, later, record)
 }
