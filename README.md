@@ -29,24 +29,37 @@ Build it with `stet build`, and put tmp/main on your PATH as `ancestors`.
       N4 death: 1870, Leeds
       R1 partner in F3 John Smith & Mary Hill [from P1 in F1]
       R3 partner in F3 John Smith & Mary Hill [from P2 in F2]
+    $ ancestors smiths correct N2 'John Smyth'
     $ ancestors smiths separate P4
     P4 becomes P1 and P2 again
     F3 becomes F1 and F2 again
     added since the merge, for you to assign:
       N4 death: 1870, Leeds (P1 or P2)
+    corrected or removed since the merge, for you to check:
+      N2 name: Jon Smyth [from P2] was corrected to John Smyth
     $ ancestors smiths assign N4 P2
     $ ancestors smiths check
     the tree is sound: 3 people, 2 families, 4 facts, 4 relationships
 
 P is a person, F a family, N a fact and R a relationship. With `--dry-run`, `merge` and `separate`
 only say what they would do. `ancestors --help` has the other commands: `relate`, `correct`,
-`remove`, `list`, `merges` and `unassigned`. The exit code is 1 for a refusal, 2 for a wrong command
-line, 3 for trouble with the files, and 4 if the command worked but its output was lost. If that's
-because a pipe was closed, it's 141.
+`remove`, `list`, `merges`, `changes` and `unassigned`. The exit code is 1 for a refusal, 2 for a wrong
+command line, 3 for trouble with the files, and 4 if the command worked but its output was lost. If
+that's because a pipe was closed, it's 141. A name, kind or value that isn't UTF-8 gets a 2.
+
+If two of the families that would collapse into one were alike before the merge, as when a couple
+married twice, that whole group stays apart, and the merge says so.
+
+A correction or a removal outlasts a separation, which lists it for you to check. `changes P4` prints
+that list at any time: so far while the merge stands, and afterward as it was at the separation.
 
 A merge can't be separated while a later one that was built on it stands, as when two families
 collapsed because first the husbands and then the wives were merged. That's judged when the later
 merge is made, and no edit changes it. The refusal names a merge to separate first.
+
+## Limits
+- Volunteers who work at once have to use one machine. NFS and SMB aren't supported.
+- A tree is made private by its folder's permissions. One file's permissions needn't outlast a merge.
 
 ## The files
 people/ and families/ have a file for each record, in which every fact and relationship names its
@@ -55,12 +68,19 @@ A command locks the folder with flock, writes every affected file to .journal/, 
 plan there, and then renames the files into place. After a kill, the next command finishes a
 committed change before it does anything else. The plan has each file's old and new text.
 
+What you correct or remove under a merge isn't erased. The old values that `changes` lists, and any
+that came between, stay in tree.json for good, even after the separation.
+
 Every command reads and audits the whole tree. With 100,000 people that took about 2 s and 230 MB.
 
 ### Trees from an older version
-An older tree.json doesn't say what its merges were built on. That's worked out from the files, and
-saved with the first change, after which the older version can't open the tree. Nor can an older
-version finish a change that this one began.
+Older trees open, with any garbled words and collapsed marriages that they have. The corrections and
+removals that an older version made can't be listed, since it kept no old values, but new ones are.
+Once this version has written tree.json, an older one can't open the tree. The first versions can't
+finish a change that this one began, either.
+
+The first version's tree.json doesn't say what its merges were built on. That's worked out from the
+files, and saved with the first change.
 
 The files can't always settle it, since they don't say what a removed relationship was, or when one
 was assigned. Then the answer is the older version's, which goes by the relationships as they are
@@ -86,11 +106,18 @@ into JSON and back, what the disk does, and what's printed are only tested.
   separation, and waits to be assigned.
 - A merge joins the two people who were named. A merge or a separation changes no fact, relationship
   or origin, and a refused one changes nothing.
+- In a sound tree, two families that were alike before a merge are still two after it.
+- When an item is corrected or removed, what it said is kept for each merge whose separation would
+  then have handed it to another record. Only `correct` and `remove` add to what's kept, and only for
+  merges that stand. No command drops or changes any of it.
+- A merge's list has each relationship that was kept for it, and each such fact with its first and
+  last value, unless those are the same. That nothing more is kept for it, and the list's order, are
+  only tested.
 - In a sound tree, separating a merge straight after it's made is never refused. It brings back just
   the old people's and families' files, and the same items wait as before.
 - Only a merge or a separation changes the history, apart from filling in what an older tree's merges
-  were built on. `correct` changes only its fact's value, `remove` only its item, and `assign` only
-  the origin of an item that was waiting. Adding something changes no other item.
+  were built on. Of all the items, `correct` changes only its fact's value, `remove` only its item,
+  and `assign` only the origin of one that was waiting. Adding something changes no other item.
 - A merge is never separated while another is recorded as built on it. In a sound tree, a merge that
   stands is either separated, or the refusal names a later one that stands.
 - Every tree that's read or journaled is sound, because the audit passes no other.
@@ -113,6 +140,7 @@ into JSON and back, what the disk does, and what's printed are only tested.
   anything is wrong. Before a save it panics, and nothing is saved.
 - If a merge was built on another only through a child, or through a relationship that has since been
   removed, the audit can't tell when that's deleted from tree.json by hand.
+- The audit doesn't check the old values in tree.json, so it can't tell if those are edited by hand.
 - Two things rest on that check and on tests, since they need the record of what each merge was built
   on to be right: that a separation leaves no family with a third partner, and that it takes apart no
   family that a later merge has collapsed again.
@@ -120,15 +148,18 @@ into JSON and back, what the disk does, and what's printed are only tested.
   reports is real is only tested.
 
 **Only tested**
-- A command is all or nothing. A merge, a separation, an assignment, a removal and `init` are tried
-  with a simulated kill, power cut or disk failure at each file operation. Every command that writes,
-  and its recovery, is killed for real after each system call that creates, writes, renames or removes
-  a file. That script is skipped on a machine that doesn't allow ptrace.
+- A command is all or nothing. A merge, a separation, an assignment, a correction, a removal and `init`
+  are tried with a simulated kill, power cut or disk failure at each file operation. Every command that
+  writes, and its recovery, is killed for real after each system call that creates, writes, renames or
+  removes a file. That script is skipped on a machine that doesn't allow ptrace.
 - Recovery finishes a merge though one of its files was removed or put back after the kill, or was
   edited and then moved away.
 - Commands that run at once act as if one ran after the other.
-- Which families collapse, what a merge is built on, who may be assigned an item, and which merges,
-  relationships and assignments are refused: by examples, and by random sessions against a plain
-  model that works each answer out by itself.
+- Which families collapse or are said to stay apart, what a merge is built on, who may be assigned an
+  item, and which merges, relationships and assignments are refused: by examples, and by random
+  sessions against a plain model that works each answer out by itself.
+- The lines that `changes` prints are compared with that model's, and with what differs between the
+  files before a merge and after its separation.
+- Words that aren't UTF-8 are refused.
 - No order of merges and separations changes who a child's parents are.
 - Following the refusals to the end separates every merge, and no id is given out twice.
