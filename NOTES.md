@@ -1,13 +1,14 @@
 # Notes
 
 ## Open questions
-- **Is an item that's assigned to a merged record itself "added since the merge"?** Today it is, however
-  old it is, as the separation's list of things to assign has always said. So edits to it aren't listed.
-- **Does a correction count if it's made while the fact waits to be assigned?** Today it doesn't. If the
-  fact is then assigned and corrected again, its line has the value that it was assigned with.
+- **Should an event that has only a text be exported as a DATE?** Today it is, as the rule for splitting
+  says. So `1 DEAT Drowned` goes out as `2 DATE Drowned`, which this program reads back, but another
+  may reject. The same goes for a typed `1870, Leeds`.
+- **Should a kind keep its tag in a record where GEDCOM doesn't allow that?** Today it does, both ways, so
+  a person's marriage is a MARR and a family's name is a NAME.
 
 ## Rules that always hold
-1. A kill or a power cut leaves all of my merge, separation or edit, or none of it.
+1. A kill or a power cut leaves all of my merge, separation, import or edit, or none of it.
 2. Every relationship points to a person and a family that exist, and is in the files of both.
 3. Nobody is ever their own ancestor.
 4. If I separate a merge and have edited nothing else, I get back exactly the facts and
@@ -20,6 +21,10 @@
 10. Two families that were alike before a merge are still two after it.
 11. Whatever a separation doesn't give back as it was, because I corrected or removed it, is listed
     with what it said, and I can read that list even after a kill.
+12. An import changes no record that I had, and a refused one changes nothing.
+13. If I import an export into an empty tree, I get back the same people, families, facts and
+    relationships, apart from ids, origins, repeated relationships, control characters and unassigned
+    items.
 
 ## Other rules
 - A merge collapses the families that it leaves with the same couple. Where a partner is unknown, they
@@ -40,6 +45,9 @@
 - A correction or a removal that's made while two people are merged outlasts their separation.
 - The separation lists it if the item was in the file of the merged person or of a family that collapsed
   with them, and wasn't added since that merge or waiting to be assigned.
+- An item that's assigned to a merged record itself counts as added since that merge, however old it is.
+- A correction that's made while a fact waits to be assigned isn't listed. If the fact is then assigned
+  and corrected again, its line has the value that it was assigned with.
 - While those records are part of a later merge, edits to their own items are listed for both merges.
   Edits to what only the later merge brought in are listed for that one alone.
 - An item has one line, with its origin and its value before the first correction under that merge. If
@@ -57,7 +65,9 @@
 - An unassigned item can only go to a record that its owner came apart into, or to the merged record
   that now holds one. If it belongs to neither, or the relationship is there already, `remove` drops it.
 - A relationship whose person and family were both separated waits until both ends are assigned.
-- `list` searches the line that it prints, so an id matches too.
+- `list` searches the line that it prints, so an id matches too. It also searches that line without the
+  slashes in its names. The words that I search for keep theirs, so `/Smith/` finds only surnames.
+- A line break in a fact is a line feed, and prints as `¶`. A carriage return is a control character.
 - People and families can't be deleted, though all their facts and relationships can.
 - Files that disagree stop every command, which names the first problem. Nothing is repaired by guessing.
 - So does a history that contradicts itself, as when a record is merged again before it was made, or a
@@ -67,3 +77,18 @@
 - If one of the change's files was removed since the kill, or put back as it was, recovery writes it anew.
 - A command that only reads, or a dry run, still finishes an interrupted change, and says so.
 - Volunteers who share a tree all need to be able to write its folders, as with one group and umask 002.
+
+### GEDCOM
+- A line is a level with no leading zero, perhaps a label, a tag of letters, digits and `_`, and perhaps a
+  text, with one space between them. Any other is malformed, as is a relationship that has no pointer.
+- Blank lines count when a refusal numbers a line. CR LF and LF CR are each one line ending.
+- Spaces around a text are kept. A lone `@` stands for itself. Tags and labels are case-sensitive.
+- A text with a place and no date is `Weaver; at Leeds`. FACT and EVEN aren't events, so their `Y` counts.
+- Within a fact or a relationship that's imported, each line that isn't used is counted as left out, such
+  as a second DATE. So are a HUSB, WIFE or CHIL in an INDI, and a FAMS or FAMC in a FAM.
+- HEAD, SUBM and TRLR are never counted, wherever they are. What the header says, even of the character
+  set, is ignored.
+- An INDI or a FAM needs no label, and a person needs no name. A refusal names such a record by its line.
+- Importing a file twice adds everyone twice.
+- An exported line's 255 bytes include its line feed. A long text is broken between two characters that
+  aren't spaces, if it has any there, and never inside a character or an `@@`.
