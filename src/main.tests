@@ -51,8 +51,20 @@ test "names are listed safely, and found whatever their case and accents" with s
   with_tree(() => {
     expect output("list") == "P1 John\nP2 Jon\nP3 Mary\nP4 Zoë\nF1 John & Mary\nF2 Jon & Mary\n"
     expect output("list zoe") == "P4 Zoë\n"
-    _ = output("person 'two\nlines'")
-    expect output("list two") == "P5 two\u{fffd}lines\n"
+    _ = output("person 'two\nlines\r\t\n'")
+    expect output("list {each("two", "two¶lines", "'two\nlines'")}")
+      == "P5 two¶lines\u{fffd}\u{fffd}¶\n"
+  })
+}
+
+test "a name is found with or without its slashes" with scenarios {
+  with_people(["'John /Smith/'", "'Jon /Smyth/'", "'John Smith'", "'Mary /Hill/'"], () => {
+    run_all(["family -p P1 -p P4", "merge P1 P2"])
+    (john, family) = ("P5 John /Smith/ / Jon /Smyth/\n", "F1 John /Smith/ & Mary /Hill/\n")
+    expect output("list 'john smith'") == "P3 John Smith\n{john}{family}"
+    expect output("list 'John /Smith/'") == john + family
+    expect output("list 'Smith / Jon Smyth'") == john
+    expect output("list 'Smith & Mary Hill'") == family
   })
 }
 
@@ -292,7 +304,7 @@ test "a fact is listed once, safely, and not if it's back as it was" with scenar
 
     run_all(["correct N2 Jonathan", "remove N2"])
     expect output("separate P5")
-      == "{unions}{check_heading}\n  N2 name: Jon\u{fffd}Smyth [from P2] was removed\n"
+      == "{unions}{check_heading}\n  N2 name: Jon¶Smyth [from P2] was removed\n"
   })
 }
 

@@ -10,25 +10,34 @@ import ./merging { Outcome }
 import ./refusals { Refusal }
 import ./tree { Fact, Tree, name_kind }
 
+fn on_one_line(words: Str) -> Text { words.replace("\n", "¶") }
+
 // One volunteer's words are shown on another's terminal, so they mustn't be able to control it.
 fn page(lines: [Text]) -> Text {
-  lines.map(line => "{printf.replace_control_chars(line)}\n").join("")
+  lines.map(line => "{printf.replace_control_chars(on_one_line(line))}\n").join("")
 }
 
-fn names(layout: Layout, person: Id) -> List<Text> {
+// GEDCOM puts slashes around a surname, as in "John /Smith/".
+type Spelling = as_recorded | without_slashes
+
+fn names(layout: Layout, person: Id, spelling: Spelling) -> List<Text> {
   facts = layout.sheets[person].facts.filter(fact => fact.kind == name_kind)
-  Set.of(facts.map(fact => "{fact.value}")).keys()
+  recorded = Set.of(facts.map(fact => on_one_line(fact.value))).keys()
+  match spelling {
+    :as_recorded => recorded
+    :without_slashes => recorded.map(name => name.replace("/", ""))
+  }
 }
 
 // An id with a person's names, or with a name for each partner in a family.
-fn title(layout: Layout, record: Id) -> Text {
+fn title(layout: Layout, record: Id, spelling: Spelling = :as_recorded) -> Text {
   if record.kind == :person {
-    return "{record} {names(layout, record).join(" / ")}".trim_end()
+    return "{record} {names(layout, record, spelling).join(" / ")}".trim_end()
   }
 
   links = layout.sheets[record].relationships.filter(link => link.now.role == :partner)
   partners = Set.of(links.map(link => link.now.person))
-  couple = partners.map(person => names(layout, person).first() else "{person}")
+  couple = partners.map(person => names(layout, person, spelling).first() else "{person}")
   "{record} {couple.join(" & ")}".trim_end()
 }
 
@@ -67,10 +76,16 @@ pub fn show(tree: Tree, asked: RecordId) -> Text {
 
 pub fn list(tree: Tree, wanted: Text?) -> Text {
   layout = lay_out(tree)
-  var titles = layout.sheets.keys().map(record => title(layout, record))
-  if wanted is some(words) { titles.retain(line => text_search.contains(line, words)) }
-  page(titles)
+  page(layout.sheets.keys().filter_map(record => {
+    line = title(layout, record)
+    words = wanted else return line
+    is_found = mentions(line, words)
+      or (line.has('/') and mentions(title(layout, record, :without_slashes), words))
+    if is_found { line } else { none }
+  }))
 }
+
+fn mentions(line: Str, words: Str) -> Bool { text_search.contains(line, on_one_line(words)) }
 
 pub fn summary(tree: Tree) -> Text {
   records = lay_out(tree).sheets.keys()
