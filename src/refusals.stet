@@ -16,6 +16,11 @@ pub type Refusal =
   | built_on(earlier: Id, later: Id)
   | not_waiting(item: Id)
   | not_an_heir(item: Id, heirs: List<Id>)
+  | not_utf8(line: Size)
+  | malformed(line: Size)
+  | skipped_level(line: Size)
+  | no_header
+  | no_trailer
 
 pub Refusal is Shown {
   fn text(self) -> Text {
@@ -37,6 +42,11 @@ pub Refusal is Shown {
         "the merge of {later} collapsed families of {earlier}, so separate {later} first"
       :not_waiting(item) => "{item} isn't waiting to be assigned"
       :not_an_heir(item, heirs) => "{item} can only go to {ids.listed(heirs, "or")}"
+      :not_utf8(line) => "line {line} isn't UTF-8"
+      :malformed(line) => "line {line} is malformed"
+      :skipped_level(line) => "line {line} skips a level"
+      :no_header => "the file doesn't begin with HEAD"
+      :no_trailer => "the file doesn't end with TRLR"
     }
   }
 }

@@ -1,0 +1,103 @@
+// GEDCOM's lines, such as "0 @I1@ INDI" and "1 NAME Ann /Lee/", whatever their tags mean.
+import /src/refusals { Refusal }
+
+// `value` is as it's written, with each @ still doubled.
+pub data Line { number: Size, level: Int, label: Str?, tag: Str, value: Str }
+
+// A line, and all the lines beneath it.
+pub data Structure { line: Line, beneath: [Line] }
+
+const byte_order_mark = "\u{feff}"
+const line_ends = ascii_set("\r\n")
+const tag_characters = ascii_set_where(c => c is 'A'..='Z' | 'a'..='z' | '0'..='9' | '_')
+
+// Returns a whole file's lines, from HEAD to TRLR, without the blank ones.
+pub fn read(file: [u8]) -> List<Line> {
+  var lines = List<Line>(), rest = file.strip_prefix(byte_order_mark) else file, number: Size = 0
+  while not rest.is_empty() {
+    number += 1
+    end = rest.find_in(line_ends) else rest.size
+    text = rest[..end].utf8() else fail Refusal.not_utf8(number)
+    rest = after_line_ending(rest[end..])
+    if text.is_blank() { continue }
+
+    line = parse(text.trim_start(), number) else fail Refusal.malformed(number)
+    match lines.last() {
+      none => if not line.is_record("HEAD") { fail Refusal.no_header }
+      some(above) => if line.level - 1 > above.level { fail Refusal.skipped_level(number) }
+    }
+
+    lines.push(line)
+  }
+
+  last = lines.last() else fail Refusal.no_header
+  if not last.is_record("TRLR") { fail Refusal.no_trailer }
+  lines
+}
+
+fn after_line_ending(rest: [u8]) -> [u8] {
+  match rest {
+    ['\r', '\n', ..] | ['\n', '\r', ..] => rest[2..]
+    [_, ..] => rest[1..]
+    [] => rest
+  }
+}
+
+fn parse(text: Str, number: Size) -> Line? {
+  (digits, some(after_level)) = text.cut(' ') else return none
+  if digits != "0" and digits.starts_with("0") { return none }
+  level = try digits.parse_digits(10)
+
+  label = leading_label(after_level)
+  rest = if label is some(name) {
+    try after_level[name.size..].strip_prefix(" ")
+  } else {
+    after_level
+  }
+
+  (tag, value) = rest.cut(' ')
+  if tag.is_empty() or not tag.bytes.all(byte => tag_characters.has(byte)) { return none }
+  Line { number, level, label, tag, value: value else "" }
+}
+
+// An escape, such as @#DJULIAN@, isn't a label.
+fn leading_label(text: Str) -> Str? {
+  (name, some(_)) = (try text.strip_prefix("@")).cut('@') else return none
+  if name.is_empty() or name.starts_with("#") or name.starts_with(" ") { return none }
+  text[..name.size + 2]
+}
+
+fn Line.is_record(self, tag: Str) -> Bool { @level == 0 and @tag == tag }
+
+// The label that a line points to, if that's its whole value.
+pub fn Line.pointer(self) -> Str? {
+  value = @value.trim()
+  if leading_label(value) == value { value } else { none }
+}
+
+pub fn Line.is_continuation(self) -> Bool { @tag is "CONC" | "CONT" }
+
+// Groups these lines under those that are at the level of the first.
+pub fn structures(lines: [Line]) -> List<Structure> {
+  var found = List<Structure>(), rest = lines
+  while rest.first() is some(line) {
+    size = rest[1..].find_where(next => next.level <= line.level) else rest.size - 1
+    found.push(Structure { line, beneath: rest[1..size + 1] })
+    rest = rest[size + 1..]
+  }
+
+  found
+}
+
+pub fn Structure.parts(self) -> List<Structure> { structures(@beneath) }
+
+// The line's text, with all that continues it.
+pub fn Structure.text(self) -> Text {
+  var written = copy @line.value
+  for part in @parts() {
+    if part.line.tag == "CONT" { written.add("\n") }
+    if part.line.is_continuation() { written.add(part.line.value) }
+  }
+
+  written.replace("@@", "@")  // This comes last, since another program may split an @@.
+}
