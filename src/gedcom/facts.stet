@@ -1,0 +1,53 @@
+// How GEDCOM states a fact.
+import /src/tree { Words }
+
+// The kinds of fact that have a tag of their own. Each case is named as the tree names the kind.
+table Tagged  | tag: Str | is_event: Bool {
+  name        | "NAME"   | false
+  sex         | "SEX"    | false
+  occupation  | "OCCU"   | false
+  note        | "NOTE"   | false
+  birth       | "BIRT"   | true
+  christening | "CHR"    | true
+  baptism     | "BAPM"   | true
+  death       | "DEAT"   | true
+  burial      | "BURI"   | true
+  census      | "CENS"   | true
+  residence   | "RESI"   | true
+  marriage    | "MARR"   | true
+  divorce     | "DIV"    | true
+}
+
+// A line's tag and text, and the texts of its TYPE, DATE and PLAC. A missing one is empty.
+pub data Entry { tag: Text, text: Text = "", kind: Text = "", date: Text = "", place: Text = "" }
+
+// What a fact says, whoever it's about.
+pub data Statement { kind: Words, value: Words }
+
+pub fn takes_type(tag: Str) -> Bool { tag is "FACT" | "EVEN" }
+
+// It's none unless the tag is a fact's, and there's both a kind and a value.
+pub fn Entry.statement(self) -> Statement? {
+  if takes_type(@tag) {
+    return Statement { kind: try Words.of(@kind), value: try @value(@text) }
+  }
+
+  tagged = try Tagged.all.first_where(each => each.tag == @tag)
+  if not tagged.is_event {
+    return Statement { kind: tagged.name, value: try @value(@text) }
+  }
+
+  Statement { kind: tagged.name, value: @value(if @text == "Y" { "" } else { @text }) else "yes" }
+}
+
+// "TEXT; DATE at PLACE", without the blank parts.
+fn Entry.value(self, text: Str) -> Words? {
+  place: Text = if @place.is_blank() { "" } else { "at {@place}" }
+  Words.of(joined(text, "; ", joined(@date, " ", place)))
+}
+
+fn joined(first: Str, separator: Str, second: Str) -> Text {
+  if first.is_blank() { return second }
+  if second.is_blank() { return first }
+  "{first}{separator}{second}"
+}
