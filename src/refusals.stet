@@ -21,6 +21,8 @@ pub type Refusal =
   | skipped_level(line: Size)
   | no_header
   | no_trailer
+  | defined_twice(label: Text)
+  | no_such_label(line: Size, label: Text, wanted: Kind)
 
 pub Refusal is Shown {
   fn text(self) -> Text {
@@ -47,6 +49,9 @@ pub Refusal is Shown {
       :skipped_level(line) => "line {line} skips a level"
       :no_header => "the file doesn't begin with HEAD"
       :no_trailer => "the file doesn't end with TRLR"
+      :defined_twice(label) => "{label} is defined twice"
+      :no_such_label(line, label, wanted) =>
+        "line {line} names {label}, but the file has no {wanted.name} with that label"
     }
   }
 }

@@ -24,7 +24,19 @@ pub data Entry { tag: Text, text: Text = "", kind: Text = "", date: Text = "", p
 // What a fact says, whoever it's about.
 pub data Statement { kind: Words, value: Words }
 
-pub fn takes_type(tag: Str) -> Bool { tag is "FACT" | "EVEN" }
+fn takes_type(tag: Str) -> Bool { tag is "FACT" | "EVEN" }
+
+// Takes the text of a line beneath the entry's. Returns false if it has no use for that tag.
+pub fn Entry.fill_in(edit self, tag: Str, take text: Text) -> Bool {
+  match tag {
+    "TYPE" if takes_type(@tag) => @kind = text
+    "DATE" => @date = text
+    "PLAC" => @place = text
+    else => return false
+  }
+
+  true
+}
 
 // It's none unless the tag is a fact's, and there's both a kind and a value.
 pub fn Entry.statement(self) -> Statement? {

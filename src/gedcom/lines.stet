@@ -75,7 +75,7 @@ pub fn Line.pointer(self) -> Str? {
   if leading_label(value) == value { value } else { none }
 }
 
-pub fn Line.is_continuation(self) -> Bool { @tag is "CONC" | "CONT" }
+fn Line.is_continuation(self) -> Bool { @tag is "CONC" | "CONT" }
 
 // Groups these lines under those that are at the level of the first.
 pub fn structures(lines: [Line]) -> List<Structure> {
@@ -90,6 +90,11 @@ pub fn structures(lines: [Line]) -> List<Structure> {
 }
 
 pub fn Structure.parts(self) -> List<Structure> { structures(@beneath) }
+
+// The parts that don't belong to its text.
+pub fn Structure.details(self) -> List<Structure> {
+  @parts().filter(part => not part.line.is_continuation())
+}
 
 // The line's text, with all that continues it.
 pub fn Structure.text(self) -> Text {
