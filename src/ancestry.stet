@@ -3,6 +3,7 @@
 import graph
 import json { Json }
 import ./ids { FamilyId, Id, PersonId }
+import ./tree { max_partners }
 
 pub type Role = partner | child
 
@@ -42,6 +43,35 @@ pub spec fn has_couples_only(ties: [Tie]) -> Bool {
 
 pub spec fn are_couple(a: Tie, b: Tie) -> Bool {
   a.role == :partner and b.role == :partner and a.family == b.family and a.person != b.person
+}
+
+// Finds a family that has more than two partners.
+pub fn find_third_partner(ties: [Tie]) -> Id? {
+  claim (result is none) == has_couples_only(ties)
+
+  var couples = Map<Id, List<Id>>()
+  for at, tie in ties {
+    invariant every family, couple in couples {
+      couple.size <= 2 and couple.all_distinct(person => person) and every person in couple {
+        any done in ties {
+          done.role == :partner and done.family == family and done.person == person
+        }
+      }
+    }
+
+    invariant every done in ties[..at] {
+      if done.role == :partner {
+        couples.get(done.family) is some(couple) and couple.has(done.person)
+      }
+    }
+
+    if tie.role != :partner { continue }
+    edit couple = couples.get_or_insert(tie.family, [])
+    couple.push_unique(tie.person)
+    if couple.size > max_partners { return tie.family }
+  }
+
+  none
 }
 
 pub fn families_of(ties: [Tie], person: Id) -> List<Id> {

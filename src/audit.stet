@@ -1,5 +1,5 @@
 // Finds what's wrong with a tree. Its files are plain text, so anyone may have edited or lost one.
-import ./ancestry { Tie, has_couples_only }
+import ./ancestry
 import ./foundations
 import ./history { History, Merge, Union, Whereabouts }
 import ./ids { Id, Issued }
@@ -7,7 +7,7 @@ import ./layout { Layout, Sheet, lay_out, record_kinds }
 import ./soundness {
   are_founded, has_sound_items, is_in_order, is_sound, is_sound_history, takes_in,
 }
-import ./tree { Tree, max_partners }
+import ./tree { Tree }
 
 pub type Damage =
   | impossible_merge(whole: Id)
@@ -83,7 +83,7 @@ pub fn check_tree(tree: Tree) {
   check_items(tree)
 
   ties = tree.ties()
-  check_partners(ties)
+  if ancestry.find_third_partner(ties) is some(family) { fail Damage.third_partner(family) }
   if ancestry.find_loop(ties) is some(ring) { fail Damage.own_ancestor(ring[0]) }
 }
 
@@ -200,31 +200,5 @@ fn check_distinct(used: [Id], issued: Issued) {
 
     check_issued(id, issued)
     if not seen.add(id) { fail Damage.used_twice(id) }
-  }
-}
-
-fn check_partners(ties: [Tie]) {
-  claim succeeds == has_couples_only(ties)
-
-  var couples = Map<Id, List<Id>>()
-  for at, tie in ties {
-    invariant every family, couple in couples {
-      couple.size <= 2 and couple.all_distinct(person => person) and every person in couple {
-        any done in ties {
-          done.role == :partner and done.family == family and done.person == person
-        }
-      }
-    }
-
-    invariant every done in ties[..at] {
-      if done.role == :partner {
-        couples.get(done.family) is some(couple) and couple.has(done.person)
-      }
-    }
-
-    if tie.role != :partner { continue }
-    edit couple = couples.get_or_insert(tie.family, [])
-    couple.push_unique(tie.person)
-    if couple.size > max_partners { fail Damage.third_partner(tie.family) }
   }
 }

@@ -5,7 +5,9 @@ import system
 import ./ancestry { Role, Tie }
 import ./assigning
 import ./audit
+import ./gedcom/records
 import ./ids { FactId, FamilyId, ItemId, PersonId, RecordId }
+import ./importing
 import ./journal
 import ./merging
 import ./refusals { Refusal }
@@ -45,6 +47,7 @@ type Command =
   | changes(merged: PersonId)  // list what was corrected or removed while a merge stood
   | list(name: Text?)  // list people and families, or search them by name
   | show(record: RecordId)  // print a person or a family
+  | import(file: cli.File, Proposal)  // add the people and families in a GEDCOM file
   | check  // check that all the files agree
 
 data Members {
@@ -155,6 +158,13 @@ fn run(folder: Path, command: Command) -> Text {
     :changes(person) => report.changes(store.view(folder), person)
     :list(name) => report.list(store.view(folder), name)
     :show(record) => report.show(store.view(folder), record)
+    :import(file, proposal) => {
+      contents = records.read(io.read(file.path()))
+      propose(folder, proposal, (edit tree) => {
+        importing.add(edit tree, contents)
+        report.imported(contents)
+      })
+    }
     :check => report.summary(store.view(folder))
   }
 }

@@ -431,3 +431,121 @@ test "however high a count in the index is, no command crashes or spoils the tre
     }
   })
 }
+
+const smith_file = """
+  0 HEAD
+  1 SOUR PAF
+  1 SUBM @U1@
+  1 CHAR UTF-8
+  0 @U1@ SUBM
+  1 NAME The society
+  0 @I7@ INDI
+  1 NAME John /Smith/
+  1 SEX M
+  1 BIRT
+  2 DATE 3 MAR 1801
+  2 PLAC Leeds, Yorkshire
+  2 SOUR @S1@
+  3 PAGE folio 12
+  1 OCCU Weaver
+  2 DATE 1851
+  1 DEAT Y
+  1 NOTE Write to a@@example.org about the regis
+  2 CONC ter.
+  2 CONT Seen in 1998.
+  1 FAMS @F9@
+
+  0 @I2@ INDI
+  1 NAME Mary /Müller/
+  1 SEX F
+  1 BURI
+  2 PLAC York
+  1 NOTE @T1@
+  1 EVEN
+  2 TYPE Emigration
+  2 DATE ABT 1819
+  0 @I3@ INDI
+  1 NAME Tom /Smith/
+  1 OCCU
+  1 FAMC @F9@
+  2 PEDI birth
+  0 @I4@ INDI
+    1 NAME Ann /Smith/
+    1 CENS Age 9
+      2 DATE 1841
+      2 PLAC Leeds
+  0 @F9@ FAM
+  1 WIFE @I2@
+  1 HUSB @I7@
+  1 CHIL @I4@
+  1 MARR
+  2 DATE 1825
+  0 @S1@ SOUR
+  1 TITL Leeds parish register
+  0 @T1@ NOTE Came from Hamburg.
+  0 TRLR
+  """
+
+const smith_report = "imported 4 people, 1 family, 14 facts, 4 relationships\nleft out: 2 NOTE, 1 OCCU, 1 PEDI, 2 SOUR\n"
+
+test "an import and its dry run say what's imported and what's left out" with scenarios {
+  with_people([], () => {
+    write_file("smith.ged", "\u{feff}{smith_file.replace("\n", "\r\n")}\r\n")
+    expect output("import smith.ged --dry-run")
+      == "{smith_report}this was a dry run, so nothing has changed\n"
+    expect output("list") == ""
+    expect output("import smith.ged") == smith_report
+    expect output("show P1").lines() == [
+      "P1 John /Smith/",
+      "  N1 name: John /Smith/",
+      "  N2 sex: M",
+      "  N3 birth: 3 MAR 1801 at Leeds, Yorkshire",
+      "  N4 occupation: Weaver; 1851",
+      "  N5 death: yes",
+      "  N6 note: Write to a@example.org about the register.¶Seen in 1998.",
+      "  R2 partner in F1 Mary /Müller/ & John /Smith/",
+    ]
+  })
+}
+
+test "tags that are left out are listed alphabetically" with scenarios {
+  with_people([], () => {
+    write_file("a.ged", "0 HEAD\n0 _UID\n0 SOUR\n0 repo\n0 OBJE\n0 SOUR\n0 TRLR")
+    expect output("import a.ged").lines() == [
+      "imported 0 people, 0 families, 0 facts, 0 relationships",
+      "left out: 1 OBJE, 1 repo, 2 SOUR, 1 _UID",
+    ]
+  })
+}
+
+test "a refused import names the file's own lines and labels, and changes nothing" with scenarios {
+  with_tree(() => {
+    before = output("check")
+    people = "0 HEAD|0 @I1@ INDI|1 NAME Al|1 FAMC @F2@|0 @I2@ INDI|1 NAME Bo"
+    for (file, message) in [
+      ("0 @I1@ INDI|0 TRLR", "the file doesn't begin with HEAD"),
+      ("0 HEAD|0 @I1@ INDI|1 NAME Al|0 @I2@ INDI|1 NAME B", "the file doesn't end with TRLR"),
+      ("{people}|Bo|0 TRLR", "line 7 is malformed"),
+      ("{people}|3 DATE 1801|0 TRLR", "line 7 skips a level"),
+      ("{people}|0 @I2@ FAM|0 TRLR", "@I2@ is defined twice"),
+      ("{people}|0 TRLR", "line 4 names @F2@, but the file has no family with that label"),
+      (
+        "{people}|0 @F2@ FAM|0 @F7@ FAM|1 HUSB @I1@|1 WIFE @I2@|0 INDI|1 FAMS @F7@|0 TRLR",
+        "@F7@ has more than two partners",
+      ),
+      (
+        "{people}|0 @F1@ FAM|1 HUSB @I1@|1 CHIL @I2@|0 @F2@ FAM|1 HUSB @I2@|0 TRLR",
+        "someone would be their own ancestor: @I1@, child of @I2@, child of @I1@",
+      ),
+    ] {
+      write_file("a.ged", file.replace("|", "\n"))
+      expect_failure("import a.ged", 1, message)
+      expect_failure("import a.ged --dry-run", 1, message)
+    }
+
+    write_file("a.ged", concat(["0 HEAD\n0 INDI\n1 NAME M", [0xfc], "ller\n0 TRLR"]))
+    expect_failure("import a.ged", 1, "line 3 isn't UTF-8")
+    expect run_command("t import {each("missing.ged", "t")}").exit_code == 3
+    expect output("check") == before and output("person Ann") == "P5\n"
+  })
+}

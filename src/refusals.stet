@@ -23,6 +23,8 @@ pub type Refusal =
   | no_trailer
   | defined_twice(label: Text)
   | no_such_label(line: Size, label: Text, wanted: Kind)
+  | third_partner_in_file(family: Text)
+  | loop_in_file(ring: List<Text>)
 
 pub Refusal is Shown {
   fn text(self) -> Text {
@@ -31,10 +33,7 @@ pub Refusal is Shown {
       :no_ids_left(kind) => "the index says that every id for a {kind.name} has been given out"
       :already_recorded(tie) => "{tie} already"
       :third_partner(family) => "{family} has two partners already"
-      :own_ancestor(ring) => {
-        line = ring.map(id => "{id}, child of ").join("")
-        "someone would be their own ancestor: {line}{ring[0]}"
-      }
+      :own_ancestor(ring) => describe_loop(ring.map(id => "{id}"))
       :same_person(person) => "those are one person already, {person}"
       :own_partner(family) => "those two are each other's partners in {family}"
       :separated(whole, heirs) => "{whole} has been separated into {ids.listed(heirs)}"
@@ -52,6 +51,13 @@ pub Refusal is Shown {
       :defined_twice(label) => "{label} is defined twice"
       :no_such_label(line, label, wanted) =>
         "line {line} names {label}, but the file has no {wanted.name} with that label"
+      :third_partner_in_file(family) => "{family} has more than two partners"
+      :loop_in_file(ring) => describe_loop(ring)
     }
   }
+}
+
+fn describe_loop(ring: [Text]) -> Text {
+  line = ring.map(person => "{person}, child of ").join("")
+  "someone would be their own ancestor: {line}{ring[0]}"
 }

@@ -3,6 +3,7 @@ import printf
 import text_search
 import ./ancestry { Tie }
 import ./assigning { Unassigned }
+import ./gedcom/records { Contents }
 import ./history { Merge, Union, Whereabouts }
 import ./ids { Id, PersonId, RecordId }
 import ./layout { Layout, Link, lay_out }
@@ -89,13 +90,33 @@ fn mentions(line: Str, words: Str) -> Bool { text_search.contains(line, on_one_l
 
 pub fn summary(tree: Tree) -> Text {
   records = lay_out(tree).sheets.keys()
+  people = records.count(record => record.kind == :person)
+  families = records.count(record => record.kind == :family)
+  "the tree is sound: {totals(people, families, tree.facts.size, tree.relationships.size)}\n"
+}
+
+fn totals(people: Int, families: Int, facts: Int, relationships: Int) -> Text {
   counts = [
-    records.count(record => record.kind == :person).with_noun("person", "people"),
-    records.count(record => record.kind == :family).with_noun("family", "families"),
-    tree.facts.size.with_noun("fact", "facts"),
-    tree.relationships.size.with_noun("relationship", "relationships"),
+    people.with_noun("person", "people"),
+    families.with_noun("family", "families"),
+    facts.with_noun("fact", "facts"),
+    relationships.with_noun("relationship", "relationships"),
   ]
-  "the tree is sound: {counts.join(", ")}\n"
+  counts.join(", ")
+}
+
+pub fn imported(contents: Contents) -> Text {
+  made = contents.issued
+  var lines: List<Text> = [
+    "imported {totals(made.people, made.families, contents.facts.size, contents.ties.size)}",
+  ]
+
+  tags = contents.left_out.keys().sorted_by(tag => tag.upper_ascii())
+  if not tags.is_empty() {
+    lines.push("left out: {tags.map(tag => "{contents.left_out[tag]} {tag}").join(", ")}")
+  }
+
+  page(lines)
 }
 
 fn union_line(union: Union) -> Text { "{ids.listed(union.parts)} become {union.whole}" }

@@ -57,7 +57,7 @@ pub fn Tree.find(self, record: RecordId) -> RecordId {
 }
 
 // A count may have been raised by hand. The audit finds that for records, whose files are missing.
-fn Tree.check_room(self, kind: Kind) {
+pub fn Tree.check_room(self, kind: Kind) {
   if not @issued.has_room(kind) { fail Refusal.no_ids_left(kind) }
 }
 
