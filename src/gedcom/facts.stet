@@ -1,4 +1,5 @@
 // How GEDCOM states a fact.
+import /src/ids { Kind }
 import /src/tree { Words }
 
 // The kinds of fact that have a tag of their own. Each case is named as the tree names the kind.
@@ -62,4 +63,34 @@ fn joined(first: Str, separator: Str, second: Str) -> Text {
   if first.is_blank() { return second }
   if second.is_blank() { return first }
   "{first}{separator}{second}"
+}
+
+// The entry that states a fact about a person or a family.
+pub fn Statement.entry(self, owner: Kind) -> Entry {
+  if Tagged.from_name(@kind) is some(tagged) {
+    entry = if tagged.is_event {
+      split(tagged.tag, @value)
+    } else {
+      Entry { tag: tagged.tag, text: @value }
+    }
+
+    if entry.statement() == self { return entry }
+  }
+
+  Entry { tag: if owner == :family { "EVEN" } else { "FACT" }, text: @value, kind: @kind }
+}
+
+// Splits an event's value at its last "; ", and then at the first word "at".
+fn split(tag: Str, value: Str) -> Entry {
+  if value == "yes" { return Entry { tag, text: "Y" } }
+
+  (text, rest) = if value.cut_last_text("; ") is (before, some(after)) {
+    (before, after)
+  } else {
+    ("", value)
+  }
+
+  if rest.strip_prefix("at ") is some(place) { return Entry { tag, text, place } }
+  (date, place) = rest.cut_text(" at ")
+  Entry { tag, text, date, place: place else "" }
 }

@@ -33,3 +33,32 @@ test "there's no fact without a kind and a value" {
   expect said(Entry { tag: each("OCCU", "FACT", "EVEN"), text: " ", kind: "trade" }) is none
   expect said(Entry { tag: each("FACT", "EVEN", "TITL", "name"), text: "x", kind: " " }) is none
 }
+
+test "an event is split at its last semicolon, and then at its first word at" {
+  (value, text, date, place) = each(
+    ("yes", "Y", "", ""),
+    ("Y", "", "Y", ""),
+    ("1801", "", "1801", ""),
+    ("at Leeds", "", "", "Leeds"),
+    ("Twin; at home; 1801 at Bath at sea", "Twin; at home", "1801", "Bath at sea"),
+    ("Twin; at Bath at sea", "Twin", "", "Bath at sea"),
+    ("yes; that attic, Great Ayton", "yes", "that attic, Great Ayton", ""),
+  )
+  expect Statement { kind: "birth", value }.entry(:person)
+    == Entry { tag: "BIRT", text, date, place }
+  expect Statement { kind: "note", value }.entry(:person) == Entry { tag: "NOTE", text: value }
+}
+
+test "any other kind, or a fact that wouldn't come back the same, has a TYPE" {
+  (kind, value) = each(
+    ("eye color", "grey"),
+    ("Birth", "1801"),
+    ("birth", "Y; 1802"),
+    ("birth", "; 1802"),
+    ("birth", "Twin; "),
+    ("birth", "1802 at "),
+    ("birth", " at Leeds"),
+  )
+  expect Statement { kind, value }.entry(:person) == Entry { tag: "FACT", text: value, kind }
+  expect Statement { kind, value }.entry(:family) == Entry { tag: "EVEN", text: value, kind }
+}

@@ -7,6 +7,7 @@ pub data Line { number: Size, level: Int, label: Str?, tag: Str, value: Str }
 // A line, and all the lines beneath it.
 pub data Structure { line: Line, beneath: [Line] }
 
+const max_line_bytes = 255  // That includes the line's ending.
 const byte_order_mark = "\u{feff}"
 const line_ends = ascii_set("\r\n")
 const tag_characters = ascii_set_where(c => c is 'A'..='Z' | 'a'..='z' | '0'..='9' | '_')
@@ -105,4 +106,38 @@ pub fn Structure.text(self) -> Text {
   }
 
   written.replace("@@", "@")  // This comes last, since another program may split an @@.
+}
+
+// Adds a line to a file, with as many CONT and CONC lines as its text needs.
+pub fn write(edit file: Text, level: Int, tag: Str, text: Str) {
+  var start = "{level} {tag}"
+  for paragraph in text.split('\n') {
+    var rest = paragraph
+    loop {
+      size = fitting_size(rest, max_line_bytes - start.size - " \n".size)
+      file.add(if size == 0 { "{start}\n" } else { "{start} {rest[..size].replace("@", "@@")}\n" })
+      rest = rest[size..]
+      if rest.is_empty() { break }
+      start = "{level + 1} CONC"
+    }
+
+    start = "{level + 1} CONT"
+  }
+}
+
+// How much of a text goes in `room` bytes, once each @ is doubled. Many programs trim their lines,
+// so this avoids a break beside a space.
+fn fitting_size(text: Str, room: Int) -> Int {
+  var size = 0, written = 0, within_word = 0
+  for next in text.chars {
+    if size > 0 and text[size - 1] != ' ' and next != ' ' { within_word = size }
+    written += if next == '@' { 2 } else { next.utf8_size() }
+    if written > room {
+      return if within_word > 0 { within_word } else { size }
+    }
+
+    size += next.utf8_size()
+  }
+
+  size
 }

@@ -64,3 +64,43 @@ test "only a whole value is a pointer" {
   value = each("", "@", "@@", "@@N1@@", "@N1@ too", "@N1@@N2@", "@ home @", "@#DJULIAN@")
   expect Line { ..line, value }.pointer() is none
 }
+
+fn written(text: Str) -> Text {
+  var file = ""
+  write(edit file, 1, "NOTE", text)
+  file
+}
+
+test "a text is written with its @ doubled, and a CONT for each line break" {
+  expect written("") == "1 NOTE\n"
+  expect written("\n a@b \n\n") == "1 NOTE\n2 CONT  a@@b \n2 CONT\n2 CONT\n"
+}
+
+test "a long text is broken within a word, and never inside a character or an @@" {
+  most = "x".repeat(246)
+  expect written("{most}y") == "1 NOTE {most}y\n"
+  expect written("{most}yz") == "1 NOTE {most}y\n2 CONC z\n"
+  expect written("{most}ë") == "1 NOTE {most}\n2 CONC ë\n"
+  expect written("{most}@") == "1 NOTE {most}\n2 CONC @@\n"
+  expect written("{most} y") == "1 NOTE {most[1..]}\n2 CONC x y\n"
+}
+
+table Piece | written: Str {
+  letter    | "x"
+  space     | " "
+  spaced    | "a "
+  at        | "@"
+  pointer   | "@N1@"
+  wide      | "ë𝄞"
+  line_feed | "\n"
+}
+
+test "any text reads back, from lines of 255 bytes at most" (runs: List<(Piece, u8)>) {
+  text = runs.map(((piece, count)) => piece.written.repeat(count)).join("")
+  file = "0 HEAD\n{written(text)}0 TRLR\n"
+  expect file.split_inclusive('\n').all(line => line.size <= 255)
+
+  lines = read(file)
+  [note] = structures(lines)[0].parts() else panic("the text has several notes")
+  expect note.text() == text and note.line.pointer() is none
+}
