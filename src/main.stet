@@ -5,10 +5,12 @@ import system
 import ./ancestry { Role, Tie }
 import ./assigning
 import ./audit
+import ./exporting
 import ./gedcom/records
 import ./ids { FactId, FamilyId, ItemId, PersonId, RecordId }
 import ./importing
 import ./journal
+import ./layout { lay_out }
 import ./merging
 import ./refusals { Refusal }
 import ./report
@@ -48,6 +50,7 @@ type Command =
   | list(name: Text?)  // list people and families, or search them by name
   | show(record: RecordId)  // print a person or a family
   | import(file: cli.File, Proposal)  // add the people and families in a GEDCOM file
+  | export  // print the tree as a GEDCOM file
   | check  // check that all the files agree
 
 data Members {
@@ -98,6 +101,16 @@ fn propose(
   if not proposal.dry_run { return store.change(folder, edit_tree) }
   var tree = store.view(folder)
   edit_tree(edit tree) + "this was a dry run, so nothing has changed\n"
+}
+
+fn export(tree: Tree) -> Text {
+  layout = lay_out(tree)
+  omitted = layout.index.unassigned.facts.size + layout.index.unassigned.relationships.size
+  if omitted > 0 {
+    Log.line("ancestors: left out {system.unquoted_line(omitted.with_noun("unassigned item"))}")
+  }
+
+  exporting.file_for(layout)
 }
 
 // Returns what to print. By then the lock has been released, so a slow reader holds nobody up.
@@ -165,6 +178,7 @@ fn run(folder: Path, command: Command) -> Text {
         report.imported(contents)
       })
     }
+    :export => export(store.view(folder))
     :check => report.summary(store.view(folder))
   }
 }

@@ -549,3 +549,128 @@ test "a refused import names the file's own lines and labels, and changes nothin
     expect output("check") == before and output("person Ann") == "P5\n"
   })
 }
+
+const export_header = """
+  0 HEAD
+  1 SOUR ancestors
+  1 SUBM @U1@
+  1 GEDC
+  2 VERS 5.5.1
+  2 FORM LINEAGE-LINKED
+  1 CHAR UTF-8
+  0 @U1@ SUBM
+  1 NAME Unknown
+  """
+
+test "an imported file is exported" with scenarios {
+  with_people([], () => {
+    expect output("export") == "{export_header}\n0 TRLR\n"
+    write_file("smith.ged", smith_file)
+    _ = output("import smith.ged")
+    expect output("export") == """
+      {export_header}
+      0 @P1@ INDI
+      1 NAME John /Smith/
+      1 SEX M
+      1 BIRT
+      2 DATE 3 MAR 1801
+      2 PLAC Leeds, Yorkshire
+      1 OCCU Weaver; 1851
+      1 DEAT Y
+      1 NOTE Write to a@@example.org about the register.
+      2 CONT Seen in 1998.
+      1 FAMS @F1@
+      0 @P2@ INDI
+      1 NAME Mary /Müller/
+      1 SEX F
+      1 BURI
+      2 PLAC York
+      1 FACT ABT 1819
+      2 TYPE Emigration
+      1 FAMS @F1@
+      0 @P3@ INDI
+      1 NAME Tom /Smith/
+      1 FAMC @F1@
+      0 @P4@ INDI
+      1 NAME Ann /Smith/
+      1 CENS Age 9
+      2 DATE 1841
+      2 PLAC Leeds
+      1 FAMC @F1@
+      0 @F1@ FAM
+      1 MARR
+      2 DATE 1825
+      1 WIFE @P2@
+      1 HUSB @P1@
+      1 CHIL @P4@
+      1 CHIL @P3@
+      0 TRLR
+
+      """
+  })
+}
+
+// John and Jon are P7, their family is F3, and N10 waits for Tom or Thomas.
+fn with_cleaned_tree(scene: fn()) {
+  with_people(["'John Smith'", "'Jon Smyth'", "'Mary Hill'", "Tom", "Thomas"], () => {
+    run_all(["family -p P1 -p P3 -c P4", "family -p P2 -p P3 -c P5", "fact P1 birth 1801"])
+    run_all(["fact P2 birth 'Y; 1802'", "fact P3 'eye color' grey", "fact F2 banns 1824"])
+    run_all(["merge P4 P5", "fact P6 death 1870", "separate P6", "merge P1 P2"])
+    scene()
+  })
+}
+
+test "an export has each merged record once, and counts what's unassigned" with scenarios {
+  with_cleaned_tree(() => {
+    stdout = """
+      {export_header}
+      0 @P3@ INDI
+      1 NAME Mary Hill
+      1 FACT grey
+      2 TYPE eye color
+      1 FAMS @F3@
+      0 @P4@ INDI
+      1 NAME Tom
+      1 FAMC @F3@
+      0 @P5@ INDI
+      1 NAME Thomas
+      1 FAMC @F3@
+      0 @P7@ INDI
+      1 NAME John Smith
+      1 NAME Jon Smyth
+      1 BIRT
+      2 DATE 1801
+      1 FACT Y; 1802
+      2 TYPE birth
+      1 FAMS @F3@
+      0 @F3@ FAM
+      1 EVEN 1824
+      2 TYPE banns
+      1 HUSB @P7@
+      1 WIFE @P3@
+      1 CHIL @P4@
+      1 CHIL @P5@
+      0 TRLR
+
+      """
+    expect run_command("t export")
+      == CommandResult { exit_code: 0, stdout, stderr: "ancestors: left out 1 unassigned item\n" }
+
+    run_all(["person Ann", "relate F3 -c P8", "separate P7"])
+    expect run_command("t export").stderr == "ancestors: left out 2 unassigned items\n"
+  })
+}
+
+test "an import merges nobody, whatever its labels are" with scenarios {
+  with_cleaned_tree(() => {
+    before = output("show P7") + output("show F3") + output("unassigned")
+    write_file(
+      "more.ged",
+      "0 HEAD\n0 @P1@ INDI\n1 NAME John /Smith/\n0 @F1@ FAM\n1 HUSB @P1@\n1 HUSB @P1@\n0 TRLR",
+    )
+    expect output("import more.ged") == "imported 1 person, 1 family, 1 fact, 1 relationship\n"
+    expect output("list 'John Smith'")
+      == "P7 John Smith / Jon Smyth\nP8 John /Smith/\nF3 John Smith & Mary Hill\nF4 John /Smith/\n"
+    expect output("show P7") + output("show F3") + output("unassigned") == before
+  })
+}
