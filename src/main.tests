@@ -384,6 +384,16 @@ test "whatever fails, all of an edit is made or none" with scenarios {
   })
 }
 
+const couple_file =
+  "0 HEAD\n0 @I1@ INDI\n1 NAME Al\n0 @I2@ INDI\n0 FAM\n1 HUSB @I1@\n1 WIFE @I2@\n0 TRLR"
+
+test "whatever fails, all of an import is made or none" with scenarios {
+  with_tree(() => {
+    write_file("couple.ged", couple_file)
+    check_all_or_nothing("t import couple.ged", reads: ["t check", "t export"])
+  })
+}
+
 test "whatever fails, a new tree is whole or can be made again" with scenarios {
   scenarios.run(main, autostart: false, () => check_all_or_nothing("t init"))
 }
@@ -395,6 +405,8 @@ table Concurrent | arguments: Str {
   correct        | "t correct N1 Jack"
   changes        | "t changes P5"
   show           | "t show F1"
+  import         | "t import couple.ged"
+  export         | "t export"
 }
 
 test "two commands at once act as if one ran after the other" (
@@ -404,6 +416,7 @@ test "two commands at once act as if one ran after the other" (
 ) with scenarios {
   set_time_limit(120s)
   with_tree(() => {
+    write_file("couple.ged", couple_file)
     if starts_merged { _ = output("merge P1 P2") }
     check_concurrent(first.arguments, second.arguments)
   })
@@ -672,5 +685,25 @@ test "an import merges nobody, whatever its labels are" with scenarios {
     expect output("list 'John Smith'")
       == "P7 John Smith / Jon Smyth\nP8 John /Smith/\nF3 John Smith & Mary Hill\nF4 John /Smith/\n"
     expect output("show P7") + output("show F3") + output("unassigned") == before
+  })
+}
+
+test "an import is refused once there are too few ids left for it" with scenarios {
+  with_tree(() => {
+    (kind, was, wanted) = each(("fact", 4, 1), ("relationship", 5, 2))
+    index = read_file("t/tree.json") else panic("the tree has no index")
+    write_file("couple.ged", couple_file)
+
+    write_file(
+      "t/tree.json",
+      index.replace("{kind}s\": {was}", "{kind}s\": {(1 << 56) - wanted + 1}"),
+    )
+    expect_failure(
+      "import couple.ged",
+      1,
+      "the index says that every id for a {kind} has been given out",
+    )
+    write_file("t/tree.json", index.replace("{kind}s\": {was}", "{kind}s\": {(1 << 56) - wanted}"))
+    run_all(["import couple.ged", "check"])
   })
 }

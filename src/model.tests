@@ -1,20 +1,24 @@
 // Runs long random sessions against a plain model. The model has no origins: it carries each fact
 // and each end of a relationship from record to record, and remembers the way back. It works out
 // every answer by itself, from the rules in NOTES.md.
+import printf
 import random
 import ./ancestry { Role, Tie }
 import ./assigning
 import ./audit
+import ./exporting
 import ./foundations
+import ./gedcom/records
 import ./history { Union }
 import ./ids { FactId, Id, Kind, RelationshipId }
+import ./importing
 import ./layout { lay_out }
 import ./merging
 import ./refusals { Refusal }
 import ./report
 import ./samples { reopened_as_older, sample }
 import ./separating
-import ./tree { Tree }
+import ./tree { Tree, Words }
 
 // A fact, or one end of a relationship. It's with the last record of its trail, or else it waits
 // to be assigned to one of its heirs.
@@ -775,4 +779,87 @@ test "an older tree that was only added to and merged loses nothing" (seed: u64,
 
     expect reopened_as_older(session.tree) == session.tree
   }
+}
+
+const awkward_kinds: List<Str> = ["name", "sex", "note", "birth", "marriage", "BIRT", " birth"]
+
+const awkward_pieces: List<Str> = [
+  "Y", "yes", "F", "M", "at", " at ", "; ", " ", "\n", "\r", "\t", "@", "@N1@", "1801", "ë",
+]
+
+fn Session.awkward_words(edit self) -> Words {
+  pieces = List.filled_by(1 + @rng.below(4), _ => awkward_pieces[@rng.below(awkward_pieces.size)])
+  Words.of(pieces.join("").repeat(if @rng.below(8) == 0 { 200 } else { 1 })) else @awkward_words()
+}
+
+// Each record's facts and relationships, with its place among the records in place of its id.
+fn outline(
+  tree: Tree,
+  spell: fn(Str) -> Text,
+) -> List<(Kind, List<(Text, Text)>, Set<(Int, Role, Int)>)> {
+  sheets = lay_out(tree).sheets
+  places = sheets.keys()
+  sheets.map((record, sheet) => {
+    facts = sheet.facts.map(fact => (spell(fact.kind), spell(fact.value)))
+    ties = sheet.relationships.map(
+      link => (place_of(places, link.now.person), link.now.role, place_of(places, link.now.family))
+    )
+    (record.kind, facts, Set.of(ties))
+  })
+}
+
+fn place_of(places: [Id], record: Id) -> Int {
+  places.find(record) else panic("a record has no file")
+}
+
+fn without_controls(words: Str) -> Text {
+  words.char_list()
+    .map(c => if c == '\n' { "\n" } else { printf.replace_control_chars("{c}") })
+    .join("")
+}
+
+test "importing an export gives the tree back" (
+  seed: u64,
+  start: Start,
+  others: List<(Words, Words)>,
+) {
+  var session = session_with_leftovers(seed, start)
+  var said = copy others
+  for _ in 0..60 {
+    kind: Words = if session.rng.below(8) == 0 {
+      session.awkward_words()
+    } else {
+      awkward_kinds[session.rng.below(awkward_kinds.size)]
+    }
+
+    said.push((kind, session.awkward_words()))
+  }
+
+  owners = session.model.records.keys()
+  for (kind, value) in said {
+    _ = session.tree.add_fact(owners[session.rng.below(owners.size)], kind, value)
+  }
+
+  file = exporting.file_for(lay_out(session.tree))
+  expect file.split_inclusive('\n').all(line => line.size <= 255)
+
+  contents = records.read(file)
+  var imported = Tree {}
+  importing.add(edit imported, contents)
+  expect outline(imported, words => copy words) == outline(session.tree, without_controls)
+  expect contents.left_out.is_empty() and imported.ties().size == Set.of(session.tree.ties()).size
+}
+
+test "an import adds new records, and leaves all the others as they were" (
+  seed: u64,
+  start: Start,
+) {
+  var tree = session_with_leftovers(seed, start).tree
+  before = lay_out(tree)
+  importing.add(edit tree, records.read(exporting.file_for(before)))
+
+  after = lay_out(tree)
+  expect audit.sound_tree(after) == tree and after.sheets.size == 2 * before.sheets.size
+  for record, sheet in before.sheets { expect after.sheets[record] == sheet }
+  expect after.index == layout.Index { ..before.index, issued: after.index.issued }
 }

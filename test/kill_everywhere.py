@@ -37,6 +37,7 @@ COMMANDS = [
     "separate P4",
     "assign N4 P2",
     "remove R4 N4",
+    "import son.ged",
 ]
 
 
@@ -154,6 +155,7 @@ if not can_trace():
     Path(os.environ["SKIP_FILE"]).write_text("this machine doesn't allow ptrace")
     sys.exit()
 
+Path("son.ged").write_text("0 HEAD\n0 @I1@ INDI\n1 NAME Tom\n0 FAM\n1 CHIL @I1@\n0 TRLR\n")
 Path("work").mkdir()
 for command in COMMANDS:
     states, torn = survive_kills(command)
