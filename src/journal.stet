@@ -198,7 +198,9 @@ fn carry_out(folder: Folder, plan: Plan) {
     if step.is_removal {
       folder.remove(step.path, durable: false)
     } else if folder.exists(staged_path(at)) {
-      folder.rename(staged_path(at), step.path)
+      // A sync for each file would make a large import very slow. If a power cut loses one,
+      // recovery writes it from the plan, unless that's an older version's.
+      folder.rename(staged_path(at), step.path, durable: step.after is none)
     }
   }
 
