@@ -5,7 +5,7 @@ import ./gedcom/facts { Statement }
 import ./gedcom/lines
 import ./ids { Id, Kind }
 import ./layout { Layout, Sheet }
-import ./tree { Fact }
+import ./tree { Fact, Words }
 
 const header = """
   0 HEAD
@@ -46,8 +46,9 @@ fn write_fact(edit file: Text, fact: Fact, owner: Kind) {
   if entry.place != "" { lines.write(edit file, 2, "PLAC", entry.place) }
 }
 
-fn printable(words: Str) -> Text {
-  words.split('\n').map(line => printf.replace_control_chars(line)).join("\n")
+fn printable(words: Words) -> Words {
+  replaced = words.split('\n').map(line => printf.replace_control_chars(line)).join("\n")
+  Words.of(replaced) else panic("replacing control characters has made a text blank")
 }
 
 fn write_families(edit file: Text, ties: [Tie]) {
