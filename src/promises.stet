@@ -2,9 +2,11 @@
 // says whether its rule held, and the prover shows that it always does.
 import ./ancestry { Tie }
 import ./assigning { Unassigned }
+import ./gedcom/records { Contents }
 import ./history { History, Merge, Whereabouts, standing, stands, unions_of }
 import ./history_lemmas { follow_goes_to_the_end, follow_stays, standing_members }
 import ./ids { FactId, Id, Issued, PersonId, RecordId, RelationshipId }
+import ./importing
 import ./layout { facts_held, has_sheet, lay_out, links_held }
 import ./merging { Outcome, merge }
 import ./revisions
@@ -142,4 +144,17 @@ pub fn refusals_lead_onward(take tree: Tree, person: PersonId) -> Bool {
   }
 
   true
+}
+
+// After an import, each record that had a file has just the same one, and the same items wait.
+pub fn import_changes_no_record(before: Tree, contents: Contents) -> Bool {
+  proved require is_sound(before) and contents.is_closed()
+  claim if succeeds { result }
+
+  var tree = copy before
+  importing.add(edit tree, contents)
+  proof new_items_are_filed_apart(before, tree)
+  (was, now) = (lay_out(before), lay_out(tree))
+  was.sheets.all((record, sheet) => now.sheets.get(record) == sheet)
+    and now.index.unassigned == was.index.unassigned
 }

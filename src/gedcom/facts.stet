@@ -67,6 +67,8 @@ fn joined(first: Str, separator: Str, second: Str) -> Text {
 
 // The entry that states a fact about a person or a family.
 pub fn Statement.entry(self, owner: Kind) -> Entry {
+  claim result.statement() == self
+
   if Tagged.from_name(@kind) is some(tagged) {
     entry = if tagged.is_event {
       split(tagged.tag, @value)

@@ -16,6 +16,12 @@ pub data Contents {
   left_out: Map<Text, Int> = Map(),  // How many lines, by tag.
 }
 
+// Its facts and relationships name only its own records.
+pub spec fn Contents.is_closed(self) -> Bool {
+  @facts.all(fact => @issued.has(fact.owner))
+    and @ties.all(tie => @issued.has(tie.person) and @issued.has(tie.family))
+}
+
 table record_kind(tag: Str) -> Kind? {
   "INDI" => :person
   "FAM"  => :family
@@ -34,11 +40,16 @@ table role_for(owner: Kind, tag: Str) -> Role? {
 data Mention { owner: RecordId, role: Role, line: Line }
 
 pub fn read(file: [u8]) -> Contents {
+  claim if succeeds { result.is_closed() }
+
   all_lines = lines.read(file)
   check_labels(all_lines)
 
   var contents = Contents {}, by_label = Map<Text, Id>(), mentions = List<Mention>()
   for record in lines.structures(all_lines) {
+    invariant contents.is_closed() and mentions.all(mention => contents.issued.has(mention.owner))
+    invariant every _, id in by_label { contents.issued.has(id) }
+
     kind = record_kind(record.line.tag) else {
       contents.leave_out(record.line)
       continue
@@ -50,6 +61,10 @@ pub fn read(file: [u8]) -> Contents {
     if record.line.label is some(label) { by_label[label] = owner }
 
     for part in record.parts() {
+      invariant contents.issued.has(owner) and contents.is_closed()
+      invariant mentions.all(mention => contents.issued.has(mention.owner))
+      invariant every _, id in by_label { contents.issued.has(id) }
+
       if role_for(kind, part.line.tag) is some(role) {
         mentions.push(Mention { owner, role, line: part.line })
         for detail in part.parts() { contents.leave_out(detail.line) }
@@ -73,6 +88,13 @@ fn check_labels(all_lines: [Line]) {
 }
 
 fn Mention.tie(self, by_label: Map<Text, Id>) -> Tie {
+  claim if succeeds {
+    any _, other in by_label {
+      (result.person == @owner and result.family == other)
+        or (result.person == other and result.family == @owner)
+    }
+  }
+
   label = @line.pointer() else fail Refusal.malformed(@line.number)
   wanted: Kind = if @owner.kind == :person { :family } else { :person }
   if by_label.get(label) is some(other) and other.kind == wanted {
@@ -84,6 +106,9 @@ fn Mention.tie(self, by_label: Map<Text, Id>) -> Tie {
 }
 
 fn Contents.add_fact(edit self, owner: RecordId, fact: Structure) {
+  claim @issued == old @issued and @ties == old @ties
+  claim every found in @facts { found.owner == owner or (old @facts).has(found) }
+
   if fact.line.tag == "NOTE" and fact.line.pointer() is not none { return @leave_out(fact.line) }
 
   var entry = Entry { tag: fact.line.tag, text: fact.text() }

@@ -66,3 +66,50 @@ proof fn merged_person_has_holder(history: History, issued: Issued, person: Pers
   standing_members(history.merges)
   follow_goes_to_the_end(standing(history.merges), person)
 }
+
+proof fn new_record_holds_itself(history: History, issued: Issued, record: Id) {
+  require is_sound_history(history, issued)
+  claim if not issued.has(record) { history.holder(record) == record }
+
+  follow_stays(standing(history.merges), record)
+}
+
+proof fn new_items_are_filed_apart(before: Tree, after: Tree) {
+  require is_sound_history(before.history, before.issued) and after.history == before.history
+  require after.facts.size >= before.facts.size and after.facts[..before.facts.size] == before.facts
+  require after.relationships.size >= before.relationships.size
+    and after.relationships[..before.relationships.size] == before.relationships
+  require after.facts[before.facts.size..].all(fact => not before.issued.has(fact.origin))
+  require after.relationships[before.relationships.size..].all(
+    each => not before.issued.has(each.origin.person) and not before.issued.has(each.origin.family)
+  )
+  claim every record: Id {
+    if before.issued.has(record) {
+      facts_held(after.history, after.facts, record)
+        == facts_held(before.history, before.facts, record)
+    }
+  }
+
+  claim every record: Id {
+    if before.issued.has(record) {
+      links_held(after.history, after.relationships, record)
+        == links_held(before.history, before.relationships, record)
+    }
+  }
+
+  claim every waiting: Unassigned {
+    waiting.is_all_that_waits_in(after) == waiting.is_all_that_waits_in(before)
+  }
+
+  facts = after.facts[before.facts.size..]
+  relationships = after.relationships[before.relationships.size..]
+  prove every record: Id {
+    if not before.issued.has(record) { before.history.holder(record) == record }
+  } by {
+    new_record_holds_itself(before.history, before.issued, record)
+  }
+
+  prove after.facts == before.facts + facts
+  prove after.relationships == before.relationships + relationships
+  prove every each in relationships { before.history.current(each.origin) == each.origin }
+}
