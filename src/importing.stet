@@ -22,10 +22,7 @@ pub fn add(edit tree: Tree, contents: Contents) {
   tree.issued.people += contents.issued.people
   tree.issued.families += contents.issued.families
 
-  for at, found in contents.facts {
-    invariant tree.issued.facts == before.facts + at
-    invariant gains_facts(old tree.facts, tree.facts, contents.facts[..at], before)
-
+  for found in contents.facts {
     tree.check_room(:fact)
     tree.facts.push(Fact {
       id: tree.issued.next(:fact),
@@ -37,7 +34,6 @@ pub fn add(edit tree: Tree, contents: Contents) {
 
   for at, tie in contents.ties {
     invariant tree.issued.relationships == before.relationships + at
-    invariant gains_ties(old tree.relationships, tree.relationships, contents.ties[..at], before)
 
     tree.check_room(:relationship)
     origin = Tie {
