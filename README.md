@@ -1,7 +1,8 @@
 # Two Ancestors Become One
 
 `ancestors` edits a family tree that's kept as one JSON file for each person and family. It merges
-duplicate people, and can separate them again. Either survives a kill or a power cut.
+duplicate people, and can separate them again. Either survives a kill or a power cut. It also imports
+and exports GEDCOM.
 
 Build it with `stet build`, and put tmp/main on your PATH as `ancestors`.
 
@@ -41,11 +42,13 @@ Build it with `stet build`, and put tmp/main on your PATH as `ancestors`.
     $ ancestors smiths check
     the tree is sound: 3 people, 2 families, 4 facts, 4 relationships
 
-P is a person, F a family, N a fact and R a relationship. With `--dry-run`, `merge` and `separate`
-only say what they would do. `ancestors --help` has the other commands: `relate`, `correct`,
-`remove`, `list`, `merges`, `changes` and `unassigned`. The exit code is 1 for a refusal, 2 for a wrong
-command line, 3 for trouble with the files, and 4 if the command worked but its output was lost. If
-that's because a pipe was closed, it's 141. A name, kind or value that isn't UTF-8 gets a 2.
+P is a person, F a family, N a fact and R a relationship. With `--dry-run`, `merge`, `separate` and
+`import` only say what they would do. `ancestors --help` has the other commands: `relate`, `correct`,
+`remove`, `list`, `merges`, `changes` and `unassigned`.
+
+The exit code is 1 for a refusal, 2 for a wrong command line, 3 for trouble with the files, and 4 if
+the command worked but its output was lost. If that's because a pipe was closed, it's 141. A name,
+kind or value that isn't UTF-8 gets a 2.
 
 If two of the families that would collapse into one were alike before the merge, as when a couple
 married twice, that whole group stays apart, and the merge says so.
@@ -56,6 +59,58 @@ that list at any time: so far while the merge stands, and afterward as it was at
 A merge can't be separated while a later one that was built on it stands, as when two families
 collapsed because first the husbands and then the wives were merged. That's judged when the later
 merge is made, and no edit changes it. The refusal names a merge to separate first.
+
+## GEDCOM
+    $ ancestors smiths import society.ged
+    imported 3 people, 1 family, 9 facts, 3 relationships
+    left out: 1 OBJE, 2 SOUR
+    $ ancestors smiths export > smiths.ged
+
+`import` reads GEDCOM 5.5.1 in UTF-8. Each INDI becomes a new person and each FAM a new family, in the
+file's order, and nobody is merged. HUSB, WIFE and FAMS make partners, and CHIL and FAMC children.
+
+| Tags | Kinds of fact |
+|-|-|
+| NAME, SEX, OCCU, NOTE | name, sex, occupation, note |
+| The events BIRT, CHR, BAPM, DEAT, BURI | birth, christening, baptism, death, burial |
+| The events CENS, RESI, MARR, DIV | census, residence, marriage, divorce |
+| FACT, EVEN | whatever their TYPE says |
+
+A value is `TEXT; DATE at PLACE` without its blank parts, as in `Weaver; 1851` or `at Leeds`. An event's
+text `Y` doesn't count, and an event with nothing is `yes`. Names keep their slashes, and `list` finds
+them with or without. Except in an export, a line break in a fact prints as `¶`.
+
+The whole file is refused if a line is malformed, isn't UTF-8 or skips a level, or if HEAD or TRLR is
+missing. So it is for a label that's defined twice, a relationship to a missing or wrong kind of record,
+a third partner, or an ancestry loop. The refusal names the line, or the file's own labels. A file that
+can't be read gets a 3.
+
+`export` splits an event's value at its last `; `, and then at the first word `at`. A fact of any other
+kind is a FACT with a TYPE, or an EVEN in a family, and so is one that wouldn't otherwise come back the
+same. A family's first partner is HUSB and its second WIFE, unless the first's earliest sex fact is `F`
+or the second's is `M`. Importing an export into an empty tree gives back all but what's listed here.
+
+**An import loses**
+- what it counts as left out, and all that's beneath those lines: sources, media, note records and
+  pointers to them, a name's parts, a second DATE or PLAC, facts with no kind or value, and any other tag
+- how a child belongs to a family. PEDI is left out, so adoptive and foster parents count as ancestors
+- the header and the submitters, which it doesn't count, and the file's labels
+- which partner was HUSB and which WIFE, whether a fact was a FACT or an EVEN, and repeated relationships
+- which part of a value was the text, the date or the place. So `1 OCCU Weaver` with a DATE is exported
+  as `1 OCCU Weaver; 1851`, and `1 DEAT Drowned` with `Drowned` as its DATE
+
+**An export loses**
+- merges, origins and old values. A merged record appears once with all its facts, and can't be
+  separated in a tree that imports it
+- the ids of facts and relationships. People and families are labeled like `@P4@`, but an import gives
+  them new ids
+- all but the first of repeated relationships
+- unassigned items. Standard error says how many there are
+- control characters other than line feeds, which become U+FFFD as in `show`. That includes tabs,
+  carriage returns, direction marks and the bytes that an older version garbled
+
+Dates aren't checked or converted, and every `@` is doubled, even in a calendar's escape such as
+`@#DJULIAN@`. So another program may not understand a date that this one reads back.
 
 ## Limits
 - Volunteers who work at once have to use one machine. NFS and SMB aren't supported.
@@ -72,6 +127,7 @@ What you correct or remove under a merge isn't erased. The old values that `chan
 that came between, stay in tree.json for good, even after the separation.
 
 Every command reads and audits the whole tree. With 100,000 people that took about 2 s and 230 MB.
+Importing 100,000 people with 550,000 facts took 7 s and 730 MB, and exporting them 1.5 s and 500 MB.
 
 ### Trees from an older version
 Older trees open, with any garbled words and collapsed marriages that they have. The corrections and
@@ -95,7 +151,8 @@ only on earlier ones that still stand.
 
 The proofs are about a tree in memory, the contents that its files should have, and the order of the
 journal's steps. They cover calls that return, so they don't rule out a crash. Turning those contents
-into JSON and back, what the disk does, and what's printed are only tested.
+into JSON and back, what the disk does, what's printed, and reading and writing GEDCOM's text are only
+tested.
 
 **Proved**
 - Each person and family that hasn't been merged or separated has a file, and nothing else does. It
@@ -120,10 +177,15 @@ into JSON and back, what the disk does, and what's printed are only tested.
   and `assign` only the origin of one that was waiting. Adding something changes no other item.
 - A merge is never separated while another is recorded as built on it. In a sound tree, a merge that
   stands is either separated, or the refusal names a later one that stands.
+- An import adds just the records, facts and relationships that were found in the file, in order and
+  with new ids. In a sound tree, every person's and family's file stays as it was, and the same items
+  wait. Finding them in the file is only tested.
+- The tag, text, TYPE, DATE and PLAC that a fact is exported with are imported as the same kind and
+  value, once its control characters are replaced. Writing those as lines and reading them is only tested.
 - Every tree that's read or journaled is sound, because the audit passes no other.
-- Every command but `separate` keeps a sound tree sound by itself. So no merge, relationship or
-  assignment that's accepted makes anyone their own ancestor. That the harmless ones are accepted is
-  only tested.
+- Every command but `separate` keeps a sound tree sound by itself. So no merge, relationship, import
+  or assignment that's accepted makes anyone their own ancestor. That the harmless ones are accepted
+  is only tested.
 - A separation makes nobody their own ancestor. It keeps the rest of soundness too, except for the two
   things that are checked below.
 - The list of files to change leaves out none that differs. A new change's plan is saved only after
@@ -148,10 +210,10 @@ into JSON and back, what the disk does, and what's printed are only tested.
   reports is real is only tested.
 
 **Only tested**
-- A command is all or nothing. A merge, a separation, an assignment, a correction, a removal and `init`
-  are tried with a simulated kill, power cut or disk failure at each file operation. Every command that
-  writes, and its recovery, is killed for real after each system call that creates, writes, renames or
-  removes a file. That script is skipped on a machine that doesn't allow ptrace.
+- A command is all or nothing. A merge, a separation, an assignment, a correction, a removal, an
+  import and `init` are tried with a simulated kill, power cut or disk failure at each file operation.
+  Every command that writes, and its recovery, is killed for real after each system call that creates,
+  writes, renames or removes a file. That script is skipped on a machine that doesn't allow ptrace.
 - Recovery finishes a merge though one of its files was removed or put back after the kill, or was
   edited and then moved away.
 - Commands that run at once act as if one ran after the other.
@@ -161,5 +223,8 @@ into JSON and back, what the disk does, and what's printed are only tested.
 - The lines that `changes` prints are compared with that model's, and with what differs between the
   files before a merge and after its separation.
 - Words that aren't UTF-8 are refused.
+- Importing an export gives the tree back, and no exported line is over 255 bytes: by random trees with
+  merges and awkward words, and by a file of 100,000 people, whose import is killed partway.
+- Which GEDCOM files are refused, what's counted as left out, and who is HUSB or WIFE: by examples.
 - No order of merges and separations changes who a child's parents are.
 - Following the refusals to the end separates every merge, and no id is given out twice.
