@@ -1,19 +1,18 @@
 # Notes
 
 ## Open questions
-- **Should an event that has only a text be exported as a DATE?** Today it is, as the rule for splitting
-  says. So `1 DEAT Drowned` goes out as `2 DATE Drowned`, which this program reads back, but another
-  may reject. The same goes for a typed `1870, Leeds`.
-- **Should a kind keep its tag in a record where GEDCOM doesn't allow that?** Today it does, both ways, so
-  a person's marriage is a MARR and a family's name is a NAME.
+- **Should a separation bring back the repeats that its merge dropped?** The ticket doesn't say. Today it
+  does, without listing them, since SPEC.md and rules 4 and 5 ask for exactly the original facts. So a
+  dropped fact is kept in tree.json, and isn't erased.
 
 ## Rules that always hold
 1. A kill or a power cut leaves all of my merge, separation, import or edit, or none of it.
 2. Every relationship points to a person and a family that exist, and is in the files of both.
 3. Nobody is ever their own ancestor.
 4. If I separate a merge and have edited nothing else, I get back exactly the facts and
-   relationships that I had.
-5. A merge or a separation never loses a fact or a relationship, or forgets whose it was.
+   relationships that I had, including any that it dropped as repeats.
+5. A merge or a separation never loses a fact or a relationship, or forgets whose it was. A dropped
+   repeat is only set aside, for as long as its merge stands.
 6. What was added since a merge goes to nobody until a volunteer says whose it is.
 7. Volunteers who work at once, on one machine, don't overwrite each other or see half of a change.
 8. No edit lets me separate a merge while a later one that was built on it stands.
@@ -25,6 +24,9 @@
 13. If I import an export into an empty tree, I get back the same people, families, facts and
     relationships, apart from ids, origins, repeated relationships, control characters and unassigned
     items.
+14. Straight after a merge with `--drop-repeats`, neither the merged person nor a family that it
+    collapsed has the same fact twice.
+15. Each of those still has every different fact that its parts had.
 
 ## Other rules
 - A merge collapses the families that it leaves with the same couple. Where a partner is unknown, they
@@ -54,7 +56,8 @@
   it was then removed it's listed as removed, and if it's back at that value it isn't listed.
 - That list has facts and then relationships, each by number. It has no heading if it's empty.
 - `changes` refuses a person whom no merge made, even one who is now part of a merged person.
-- A merge keeps both of two facts or relationships that say the same, each with its own origin.
+- A merge keeps both of two relationships that say the same, each with its own origin. So it does with
+  facts, unless it's given `--drop-repeats`.
 - A family has two partners at most, and two partners in one family can't be merged with each other.
 - A person may be a child in several families. All of those count as ancestry.
 - Families that were alike before a merge, as when a couple married twice, don't collapse for that reason.
@@ -78,7 +81,19 @@
 - A command that only reads, or a dry run, still finishes an interrupted change, and says so.
 - Volunteers who share a tree all need to be able to write its folders, as with one group and umask 002.
 
+### Repeats
+- Facts are repeats if they're in one record and have exactly the same kind and value. The one with the
+  lowest number stays, even if one part had them both.
+- Only the merged person and the families that this merge collapses lose their repeats, and only once. A
+  fact that's added, corrected or assigned later may be a repeat again.
+- The line that lists the dropped facts comes after all the merge's others, and before a dry run's.
+- A dropped fact is in no record's file, `show`, `export` or count, and can't be corrected or removed.
+- It comes back, as it was, only when the merge that dropped it is separated. That's so even if the one
+  that stayed has been corrected or removed. A later merge takes no account of it.
+- Dropping a fact is neither a correction nor a removal, so `changes` doesn't list it.
+
 ### GEDCOM
+- An event that has only a text is exported as a DATE, and a kind keeps its tag in any record.
 - A line is a level with no leading zero, perhaps a label, a tag of letters, digits and `_`, and perhaps a
   text, with one space between them. Any other is malformed, as is a relationship that has no pointer.
 - Blank lines count when a refusal numbers a line. CR LF and LF CR are each one line ending.
