@@ -16,6 +16,7 @@ pub type Damage =
   | missing_sheet(Id)
   | extra_sheet(Id)
   | misfiled(item: Id, sheet: Id)
+  | wrongly_dropped(fact: Id, person: Id)
   | third_partner(family: Id)
   | own_ancestor(person: Id)
 
@@ -28,6 +29,8 @@ pub Damage is Shown {
       :missing_sheet(record) => "the file of {record} is missing"
       :extra_sheet(record) => "{record} has a file, but isn't in the tree"
       :misfiled(item, sheet) => "the file of {sheet} disagrees with the others about {item}"
+      :wrongly_dropped(fact, person) =>
+        "the merge of {person} dropped {fact}, but can't give it back"
       :third_partner(family) => "{family} has more than two partners"
       :own_ancestor(person) => "{person} is their own ancestor"
     }
@@ -88,9 +91,10 @@ pub fn check_tree(tree: Tree) {
 }
 
 // Fails if a sound tree has a merge whose separation would leave its parts as partners in one
-// family, or take apart a family that has collapsed again.
+// family, take apart a family that has collapsed again, or not give back what it dropped.
 pub fn check_separable(tree: Tree) {
   if foundations.find_understated(tree) is some(person) { fail Damage.impossible_merge(person) }
+  check_dropped(tree)
 
   whereabouts = Whereabouts(tree.history)
   var recorded_as = Map<(Id, Id), Id>()
@@ -100,6 +104,22 @@ pub fn check_separable(tree: Tree) {
     holder = whereabouts.holder(tie.person) else continue
     if recorded_as.get_or_insert((holder, tie.family), tie.person) != tie.person {
       fail Damage.impossible_merge(holder)
+    }
+  }
+}
+
+// Each fact that a merge dropped is still there, and came from one of the records that it joined.
+fn check_dropped(tree: Tree) {
+  dropped = tree.history.dropped()
+  if dropped.is_empty() { return }
+
+  origins = Map.of(tree.facts.filter(fact => dropped.has(fact.id)), fact => (fact.id, fact.origin))
+  survey = foundations.Survey(tree)
+  for merge in tree.history.merges {
+    for fact in merge.dropped {
+      if not (origins.get(fact) is some(origin) and survey.took_in(merge, origin)) {
+        fail Damage.wrongly_dropped(fact, merge.people.whole)
+      }
     }
   }
 }

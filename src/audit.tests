@@ -90,3 +90,34 @@ test "a merge of two partners of one family is found" {
   tree.relationships[3].origin = partner("P2", "F1")
   expect sound_tree(lay_out(tree)) fails :impossible_merge(Id { number: 5, .. })
 }
+
+// Moves N2 from the file of P5 to the index, as if the merge had dropped it.
+fn Layout.drop_name(edit self) {
+  @index.dropped.push(@sheets[id("P5")].facts.remove(1))
+  @index.history.merges[0].dropped.push(id("N2"))
+}
+
+fn verdict_after_drop(spoil: fn(edit Layout)) -> Text {
+  verdict(found => {
+    found.drop_name()
+    spoil(edit found)
+  })
+}
+
+test "a dropped fact that's lost, or that its merge never held, is found" {
+  lost = "the merge of P5 dropped N2, but can't give it back"
+  expect verdict_after_drop(_ => {}) == "changed"
+  expect verdict_after_drop(found => found.index.dropped.clear()) == lost
+  expect verdict_after_drop(found => found.index.dropped[0].origin = id(each("P3", "P5"))) == lost
+
+  other = id(each("N3", "N5", "R1"))
+  expect verdict(found => found.index.history.merges[0].dropped = [other])
+    == "the merge of P5 dropped {other}, but can't give it back"
+}
+
+test "a dropped fact that no merge names, or that's in a file too, is found" {
+  expect verdict_after_drop(found => found.index.history.merges[0].dropped.clear())
+    == "the file of P5 disagrees with the others about N2"
+  expect verdict_after_drop(found => found.sheets[id("P5")].facts.extend(found.index.dropped))
+    == "N2 is used twice"
+}

@@ -240,3 +240,14 @@ fn Survey.holds_up(self, merge: Merge, person: Id) -> Bool {
 
   true
 }
+
+// Whether a record is a part of one that this merge made, through any number of earlier merges.
+pub fn Survey.took_in(self, merge: Merge, record: Id) -> Bool {
+  var part = record
+  while @wholes.get(part) is some(whole) {
+    if @makers[whole] == merge.people.whole { return true }
+    part = whole
+  }
+
+  false
+}

@@ -16,6 +16,9 @@ pub data Merge {
   // The people of the earlier merges that this one was built on when it was made, apart from the
   // parts of those or of its own. It's none in the files of an older version.
   built_on: List<Id>? = none,
+
+  // The facts that it dropped as repeats. They're in no record's file for as long as it stands.
+  dropped: List<Id> = [],
 }
 
 pub fn Merge.unions(self) -> List<Union> {
@@ -61,6 +64,14 @@ pub fn History.unions(self) -> List<Union> {
 }
 
 pub spec fn standing(merges: [Merge]) -> List<Union> { merges.flat_map(merge => unions_of(merge)) }
+
+pub fn History.has_dropped(self, fact: Id) -> Bool { @merges.any(merge => merge.dropped.has(fact)) }
+
+pub fn History.dropped(self) -> Set<Id> {
+  claim every fact: Id { result.has(fact) == @has_dropped(fact) }
+
+  Set.of(@merges.flat_map(merge => merge.dropped))
+}
 
 // Where a record ends up when these unions are made, one after another.
 pub spec fn follow(unions: [Union], record: Id) -> Id {

@@ -17,6 +17,7 @@ pub data Index {
   history: History,
   unassigned: Unassigned,
   revisions: Revisions = Revisions {},  // An older version didn't keep these.
+  dropped: List<Fact> = [],             // These are repeats, which a separation will need again.
 }
 
 pub Sheet is Json { is_saved = true }
@@ -51,7 +52,7 @@ pub spec fn has_sheet(tree: Tree, record: Id) -> Bool {
 }
 
 pub spec fn facts_held(history: History, facts: [Fact], record: Id) -> List<Fact> {
-  facts.filter(fact => history.holder(fact.origin) == record)
+  facts.filter(fact => history.holder(fact.origin) == record and not history.has_dropped(fact.id))
 }
 
 spec fn link_for(history: History, each: Relationship) -> Link? {
@@ -73,15 +74,17 @@ pub fn lay_out(tree: Tree) -> Layout {
   }
 
   claim result.index.unassigned.is_all_that_waits_in(tree)
+  claim result.index.dropped == tree.facts.filter(fact => tree.history.has_dropped(fact.id))
   claim result.index.issued == tree.issued and result.index.history == tree.history
   claim result.index.revisions == tree.revisions
 
   claim is_linked_at_both_ends(result.sheets)
 
-  // Nothing is lost: it's in its holder's sheet, with its origin, or else it waits to be assigned.
+  // Nothing is lost: it's in its holder's sheet, with its origin, or else the index keeps it.
   claim every fact in tree.facts {
     (tree.history.holder(fact.origin) is some(holder) and has_fact(result.sheets, holder, fact))
       or result.index.unassigned.facts.has(fact)
+      or result.index.dropped.has(fact)
   }
 
   claim every each in tree.relationships {
@@ -90,8 +93,9 @@ pub fn lay_out(tree: Tree) -> Layout {
   }
 
   whereabouts = Whereabouts(tree.history)
+  dropped = tree.history.dropped()
   var sheets = blank_sheets(tree, whereabouts)
-  write_facts(edit sheets, tree, whereabouts)
+  write_facts(edit sheets, tree, whereabouts, dropped)
   write_relationships(edit sheets, tree, whereabouts)
 
   prove every record, sheet in sheets {
@@ -107,6 +111,7 @@ pub fn lay_out(tree: Tree) -> Layout {
     history: tree.history,
     unassigned: assigning.unassigned(tree),
     revisions: tree.revisions,
+    dropped: tree.facts.filter(fact => dropped.has(fact.id)),
   }
 
   Layout { index, sheets }
@@ -135,12 +140,20 @@ fn blank_sheets(tree: Tree, whereabouts: Whereabouts) -> Map<Id, Sheet> {
   sheets
 }
 
-fn write_facts(edit sheets: Map<Id, Sheet>, tree: Tree, whereabouts: Whereabouts) {
+fn write_facts(
+  edit sheets: Map<Id, Sheet>,
+  tree: Tree,
+  whereabouts: Whereabouts,
+  dropped: Set<Id>,
+) {
   proved require whereabouts.agrees_with(tree.history)
+  proved require every fact: Id { dropped.has(fact) == tree.history.has_dropped(fact) }
   proved require every _, sheet in sheets { sheet == Sheet {} }
   claim every record: Id { sheets.has(record) == (old sheets).has(record) }
   claim every fact in tree.facts {
-    if tree.history.holder(fact.origin) is some(holder) { sheets.has(holder) }
+    if tree.history.holder(fact.origin) is some(holder) {
+      sheets.has(holder) or dropped.has(fact.id)
+    }
   }
 
   claim every record, sheet in sheets {
@@ -150,7 +163,9 @@ fn write_facts(edit sheets: Map<Id, Sheet>, tree: Tree, whereabouts: Whereabouts
   for at, fact in tree.facts {
     invariant every record: Id { sheets.has(record) == (old sheets).has(record) }
     invariant every done in tree.facts[..at] {
-      if tree.history.holder(done.origin) is some(holder) { sheets.has(holder) }
+      if tree.history.holder(done.origin) is some(holder) {
+        sheets.has(holder) or dropped.has(done.id)
+      }
     }
 
     invariant every record, sheet in sheets {
@@ -158,6 +173,7 @@ fn write_facts(edit sheets: Map<Id, Sheet>, tree: Tree, whereabouts: Whereabouts
         and sheet.relationships.is_empty()
     }
 
+    if dropped.has(fact.id) { continue }
     if whereabouts.holder(fact.origin) is some(holder) { sheets[holder].facts.push(fact) }
   }
 }
@@ -213,9 +229,10 @@ pub fn Layout.gather(self) -> Tree {
   claim result.issued == @index.issued and result.history == @index.history
   claim result.revisions == @index.revisions
   claim every fact in @index.unassigned.facts { result.facts.has(fact) }
+  claim every fact in @index.dropped { result.facts.has(fact) }
   claim every each in @index.unassigned.relationships { result.relationships.has(each) }
 
-  var facts = copy @index.unassigned.facts
+  var facts = @index.unassigned.facts + @index.dropped
   var relationships = copy @index.unassigned.relationships
   for record, sheet in @sheets {
     facts.extend(sheet.facts)

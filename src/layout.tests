@@ -29,3 +29,20 @@ test "a separation brings the old sheets back, and leaves a new fact in the inde
   expect layout.index.unassigned.facts.map(fact => fact.id) == [added]
   expect layout.gather() == tree
 }
+
+test "a dropped fact is in the index, and can't be edited, until its merge is separated" {
+  before = sample(3)
+  var tree = copy before
+  _ = merge(edit tree, id("P1"), id("P2"))
+  tree.history.merges[0].dropped = id_list("N2")
+  layout = lay_out(tree)
+
+  expect layout.sheets[id("P4")].facts == [before.facts[0]]
+  expect layout.index.dropped == [before.facts[1]]
+  expect tree.correct(id("N2"), "Jon") fails :dropped(_)
+  expect tree.remove(id("N2")) fails :dropped(_)
+  expect layout.gather() == tree
+
+  _ = separate(edit tree, id("P4"))
+  expect lay_out(tree).sheets == lay_out(before).sheets and lay_out(tree).index.dropped.is_empty()
+}

@@ -14,6 +14,7 @@ pub type Refusal =
   | not_merged(Id)
   | part_of(part: Id, whole: Id)
   | built_on(earlier: Id, later: Id)
+  | dropped(fact: Id)
   | not_waiting(item: Id)
   | not_an_heir(item: Id, heirs: List<Id>)
   | not_utf8(line: Size)
@@ -41,6 +42,7 @@ pub Refusal is Shown {
       :part_of(part, whole) => "{part} has been merged into {whole}, so separate {whole} first"
       :built_on(earlier, later) =>
         "the merge of {later} collapsed families of {earlier}, so separate {later} first"
+      :dropped(fact) => "{fact} was dropped as a repeat"
       :not_waiting(item) => "{item} isn't waiting to be assigned"
       :not_an_heir(item, heirs) => "{item} can only go to {ids.listed(heirs, "or")}"
       :not_utf8(line) => "line {line} isn't UTF-8"

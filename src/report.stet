@@ -89,10 +89,12 @@ pub fn list(tree: Tree, wanted: Text?) -> Text {
 fn mentions(line: Str, words: Str) -> Bool { text_search.contains(line, on_one_line(words)) }
 
 pub fn summary(tree: Tree) -> Text {
-  records = lay_out(tree).sheets.keys()
+  layout = lay_out(tree)
+  records = layout.sheets.keys()
   people = records.count(record => record.kind == :person)
   families = records.count(record => record.kind == :family)
-  "the tree is sound: {totals(people, families, tree.facts.size, tree.relationships.size)}\n"
+  facts = tree.facts.size - layout.index.dropped.size
+  "the tree is sound: {totals(people, families, facts, tree.relationships.size)}\n"
 }
 
 fn totals(people: Int, families: Int, facts: Int, relationships: Int) -> Text {

@@ -21,7 +21,7 @@ pub data Relationship { id: RelationshipId, origin: Tie }
 pub data Tree {
   issued: Issued = Issued {},
   history: History = History {},
-  facts: List<Fact> = [],
+  facts: List<Fact> = [],  // These include the repeats that merges have dropped.
   relationships: List<Relationship> = [],
   revisions: Revisions = Revisions {},
 }
@@ -115,7 +115,7 @@ pub fn Tree.add_fact(edit self, owner: RecordId, kind: Words, value: Words) -> F
 pub fn Tree.correct(edit self, id: FactId, value: Words) {
   claim if is_sound(old self) { is_sound(self) }
   claim self == Tree { ..old self, facts: @facts, revisions: @revisions }
-  claim succeeds == any fact in old @facts { fact.id == id }
+  claim succeeds == (not @history.has_dropped(id) and any fact in old @facts { fact.id == id })
   claim if fails { self == old self }
   claim if succeeds {
     any at, was in old @facts {
@@ -124,10 +124,13 @@ pub fn Tree.correct(edit self, id: FactId, value: Words) {
   }
 
   claim @revisions.continues(old @revisions, @history)
-  claim if (old @facts).first_where(fact => fact.id == id) is some(was) and was.value != value {
+  claim if succeeds
+      and (old @facts).first_where(fact => fact.id == id) is some(was)
+      and was.value != value {
     @revisions.ends_with_fact(@history, was, value)
   }
 
+  if @history.has_dropped(id) { fail Refusal.dropped(id) }
   edit fact = @facts.first_where(fact => fact.id == id) else fail Refusal.unknown(id)
   @revisions.note_fact(@history, fact, value)
   fact.value = value
@@ -176,7 +179,7 @@ spec fn Tree.has_item(self, id: Id) -> Bool {
 pub fn Tree.remove(edit self, id: Id) {
   claim if is_sound(old self) { is_sound(self) }
   claim @history == old @history and @issued == old @issued
-  claim succeeds == (old self).has_item(id)
+  claim succeeds == (not @history.has_dropped(id) and (old self).has_item(id))
   claim if fails { self == old self }
   claim if succeeds {
     (@relationships == old @relationships
@@ -187,12 +190,15 @@ pub fn Tree.remove(edit self, id: Id) {
   }
 
   claim @revisions.continues(old @revisions, @history)
-  claim if (old @facts).first_where(fact => fact.id == id) is some(was) {
-    @revisions.ends_with_fact(@history, was, none)
-  } else if (old @relationships).first_where(each => each.id == id) is some(was) {
-    @revisions.ends_with_relationship(@history, was)
+  claim if succeeds {
+    if (old @facts).first_where(fact => fact.id == id) is some(was) {
+      @revisions.ends_with_fact(@history, was, none)
+    } else if (old @relationships).first_where(each => each.id == id) is some(was) {
+      @revisions.ends_with_relationship(@history, was)
+    }
   }
 
+  if @history.has_dropped(id) { fail Refusal.dropped(id) }
   if @facts.find_where(fact => fact.id == id) is some(at) {
     @revisions.note_fact(@history, @facts.remove(at), none)
   } else if @relationships.find_where(relationship => relationship.id == id) is some(at) {
