@@ -41,7 +41,7 @@ type Command =
   | fact(owner: RecordId, kind: NewWords, value: NewWords)  // add a fact about a person or a family
   | correct(fact: FactId, value: NewWords)  // change what a fact says
   | remove(items: Items)  // remove facts or relationships
-  | merge(first: PersonId, second: PersonId, Proposal)  // make two people one
+  | merge(first: PersonId, second: PersonId, MergeOptions)  // make two people one
   | separate(merged: PersonId, Proposal)  // undo the merge that made a person
   | assign(item: ItemId, owners: Owners)  // say whose an unassigned item is
   | unassigned  // list what separations have left to assign
@@ -62,12 +62,19 @@ data Proposal {
   dry_run: Bool,  // say what would happen, and change nothing
 }
 
+data MergeOptions {
+  dry_run: Bool,       // say what would happen, and change nothing
+  drop_repeats: Bool,  // keep only the first of facts that say exactly the same
+}
+
 type Owners = List<RecordId> where it.size > 0
 type Items = List<ItemId> where it.size > 0
 
 Options is cli.Cli { folder as "TREE", command as "COMMAND" }
 
 Proposal is cli.Cli { dry_run as "-n --dry-run" }
+
+MergeOptions is cli.Cli { dry_run as "-n --dry-run", drop_repeats as "--drop-repeats" }
 
 Members is cli.Cli {
   partners as "-p --partner PERSON", children as "-c --child PERSON"
@@ -91,14 +98,10 @@ fn add_members(edit tree: Tree, family: FamilyId, members: Members) -> Text {
   added
 }
 
-fn propose(
-  folder: Path,
-  proposal: Proposal,
-  edit_tree: fn(edit Tree) -> Text fails Refusal,
-) -> Text {
-  claim if proposal.dry_run { journal.commit never called }
+fn propose(folder: Path, dry_run: Bool, edit_tree: fn(edit Tree) -> Text fails Refusal) -> Text {
+  claim if dry_run { journal.commit never called }
 
-  if not proposal.dry_run { return store.change(folder, edit_tree) }
+  if not dry_run { return store.change(folder, edit_tree) }
   var tree = store.view(folder)
   edit_tree(edit tree) + "this was a dry run, so nothing has changed\n"
 }
@@ -154,11 +157,11 @@ fn run(folder: Path, command: Command) -> Text {
       for item in items { tree.remove(item) }
       ""
     })
-    :merge(first, second, proposal) => propose(folder, proposal, (edit tree) => {
-      outcome = merging.merge(edit tree, first, second)
+    :merge(first, second, options) => propose(folder, options.dry_run, (edit tree) => {
+      outcome = merging.merge(edit tree, first, second, options.drop_repeats)
       report.merged(tree, outcome)
     })
-    :separate(person, proposal) => propose(folder, proposal, (edit tree) => {
+    :separate(person, proposal) => propose(folder, proposal.dry_run, (edit tree) => {
       undone = separating.separate(edit tree, person)
       report.separated(tree, undone)
     })
@@ -173,7 +176,7 @@ fn run(folder: Path, command: Command) -> Text {
     :show(record) => report.show(store.view(folder), record)
     :import(file, proposal) => {
       contents = records.read(io.read(file.path()))
-      propose(folder, proposal, (edit tree) => {
+      propose(folder, proposal.dry_run, (edit tree) => {
         importing.add(edit tree, contents)
         report.imported(contents)
       })

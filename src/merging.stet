@@ -10,6 +10,7 @@ import ./history_lemmas {
 }
 import ./ids { Id, Issued, PersonId }
 import ./refusals { Refusal }
+import ./repeats
 import ./soundness {
   are_founded, has_sound_items, is_in_order, is_sound, is_sound_history, is_well_made,
   joins_people_and_families, takes_in,
@@ -190,7 +191,12 @@ fn consequences(ties: [Tie], first: PersonId, second: PersonId) -> Groups {
 // `kept_apart` has the groups of families that would have collapsed, had none been alike before.
 pub data Outcome { made: Merge, kept_apart: List<List<Id>> }
 
-pub fn merge(edit tree: Tree, first: PersonId, second: PersonId) -> Outcome {
+pub fn merge(
+  edit tree: Tree,
+  first: PersonId,
+  second: PersonId,
+  drop_repeats: Bool = false,
+) -> Outcome {
   claim if is_sound(old tree) { is_sound(tree) }
   claim tree.facts == old tree.facts and tree.relationships == old tree.relationships
   claim tree.revisions == old tree.revisions
@@ -256,6 +262,10 @@ pub fn merge(edit tree: Tree, first: PersonId, second: PersonId) -> Outcome {
   var made = Merge { people, families }
   tree.history.merges.push(made)
   made.built_on = Survey(tree).built_on(made)
+  if drop_repeats {
+    made.dropped = repeats.find(tree, Set.of(made.unions().map(union => union.whole)))
+  }
+
   tree.history.merges[tree.history.merges.size - 1] = made
   prove made.families.map(union => union.parts) == groups.collapsed
   prove every id: Id {

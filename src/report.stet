@@ -136,6 +136,9 @@ pub fn merged(tree: Tree, outcome: Outcome) -> Text {
     lines.push("{person} is a child in {families}, whose partners may be duplicates too")
   }
 
+  dropped = outcome.made.dropped.map(fact => "{fact}")
+  if not dropped.is_empty() { lines.push("dropped as repeats: {dropped.join(", ")}") }
+
   page(lines)
 }
 
