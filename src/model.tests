@@ -12,7 +12,7 @@ import ./gedcom/records
 import ./history { Union }
 import ./ids { FactId, Id, Kind, RelationshipId }
 import ./importing
-import ./layout { lay_out }
+import ./layout { Layout, lay_out }
 import ./merging
 import ./refusals { Refusal }
 import ./report
@@ -34,6 +34,7 @@ data Standing {
   unions: List<Union>,
   built_on: List<Id>,
   edited: Map<Id, Original> = Map(),
+  dropped: List<Item> = [],
 }
 
 data Model {
@@ -146,12 +147,18 @@ fn Model.remember(edit self, id: Id) {
   }
 }
 
+fn Model.is_dropped(self, id: Id) -> Bool {
+  @merges.any(merge => merge.dropped.any(item => item.id == id))
+}
+
 fn Model.correct(edit self, id: Id, value: Text) {
+  if @is_dropped(id) { fail Refusal.dropped(id) }
   @remember(id)
   @words[id].1 = value
 }
 
 fn Model.remove(edit self, id: Id) {
+  if @is_dropped(id) { fail Refusal.dropped(id) }
   @remember(id)
   @items.retain(item => item.id != id)
   _ = @words.swap_remove(id)
@@ -173,6 +180,7 @@ fn Model.changes(self, merge: Standing) -> List<Text> {
 }
 
 fn Model.assign(edit self, id: Id, owner: Id) {
+  if @is_dropped(id) { fail Refusal.not_waiting(id) }
   ends = @items.filter(item => item.id == id)
   if ends.is_empty() { fail Refusal.unknown(id) }
   heirs = ends.flat_map(end => end.heirs)
@@ -302,10 +310,26 @@ fn Model.merge(edit self, first: Id, second: Id) -> (List<Union>, List<List<Id>>
   (unions, apart)
 }
 
+// Hands the repeats in the latest merge's records over to that merge.
+fn Model.drop_repeats(edit self) {
+  latest = @merges.size - 1
+  files = [@merges[latest].person] + @merges[latest].families
+  facts = @placed().filter(item => item.role is none and files.has(item.place()))
+  repeats = facts.filter(fact => facts.any(other => {
+    other.id.number < fact.id.number
+      and other.place() == fact.place()
+      and @words[other.id] == @words[fact.id]
+  }))
+
+  @items.retain(item => not repeats.has(item))
+  @merges[latest].dropped = repeats.sorted_by(item => item.id.number)
+}
+
 fn Model.separate(edit self, person: Id) -> List<Union> {
   at = @merges.find_where(merge => merge.person == person) else panic("no such merge")
   undone = @merges.remove(at)
   @final_changes[person] = @changes(undone)
+  @items.extend(undone.dropped)
   for union in undone.unions { @split(union) }
   undone.unions
 }
@@ -381,8 +405,13 @@ fn answer<T>(request: fn() -> T fails Refusal) -> Answer<T> {
 }
 
 fn Session.add_fact(edit self, owner: Id) {
-  expect answer(() => @tree.add_fact(owner, "note", "found in a register"))
-    == answer(() => @model.add_fact(owner, "note", "found in a register"))
+  kind: Words = if @rng.below(4) == 0 { "name" } else { "note" }
+  expect answer(() => @tree.add_fact(owner, kind, "found in a register"))
+    == answer(() => @model.add_fact(owner, kind, "found in a register"))
+}
+
+fn Session.add_any_fact(edit self) {
+  @add_fact(@pick(if @rng.below(2) == 0 { :person } else { :family }))
 }
 
 fn Session.relate(edit self, person: Id, family: Id) {
@@ -393,9 +422,9 @@ fn Session.relate(edit self, person: Id, family: Id) {
 fn Session.relate_any(edit self) { @relate(@pick(:person), @pick(:family)) }
 
 fn Session.remove(edit self) {
-  id = (@rng.choice(@model.items) else return).id
-  @tree.remove(id)
-  @model.remove(id)
+  items = @model.items + @model.merges.flat_map(merge => merge.dropped)
+  id = (@rng.choice(items) else return).id
+  expect answer(() => @tree.remove(id)) == answer(() => @model.remove(id))
 }
 
 // There are few values, so a fact often gets an earlier one back.
@@ -403,21 +432,43 @@ fn Session.correct(edit self) {
   id = copy (@rng.choice(@model.words.keys()) else return)
   values: List<Text> = ["Person {id.number}", "found in a register", "illegible"]
   value = values[@rng.below(values.size)]
-  @tree.correct(id, value)
-  @model.correct(id, value)
+  expect answer(() => @tree.correct(id, value)) == answer(() => @model.correct(id, value))
+}
+
+// The model shares the program's rules, so this judges by the files before and after.
+fn expect_each_fact_once(before: Layout, after: Layout, unions: [Union]) {
+  for record, sheet in after.sheets {
+    if unions.first_where(union => union.whole == record) is some(union) {
+      had = union.parts.flat_map(part => before.sheets[part].facts)
+      different = Set.of(had.map(fact => (fact.kind, fact.value)))
+      expect Set.of(sheet.facts.map(fact => (fact.kind, fact.value))) == different
+      expect sheet.facts.size == different.size and sheet.facts.all(fact => had.has(fact))
+    } else {
+      expect sheet.facts == before.sheets[record].facts
+    }
+  }
 }
 
 fn Session.merge(edit self, a: Id, b: Id) {
   before = lay_out(@tree)
   alike = @model.alike_pairs()
+  drop_repeats = @rng.below(2) == 0
   outcome = answer(() => {
-    merging.Outcome { made, kept_apart } = merging.merge(edit @tree, a, b)
+    merging.Outcome { made, kept_apart } = merging.merge(edit @tree, a, b, drop_repeats)
     (made.unions(), kept_apart)
   })
 
   expect outcome == answer(() => @model.merge(a, b))
   :done((unions, _)) = outcome else return
   for (family, other) in alike { expect @tree.find(family) != @tree.find(other) }
+
+  if drop_repeats {
+    @model.drop_repeats()
+    expect_each_fact_once(before, lay_out(@tree), unions)
+  }
+
+  latest = @model.merges.size - 1
+  expect @tree.history.merges[latest].dropped == @model.merges[latest].dropped.map(item => item.id)
 
   var undone = copy @tree
   _ = separating.separate(edit undone, unions[0].whole)
@@ -487,7 +538,7 @@ fn Session.compare_changes(self) {
 
 fn Session.step(edit self) {
   match @rng.below(11) {
-    0 => @add_fact(@pick(if @rng.below(2) == 0 { :person } else { :family }))
+    0 => @add_any_fact()
     1..=3 => @relate_any()
     4 => @remove()
     5..=7 => @merge(@pick(:person), @pick(:person))
@@ -508,6 +559,7 @@ test "a session of edits, merges and separations agrees with the model" (seed: u
 // have the same place in two families, whose numbers are three apart.
 fn merged_session(seed: u64, start: Start) -> Session {
   var session = Session(seed, start)
+  for _ in 0..20 { session.add_any_fact() }  // Some of these will be repeats.
   for _ in 0..5 {
     number = 1 + session.rng.below(start.people - 3)
     pair = [number, number + 3].map(n => session.tree.find(Id { kind: :person, number: n }))
@@ -515,6 +567,20 @@ fn merged_session(seed: u64, start: Start) -> Session {
   }
 
   session
+}
+
+test "a session with many repeats agrees with the model" (seed: u64, start: Start) {
+  var session = merged_session(seed, start)
+  for _ in 0..60 {
+    match session.rng.below(4) {
+      0 => session.correct()
+      else => session.step()
+    }
+
+    session.compare()
+    facts = session.model.items.count(item => item.role is none)
+    expect report.summary(session.tree).contains(" {facts.with_noun("fact", "facts")},")
+  }
 }
 
 // P1 and P2 are the duplicates. Each family has one of these sets of partners, and of children.
@@ -702,12 +768,13 @@ fn Session.edit_by_hand(edit self) {
   edit merges = @tree.history.merges
   if merges.is_empty() { return }
   (at, other) = (@rng.below(merges.size), @rng.below(merges.size))
-  match @rng.below(6) {
+  match @rng.below(7) {
     0 => merges[at].built_on = []
     1 => merges[at].built_on = none
     2 => merges[at].built_on = [merges[other].people.whole]
     3 => merges.swap(at, other)
     4 => if merges[at].families.pop() is some(union) { merges[other].families.push(union) }
+    5 => if merges[at].dropped.pop() is some(fact) { merges[other].dropped.push(fact) }
     else => {
       edit all = @tree.relationships
       (from, to) = (@rng.below(all.size), @rng.below(all.size))
