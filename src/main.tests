@@ -368,6 +368,20 @@ test "whatever fails, all of a separation is made or none" with scenarios {
   })
 }
 
+test "whatever fails, repeats go with their merge, and come back with its separation"
+    with scenarios {
+  with_tree(() => {
+    run_all(["correct N2 John", "fact F1 marriage 1825", "fact F2 marriage 1825"])
+    var command = "merge P1 P2 --drop-repeats"
+    if each(false, true) {
+      _ = output(command)
+      command = "separate P5"
+    }
+
+    check_all_or_nothing("t {command}", reads: ["t check", "t show P2", "t show F2"])
+  })
+}
+
 test "whatever fails, an edit under a merge is made and listed, or neither" with scenarios {
   with_tree(() => {
     _ = output("merge P1 P2")
@@ -400,6 +414,7 @@ test "whatever fails, a new tree is whole or can be made again" with scenarios {
 
 table Concurrent | arguments: Str {
   merge          | "t merge P1 P2"
+  drop_repeats   | "t merge P2 P1 --drop-repeats"
   separate       | "t separate P5"
   fact           | "t fact P1 birth 1801"
   correct        | "t correct N1 Jack"
@@ -417,6 +432,7 @@ test "two commands at once act as if one ran after the other" (
   set_time_limit(120s)
   with_tree(() => {
     write_file("couple.ged", couple_file)
+    _ = output("fact P2 name John")  // This is a repeat, unless N1 is corrected first.
     if starts_merged { _ = output("merge P1 P2") }
     check_concurrent(first.arguments, second.arguments)
   })

@@ -38,6 +38,9 @@ COMMANDS = [
     "assign N4 P2",
     "remove R4 N4",
     "import son.ged",
+    "fact P2 name Jack",
+    "merge P1 P2 --drop-repeats",
+    "separate P6",
 ]
 
 
