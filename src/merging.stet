@@ -15,7 +15,7 @@ import ./soundness {
   are_founded, has_sound_items, is_in_order, is_sound, is_sound_history, is_well_made,
   joins_people_and_families, takes_in,
 }
-import ./tree { Tree, max_partners }
+import ./tree { Fact, Tree, max_partners }
 
 part proofs/merging
 
@@ -191,6 +191,19 @@ fn consequences(ties: [Tie], first: PersonId, second: PersonId) -> Groups {
 // `kept_apart` has the groups of families that would have collapsed, had none been alike before.
 pub data Outcome { made: Merge, kept_apart: List<List<Id>> }
 
+// The facts that a merge brings into the records that it makes, before it drops any.
+pub spec fn facts_joined(before: Tree, after: Tree, made: Merge) -> List<Fact> {
+  before.facts.filter(
+    fact => after.history.holder(fact.origin) is some(holder)
+      and makes(unions_of(made), holder)
+      and not before.history.has_dropped(fact.id)
+  )
+}
+
+pub spec fn drops_repeats(before: Tree, after: Tree, made: Merge) -> Bool {
+  repeats.are_the_repeats(made.dropped, after.history, facts_joined(before, after, made))
+}
+
 pub fn merge(
   edit tree: Tree,
   first: PersonId,
@@ -217,6 +230,12 @@ pub fn merge(
     result.made.built_on is some(built_on) and every earlier in built_on {
       earlier.number < result.made.people.whole.number and stands(old tree.history.merges, earlier)
     }
+  }
+
+  // If it's asked to, it drops just the repeats in the records that it makes.
+  claim if succeeds and not drop_repeats { result.made.dropped.is_empty() }
+  claim if succeeds and drop_repeats and is_sound(old tree) {
+    drops_repeats(old tree, tree, result.made)
   }
 
   // Two families that were alike are still two.
@@ -262,9 +281,9 @@ pub fn merge(
   var made = Merge { people, families }
   tree.history.merges.push(made)
   made.built_on = Survey(tree).built_on(made)
-  if drop_repeats {
-    made.dropped = repeats.find(tree, Set.of(made.unions().map(union => union.whole)))
-  }
+  spec undropped = tree
+  wholes = Set<Id>.of(made.unions().map(union => union.whole))
+  if drop_repeats { made.dropped = repeats.find(tree, wholes) }
 
   tree.history.merges[tree.history.merges.size - 1] = made
   prove made.families.map(union => union.parts) == groups.collapsed
@@ -277,6 +296,10 @@ pub fn merge(
   prove if is_sound(old tree) { is_sound(tree) and keeps_alike_apart(old tree, tree) } by {
     merge_keeps_soundness(old tree, tree, made, made.people.parts[0], made.people.parts[1])
     alike_families_stay_two(old tree, tree, made, made.people.parts[0], made.people.parts[1])
+  }
+
+  prove if drop_repeats and is_sound(old tree) { drops_repeats(old tree, tree, made) } by {
+    dropping_moves_nothing(old tree, undropped, tree, made, wholes)
   }
 
   Outcome { made, kept_apart: groups.kept_apart }

@@ -3,25 +3,32 @@
 import ./ancestry { Tie }
 import ./assigning { Unassigned }
 import ./gedcom/records { Contents }
-import ./history { History, Merge, Whereabouts, standing, stands, unions_of }
-import ./history_lemmas { follow_goes_to_the_end, follow_stays, standing_members }
+import ./history { History, Merge, Whereabouts, follow, makes, standing, stands, unions_of }
+import ./history_lemmas {
+  follow_goes_to_the_end, follow_joined, follow_stays, standing_after_merge, standing_members,
+}
 import ./ids { FactId, Id, Issued, PersonId, RecordId, RelationshipId }
 import ./importing
 import ./layout { facts_held, has_sheet, lay_out, links_held }
-import ./merging { Outcome, merge }
+import ./merging { Outcome, drops_repeats, facts_joined, merge }
 import ./revisions
 import ./separating { separate }
-import ./soundness { has_sound_items, is_sound, is_sound_history, takes_in }
-import ./tree { Tree, Words }
+import ./soundness { are_founded, has_sound_items, is_sound, is_sound_history, takes_in }
+import ./tree { Fact, Tree, Words }
 
 part proofs/promises
 
 // Separating an unedited merge undoes it.
-pub fn separation_undoes_merge(before: Tree, first: PersonId, second: PersonId) -> Bool {
+pub fn separation_undoes_merge(
+  before: Tree,
+  first: PersonId,
+  second: PersonId,
+  drop_repeats: Bool,
+) -> Bool {
   claim if succeeds { result }
 
   var tree = copy before
-  made = merge(edit tree, first, second).made
+  made = merge(edit tree, first, second, drop_repeats).made
   _ = separate(edit tree, made.people.whole)
   tree.facts == before.facts
     and tree.relationships == before.relationships
@@ -30,13 +37,19 @@ pub fn separation_undoes_merge(before: Tree, first: PersonId, second: PersonId) 
 }
 
 // In a sound tree, that separation is never refused, and it brings back just the old sheets.
-pub fn separation_restores_files(before: Tree, first: PersonId, second: PersonId) -> Bool {
+pub fn separation_restores_files(
+  before: Tree,
+  first: PersonId,
+  second: PersonId,
+  drop_repeats: Bool,
+) -> Bool {
   proved require is_sound(before)
   claim result
 
   var tree = copy before
-  Outcome { made, .. } = merge(edit tree, first, second) catch _ { return true }
+  Outcome { made, .. } = merge(edit tree, first, second, drop_repeats) catch _ { return true }
   proof new_merge_is_free(before, tree, made)
+  proof nothing_is_built_on_new_merge(before, made)
   _ = separate(edit tree, made.people.whole) catch _ { return false }
 
   prove keeps_holders(before, tree)
@@ -44,7 +57,50 @@ pub fn separation_restores_files(before: Tree, first: PersonId, second: PersonId
   proof same_holders_file_alike(before, tree)
   (was, now) = (lay_out(before), lay_out(tree))
   prove now.index.unassigned.is_all_that_waits_in(before)
-  now.sheets == was.sheets and now.index.unassigned == was.index.unassigned
+  now.sheets == was.sheets
+    and now.index.unassigned == was.index.unassigned
+    and now.index.dropped == was.index.dropped
+}
+
+fn read_alike(a: Fact, b: Fact) -> Bool { a.kind == b.kind and a.value == b.value }
+
+// After a merge that drops repeats, no record that it made has the same fact twice, and every other
+// has the facts that it had.
+pub fn merge_leaves_no_repeat(before: Tree, first: PersonId, second: PersonId) -> Bool {
+  proved require is_sound(before)
+  claim if succeeds { result }
+
+  var tree = copy before
+  made = merge(edit tree, first, second, drop_repeats: true).made
+  proof repeats_leave_their_files(before, tree, made)
+  (was, now) = (lay_out(before), lay_out(tree))
+  now.sheets.all((record, sheet) => {
+    if made.unions().any(union => union.whole == record) {
+      sheet.facts.all(a => sheet.facts.all(b => a == b or not read_alike(a, b)))
+    } else {
+      was.sheets.get(record)?.facts == sheet.facts
+    }
+  })
+}
+
+// Whatever a file said before that merge, the file that its id now leads to still says.
+pub fn merge_keeps_every_different_fact(
+  before: Tree,
+  first: PersonId,
+  second: PersonId,
+  record: RecordId,
+) -> Bool {
+  proved require is_sound(before)
+  claim if succeeds { result }
+
+  var tree = copy before
+  made = merge(edit tree, first, second, drop_repeats: true).made
+  (was, now) = (lay_out(before), lay_out(tree))
+  had = was.sheets.get(record) else return true
+  proof one_of_each_stays(before, tree, made, record)
+  holder = tree.find(record) catch _ { return false }
+  sheet = now.sheets.get(holder) else return false
+  had.facts.all(fact => sheet.facts.any(kept => read_alike(kept, fact)))
 }
 
 // A fact that's added to a merged record, by any of its ids, is in nobody's file once that's

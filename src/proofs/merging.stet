@@ -407,3 +407,40 @@ proof fn alike_families_stay_two(
     follow_one_step(unions_of(made), tie.family)
   }
 }
+
+// The repeats were found in `undropped`, which had the merge but not yet what it drops.
+proof fn dropping_moves_nothing(
+  before: Tree,
+  undropped: Tree,
+  after: Tree,
+  made: Merge,
+  wholes: Set<Id>,
+) {
+  require undropped.facts == before.facts and undropped.history.separated == after.history.separated
+  require after.history.merges == before.history.merges + [made]
+  require undropped.history.merges.last() is some(plain)
+    and undropped.history.merges == before.history.merges + [plain]
+    and unions_of(plain) == unions_of(made)
+    and plain.dropped.is_empty()
+  require every record: Id { wholes.has(record) == makes(unions_of(made), record) }
+  require repeats.are_the_repeats(
+    made.dropped,
+    undropped.history,
+    repeats.facts_in(undropped.history, undropped.facts, wholes),
+  )
+  claim drops_repeats(before, after, made)
+
+  standing_after_merge(before.history.merges, made)
+  standing_after_merge(before.history.merges, undropped.history.merges[before.history.merges.size])
+  prove standing(undropped.history.merges) == standing(after.history.merges)
+  prove every record: Id {
+    undropped.history.holder(record) == after.history.holder(record)
+  }
+
+  prove every id: Id {
+    undropped.history.has_dropped(id) == before.history.has_dropped(id)
+  }
+
+  prove repeats.facts_in(undropped.history, undropped.facts, wholes)
+    == facts_joined(before, after, made)
+}
