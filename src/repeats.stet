@@ -43,8 +43,6 @@ pub fn find(tree: Tree, records: Set<Id>) -> List<Id> {
   spec unsorted = held
   ordered = held.sorted_by(fact => fact.id.number)
   prove if tree.facts.all_distinct(fact => fact.id) { unsorted.all_distinct(fact => fact.id) }
-  prove if tree.facts.all_distinct(fact => fact.id) { ordered.all_distinct(fact => fact.id) }
-  prove if tree.facts.all_distinct(fact => fact.id) { is_ascending(ordered) }
   found = all_but_first(ordered, tree.history, whereabouts)
   prove if is_ascending(ordered) { are_the_repeats(found, tree.history, unsorted) } by {
     order_is_ignored(found, tree.history, ordered, unsorted)

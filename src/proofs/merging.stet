@@ -430,9 +430,6 @@ proof fn dropping_moves_nothing(
   )
   claim drops_repeats(before, after, made)
 
-  standing_after_merge(before.history.merges, made)
-  standing_after_merge(before.history.merges, undropped.history.merges[before.history.merges.size])
-  prove standing(undropped.history.merges) == standing(after.history.merges)
   prove every record: Id {
     undropped.history.holder(record) == after.history.holder(record)
   }

@@ -16,9 +16,6 @@ proof fn nothing_is_built_on_new_merge(before: Tree, made: Merge) {
   require is_sound_history(before.history, before.issued) and are_founded(before.history.merges)
   require not before.issued.has(made.people.whole)
   claim before.history.merges.all(each => not each.is_built_on(made.people.whole))
-
-  standing_members(before.history.merges)
-  prove not stands(before.history.merges, made.people.whole)
 }
 
 spec fn keeps_holders(before: Tree, after: Tree) -> Bool {
@@ -141,7 +138,6 @@ proof fn holder_follows_merge(before: Tree, after: Tree, made: Merge, record: Id
     after.history.holder(record) is none
   }
 
-  standing_after_merge(before.history.merges, made)
   follow_joined(standing(before.history.merges), unions_of(made), record)
 }
 
@@ -184,13 +180,8 @@ proof fn made_record_has_no_repeat(before: Tree, after: Tree, made: Merge, recor
   spec held = facts_held(after.history, after.facts, record)
   claim held.all(a => held.all(b => a == b or a.kind != b.kind or a.value != b.value))
 
-  just_repeats_are_dropped(before, after, made)
   prove every fact in held {
     facts_joined(before, after, made).has(fact) and not made.dropped.has(fact.id)
-  }
-
-  prove every a in held {
-    every b in held { a == b or a.id.number != b.id.number }
   }
 }
 
@@ -221,10 +212,7 @@ proof fn fact_is_still_said(before: Tree, after: Tree, made: Merge, fact: Fact, 
     .any(kept => kept.kind == fact.kind and kept.value == fact.value)
 
   just_repeats_are_dropped(before, after, made)
-  if not made.dropped.has(fact.id) {
-    prove facts_held(after.history, after.facts, holder).has(fact)
-    return
-  }
+  if not made.dropped.has(fact.id) { return }
 
   prove every kept in facts_joined(before, after, made) {
     if after.history.holder(kept.origin) == holder and not made.dropped.has(kept.id) {
