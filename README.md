@@ -60,6 +60,20 @@ A merge can't be separated while a later one that was built on it stands, as whe
 collapsed because first the husbands and then the wives were merged. That's judged when the later
 merge is made, and no edit changes it. The refusal names a merge to separate first.
 
+## Repeated facts
+    $ ancestors smiths merge P2 P5 --drop-repeats
+    P2 and P5 become P8
+    F1 and F2 become F3
+    dropped as repeats: N17, N18, N20
+
+`--drop-repeats` makes the same merge, but drops repeated facts from the merged person and from each
+family that it collapses. Facts are repeats if they're in one record and have exactly the same kind and
+value, so `Weaver` and `weaver` differ. The one with the lowest number stays, with its origin.
+Relationships, other records' facts and facts that are added later are left alone.
+
+A dropped fact isn't shown, exported or counted, and `correct` and `remove` refuse it. Separating the
+merge gives it back to its owner as it was, whatever has become of the one that stayed.
+
 ## GEDCOM
     $ ancestors smiths import society.ged
     imported 3 people, 1 family, 9 facts, 3 relationships
@@ -106,6 +120,7 @@ or the second's is `M`. Importing an export into an empty tree gives back all bu
   them new ids
 - all but the first of repeated relationships
 - unassigned items. Standard error says how many there are
+- facts that were dropped as repeats
 - control characters other than line feeds, which become U+FFFD as in `show`. That includes tabs,
   carriage returns, direction marks and the bytes that an older version garbled
 
@@ -115,6 +130,10 @@ Dates aren't checked or converted, and every `@` is doubled, even in a calendar'
 ## Limits
 - Volunteers who work at once have to use one machine. NFS and SMB aren't supported.
 - A tree is made private by its folder's permissions. One file's permissions needn't outlast a merge.
+- An event that has only a text is exported as a DATE, so `1 DEAT Drowned` goes out as `2 DATE Drowned`.
+  This program reads that back, but another may reject it.
+- A kind keeps its tag in any record, even where GEDCOM doesn't allow it. So a person's marriage is a
+  MARR and a family's name is a NAME, both ways.
 
 ## The files
 people/ and families/ have a file for each record, in which every fact and relationship names its
@@ -124,7 +143,8 @@ plan there, and then renames the files into place. After a kill, the next comman
 committed change before it does anything else. The plan has each file's old and new text.
 
 What you correct or remove under a merge isn't erased. The old values that `changes` lists, and any
-that came between, stay in tree.json for good, even after the separation.
+that came between, stay in tree.json for good, even after the separation. A dropped repeat isn't erased
+either: it's kept in tree.json until its merge is separated.
 
 Every command reads and audits the whole tree. With 100,000 people that took about 2 s and 230 MB.
 Importing 100,000 people with 550,000 facts took 7 s and 730 MB, and exporting them 1.5 s and 500 MB.
@@ -156,13 +176,18 @@ tested.
 
 **Proved**
 - Each person and family that hasn't been merged or separated has a file, and nothing else does. It
-  holds just the facts and relationships that the merges lead to it, each with its origin. All the
-  rest wait to be assigned, so nothing is lost.
+  holds just the facts and relationships that the merges lead to it, each with its origin, apart
+  from dropped repeats, which tree.json keeps. All the rest wait to be assigned, so nothing is lost.
 - Every relationship in a file points to a person and a family that have files, and is in both.
 - What's added to a merged person or family, by any of its ids, is in nobody's file after the
   separation, and waits to be assigned.
 - A merge joins the two people who were named. A merge or a separation changes no fact, relationship
-  or origin, and a refused one changes nothing.
+  or origin, though a merge may set repeats aside, and a refused one changes nothing.
+- In a sound tree, a merge that's asked to drop repeats drops just those facts of the records that it
+  makes that have the kind and value of a lower-numbered one in the same record. Any other drops none.
+- Straight after it, none of those records has the same fact twice, each has every different fact that
+  its parts had, and every other file has the facts that it had. A dropped fact can't be corrected or
+  removed. That it's left out of `check`'s count, and the order of the dropped ids, are only tested.
 - In a sound tree, two families that were alike before a merge are still two after it.
 - When an item is corrected or removed, what it said is kept for each merge whose separation would
   then have handed it to another record. Only `correct` and `remove` add to what's kept, and only for
@@ -171,7 +196,8 @@ tested.
   last value, unless those are the same. That nothing more is kept for it, and the list's order, are
   only tested.
 - In a sound tree, separating a merge straight after it's made is never refused. It brings back just
-  the old people's and families' files, and the same items wait as before.
+  the old people's and families' files, with any repeats that it dropped, and the same items wait as
+  before. That repeats come back after other edits and merges is only tested.
 - Only a merge or a separation changes the history, apart from filling in what an older tree's merges
   were built on. Of all the items, `correct` changes only its fact's value, `remove` only its item,
   and `assign` only the origin of one that was waiting. Adding something changes no other item.
@@ -200,6 +226,8 @@ tested.
 - The audit checks soundness, and that each merge records the earlier ones that its families and their
   partners show it was built on. On a load it also checks that the files agree, and exits with 3 if
   anything is wrong. Before a save it panics, and nothing is saved.
+- It checks that each dropped fact is still kept, and came from a record that its merge took in. It
+  doesn't check that it was a repeat, since the one that stayed may have been corrected or removed.
 - If a merge was built on another only through a child, or through a relationship that has since been
   removed, the audit can't tell when that's deleted from tree.json by hand.
 - The audit doesn't check the old values in tree.json, so it can't tell if those are edited by hand.
