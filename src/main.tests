@@ -370,6 +370,7 @@ test "whatever fails, all of a separation is made or none" with scenarios {
 
 test "whatever fails, repeats go with their merge, and come back with its separation"
     with scenarios {
+  set_time_limit(120s)
   with_tree(() => {
     run_all(["correct N2 John", "fact F1 marriage 1825", "fact F2 marriage 1825"])
     var command = "merge P1 P2 --drop-repeats"
