@@ -170,57 +170,81 @@ no two items share an id, its history doesn't contradict itself, and each merge 
 only on earlier ones that still stand.
 
 The proofs are about a tree in memory, the contents that its files should have, and the order of the
-journal's steps. They cover calls that return, so they don't rule out a crash. Turning those contents
-into JSON and back, what the disk does, what's printed, and reading and writing GEDCOM's text are only
-tested.
+journal's steps. They say what's true when a step finishes, so they don't rule out a crash. These parts
+are only tested:
+- that the command line's ids and options, such as `--dry-run` and `--drop-repeats`, reach the proved code
+- that a refused command saves nothing
+- that a harmless merge, relationship, import or assignment is accepted
+- writing the files as JSON, putting a tree together from them again, and what the disk does
+- reading and writing GEDCOM's text, and all that's printed, including `check`'s counts and the order
+  of each list
 
-**Proved**
-- Each person and family that hasn't been merged or separated has a file, and nothing else does. It
-  holds just the facts and relationships that the merges lead to it, each with its origin, apart
-  from dropped repeats, which tree.json keeps. All the rest wait to be assigned, so nothing is lost.
+**Proved of the files**
+- Each person and family has a file, unless it has become part of another or been separated. Nothing
+  else has one.
+- A file holds just the facts and relationships that belong to it after the merges, each with its
+  origin. tree.json keeps the rest, which are dropped repeats or wait to be assigned. So nothing is lost.
 - Every relationship in a file points to a person and a family that have files, and is in both.
-- What's added to a merged person or family, by any of its ids, is in nobody's file after the
-  separation, and waits to be assigned.
-- A merge joins the two people who were named. A merge or a separation changes no fact, relationship
-  or origin, though a merge may set repeats aside, and a refused one changes nothing.
-- In a sound tree, a merge that's asked to drop repeats drops just those facts of the records that it
-  makes that have the kind and value of a lower-numbered one in the same record. Any other drops none.
-- Straight after it, none of those records has the same fact twice, each has every different fact that
-  its parts had, and every other file has the facts that it had. A dropped fact can't be corrected or
-  removed. That it's left out of `check`'s count, and the order of the dropped ids, are only tested.
-- In a sound tree, two families that were alike before a merge are still two after it.
-- When an item is corrected or removed, what it said is kept for each merge whose separation would
-  then have handed it to another record. Only `correct` and `remove` add to what's kept, and only for
-  merges that stand. No command drops or changes any of it.
-- A merge's list has each relationship that was kept for it, and each such fact with its first and
-  last value, unless those are the same. That nothing more is kept for it, and the list's order, are
-  only tested.
-- In a sound tree, separating a merge straight after it's made is never refused. It brings back just
+
+**Proved of merging and separating**
+- A merge joins the two people who were named. Neither a merge nor a separation changes a fact, a
+  relationship or an origin, though a merge may set repeats aside. A refused one leaves the tree in
+  memory as it was.
+- In a sound tree, two families that were alike before a merge are still two after it. Families are
+  alike if they have the same partners and, unless both partners are known, share a child.
+- In a sound tree, separating a merge straight after it's made is never refused. It brings back exactly
   the old people's and families' files, with any repeats that it dropped, and the same items wait as
   before. That repeats come back after other edits and merges is only tested.
-- Only a merge or a separation changes the history, apart from filling in what an older tree's merges
-  were built on. Of all the items, `correct` changes only its fact's value, `remove` only its item,
-  and `assign` only the origin of one that was waiting. Adding something changes no other item.
+- What's added to a merged person or family, by any of its ids, is in nobody's file after the
+  separation, and waits to be assigned.
 - A merge is never separated while another is recorded as built on it. In a sound tree, a merge that
-  stands is either separated, or the refusal names a later one that stands.
+  stands is either separated when you ask, or the refusal names a later one that stands.
+- Only a merge or a separation changes the history, apart from filling in what an older tree's merges
+  were built on.
+
+**Proved of repeats**
+- A merge drops nothing unless it's asked to. In a sound tree, it then drops a fact if, and only if,
+  it's in the merged person or a family that the merge collapsed, and that record has a lower-numbered
+  fact with the same kind and value.
+- Straight after such a merge, none of those records has the same fact twice, each has every different
+  fact that its parts had, and every other file has the facts that it had.
+- A dropped fact can't be corrected or removed.
+
+**Proved of edits**
+- `correct` changes only its fact's value, `remove` only its item, and `assign` only the origin of an
+  item that was waiting. Neither they nor adding something changes any other item.
+- When an item is corrected or removed, what it said is kept for each merge whose separation would
+  have handed it to another record. That it's kept for no merge that shouldn't list it is only tested.
+- Only `correct` and `remove` add to what's kept, and only for merges that stand. No command drops or
+  changes any of it.
+- A merge's list of changes has each relationship that was kept for it. It has each such fact too, with
+  its first and last value, unless those are the same.
+
+**Proved of GEDCOM**
 - An import adds just the records, facts and relationships that were found in the file, in order and
   with new ids. In a sound tree, every person's and family's file stays as it was, and the same items
   wait. Finding them in the file is only tested.
-- The tag, text, TYPE, DATE and PLAC that a fact is exported with are imported as the same kind and
-  value, once its control characters are replaced. Writing those as lines and reading them is only tested.
-- Every tree that's read or journaled is sound, because the audit passes no other.
-- Every command but `separate` keeps a sound tree sound by itself. So no merge, relationship, import
-  or assignment that's accepted makes anyone their own ancestor. That the harmless ones are accepted
-  is only tested.
+- A fact's exported tag, text, TYPE, DATE and PLAC are imported as the same kind and value, apart from
+  control characters. That it gets the proper tag, such as BIRT for a birth, is only tested.
+
+**Proved of soundness**
+- Every tree that's read or journaled has passed the audit, which passes only sound ones.
+- Every command but `separate` keeps a sound tree sound, even without the audit. So no merge,
+  relationship, import or assignment that's accepted makes anyone their own ancestor.
 - A separation makes nobody their own ancestor. It keeps the rest of soundness too, except for the two
   things that are checked below.
-- The list of files to change leaves out none that differs. A new change's plan is saved only after
-  a sync of its new files, and is carried out only once it's saved. Carrying it out drops the journal
-  only if no rename or removal failed, and after a sync of the folder of each changed file. A dry run
-  journals no change.
-- A tree is only read once the lock has been taken, and recovery has run or there's no plan. An edit
-  asks for the lock alone, and succeeds only if the journal's commit did. That the lock is held to the
-  end, and that recovery finishes every plan that it finds, is only tested.
+
+**Proved of saving**
+- A change's plan lists every file that differs, and a dry run makes no plan.
+- The steps come in a safe order. The new files are synced to the disk before the plan is saved, and
+  the plan is saved before it's carried out. Carrying it out deletes the journal only if no rename or
+  removal failed, and once the changed folders are synced.
+- That each step is carried out, so that every file ends up with its new text, is only tested. So is
+  that recovery finishes every plan that it finds. Recovery doesn't check the journal's new files, so
+  one that was damaged after the kill replaces the good one (see REVIEWS.md).
+- A tree is only read once its folder has been locked, and either recovery has run or there's no plan.
+  An edit's lock is one that nobody shares, and the edit succeeds only if saving it did. That the lock
+  is held to the end is only tested.
 
 **Checked on every load and before every save**
 - The audit checks soundness, and that each merge records the earlier ones that its families and their
