@@ -74,3 +74,82 @@ These look deliberate, or README.md or NOTES.md names them, but each could hurt 
   one-parent families, merge the sons and then the mothers, and empty the second merge's list. The sons
   can then be separated, and stay in one family. With no `built_on` at all, as in an older tree, that
   was rightly refused.
+
+## 2027-01-08, second review, of d2aa199
+
+The code is the same as in the review above, so its three bugs are still open. I looked elsewhere, and
+found three more. None of them loses a file or a fact.
+
+### What I tried
+- Six older builds, from 86bad1a to cadcb9e. I began 4,000 random sessions with those, went on with this
+  build, and followed the refusals until every merge was separated. Every tree opened, and this build
+  never panicked. Each older build refuses a tree that has dropped repeats.
+- 12,683 real faults, one to a run: EIO, ENOSPC, EACCES, SIGINT or SIGTERM at each file call of a merge,
+  a separation and an import, and kills of four older builds, which this one recovered. Each change was
+  all or nothing. After an error, the exit code and the message said rightly which.
+- Every Unicode character as an argument, misplaced options, and words that look like options.
+- Readers that keep running beside a writer. A shared group's folder, and a refused `fchown`.
+- A person in 30,000 families, an ancestry loop of 100,000, 300 copies of one couple, and a large import
+  with only 32 open files allowed.
+- I didn't try a real power cut, or commands that really run as different users.
+
+### Bugs
+**1. A separation can leave a son with the wrong father, if the families were entered after the merge.**
+
+    ancestors t init
+    for name in John Jon Mary Maria Tom Will; do ancestors t person $name; done
+    ancestors t merge P1 P2                 # P7
+    ancestors t family -p P1 -p P3 -c P5    # John and Mary have Tom
+    ancestors t family -p P2 -p P4 -c P6    # Jon and Maria have Will
+    ancestors t merge P3 P4                 # P8, and F1 and F2 become F3
+    ancestors t separate P7
+    ancestors t assign R1 P1
+    ancestors t assign R4 P2
+
+- Right: refuse the separation with `so separate P8 first`, as happens if F1 is entered before the first
+  merge. README.md says that a merge can't be separated "when two families collapsed because first the
+  husbands and then the wives were merged". At the least, Will mustn't get a father whom nobody chose.
+- Seen: the separation succeeds, with no warning in a dry run either, and F3 stays whole. It lists both R1
+  and R4 as `(P1 or P2) is a partner in F3`. Once R1 is John's, `show P6` has Will as the child of
+  `John & Mary`, and so does the export. R4 can't go to Jon (`F3 has two partners already`) or to John
+  (`P1 is a partner in F3 already`). Separating P8 lets it go to Jon, but nothing says so.
+- NOTES.md's "would be different people there if separated" can be read as allowing this, and the model
+  in the tests reads it that way. I count it because it's the harm that the ticket in 967af29 reported.
+
+**2. Commands that only read can hold off an edit for minutes.** In a tree of 100,000 people, run two or
+three copies of this loop, as when scripts print a page for everyone, and then add a fact:
+
+    for n in $(seq 100000); do ancestors t show P$n; done > /dev/null &
+    ancestors t fact P1 birth 1801
+
+- Right: a few seconds, once the reads that were under way have finished. Alone, it takes 1.7 s.
+- Seen: 46 s beside two loops. Beside three it waited 151 s, until I stopped them, while about 270 later
+  reads went ahead of it. It varies: with 10,000 people (0.1 s alone), three loops held it for 2 s in one
+  run, and in another for 119 s, until I stopped them. One loop did no harm there. Meanwhile it prints
+  `waiting for the lock on t: end the run that has it`, and advice about WASI.
+
+**3. A few valid characters in an argument are saved garbled.** It's minor, since they're only the 128
+private-use characters from U+10FE80 to U+10FEFF.
+
+    ancestors t person $'A\xf4\x8f\xba\x80B'    # A, U+10FE80, B
+
+- Right: save the name as it was given, as `import` does, or refuse it.
+- Seen: exit 0, and the file has U+10FEF4 U+10FE8F U+10FEBA U+10FE80 in that one character's place. `show`
+  and `export` print four U+FFFD. The same name, imported, prints one, and `list` doesn't find it by name.
+
+### For the owner to decide
+- **An older tree can still give a son the wrong father, unannounced.** README.md names this limit. With
+  the first build, follow the ticket in 967af29 as far as `remove R4`. This build then allows `separate
+  P7`, and Will becomes John's son. Should it warn when the files can't settle the answer?
+- **What was marked private goes out unmarked.** An import counts `1 RESN confidential` as left out, and
+  the export has that person without it. A person's file with mode 600 is 644 after a merge, and stays
+  so after the separation.
+- **An export can say what the imported file didn't.** `2 DATE 1801` with `2 PLAC Leeds; Yorks` goes out as
+  `1 BIRT 1801 at Leeds` with `2 DATE Yorks`. `1 DIV N`, meaning not divorced, goes out as a divorce
+  with `2 DATE N`.
+- **Merging many copies of one couple slows every command.** With 100, 200 and 300 copies merged, the next
+  merge took 0.08, 0.4 and 1.2 s, in a tree of only 1,800 people. `check` took half of that. Merging two
+  placeholders named Unknown, with 30,000 families between them, took 16 s.
+- **Recovery stops if an empty folder is gone,** as after a copy by git. Kill the first `family` once its
+  plan is saved, and remove the empty families/. `check` then says `"t/families/F1.json": no such file
+  or folder`. Making the folder again lets it finish.
