@@ -1,9 +1,7 @@
 # Notes
 
 ## Open questions
-- **Should a separation bring back the repeats that its merge dropped?** The ticket doesn't say. Today it
-  does, without listing them, since SPEC.md and rules 4 and 5 ask for exactly the original facts. So a
-  dropped fact is kept in tree.json, and isn't erased.
+None.
 
 ## Rules that always hold
 1. A kill or a power cut leaves all of my merge, separation, import or edit, or none of it.
@@ -89,7 +87,8 @@
 - The line that lists the dropped facts comes after all the merge's others, and before a dry run's.
 - A dropped fact is in no record's file, `show`, `export` or count, and can't be corrected or removed.
 - It comes back, as it was, only when the merge that dropped it is separated. That's so even if the one
-  that stayed has been corrected or removed. A later merge takes no account of it.
+  that stayed has been corrected or removed. The separation doesn't list it, and a later merge takes no
+  account of it.
 - Dropping a fact is neither a correction nor a removal, so `changes` doesn't list it.
 
 ### GEDCOM
