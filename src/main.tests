@@ -241,6 +241,27 @@ test "boys wait for their fathers' merge, though a mother was added" with scenar
   })
 }
 
+test "husbands wait for their wives' merge, though their families came after theirs"
+    with scenarios {
+  with_people(["John", "Jon", "Mary", "Maria", "Tom", "Will"], () => {
+    run_all(["merge P1 P2", "family -p P1 -p P3 -c P5", "family -p P2 -p P4 -c P6"])
+    expect output("merge P3 P4") == "P3 and P4 become P8\nF1 and F2 become F3\n"
+    expect_built_on("P7", "P8")
+
+    expect output("separate P8") == "P8 becomes P3 and P4 again\nF3 becomes F1 and F2 again\n"
+    run_all(["separate P7", "assign R1 P1", "assign R4 P2"])
+    expect output("show P6") == "P6 Will\n  N6 name: Will\n  R6 child in F2 Jon & Maria\n"
+  })
+}
+
+test "boys wait for their fathers' merge, though their families came after theirs" with scenarios {
+  with_people(["Tom", "Thomas", "John", "Jon"], () => {
+    run_all(["merge P1 P2", "family -p P3 -c P5", "family -p P4 -c P5"])
+    expect output("merge P3 P4") == "P3 and P4 become P6\nF1 and F2 become F3\n"
+    expect_built_on("P5", "P6")
+  })
+}
+
 // John married Mary twice, and Jon has one family with her. Each has one with Ann.
 fn with_two_marriages(scene: fn()) {
   with_people(["'John Smith'", "'John Smith'", "'Mary Hill'", "'Ann Lee'"], () => {

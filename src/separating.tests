@@ -1,5 +1,6 @@
+import ./ancestry { Role, Tie }
 import ./merging { merge }
-import ./samples { child, id, partner, sample }
+import ./samples { child, id, id_list, partner, sample }
 
 fn Tree.merged(edit self, first: Str, second: Str) -> Id {
   merge(edit self, id(first), id(second)).made.people.whole
@@ -67,6 +68,18 @@ test "a merge that was part of another waits too, even with its relationships go
   outer = tree.merged("P6", "P3")
   _ = tree.merged("P4", "P5")
   tree.remove(id("R3"))
+
+  _ = separate(edit tree, outer)
+  expect separate(edit tree, inner) fails :built_on(_, Id { number: 8, .. })
+}
+
+test "a merge that was part of another waits for families that were entered after it" {
+  var tree = sample(5, ["P4", "P5"])
+  inner = tree.merged("P1", "P2")
+  role = each(Role.all)
+  for family in id_list("F1 F2") { _ = tree.relate(Tie { person: inner, role, family }) }
+  outer = tree.merged("P6", "P3")
+  _ = tree.merged("P4", "P5")
 
   _ = separate(edit tree, outer)
   expect separate(edit tree, inner) fails :built_on(_, Id { number: 8, .. })
