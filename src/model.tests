@@ -231,7 +231,8 @@ fn Model.check_merge(self, a: Id, b: Id) {
 }
 
 // Whether a family, as it is now, takes in one of those that `earlier` collapsed, or is known by
-// someone who's in several of its parts, and whom separating `earlier` would divide.
+// someone who's in several of its parts, and whom separating `earlier` would divide. Each
+// relationship that would then wait to be assigned is a different person's.
 fn Model.depends_on(self, family: Id, earlier: Standing) -> Bool {
   if earlier.families.any(own => @trail_from(own).has(family)) { return true }
 
@@ -244,7 +245,7 @@ fn Model.depends_on(self, family: Id, earlier: Standing) -> Bool {
         else panic("a relationship has one end")
       at = other.trail.find(earlier.person) else continue
       parts.add(end.trail[0])
-      afterward.add(if at == 0 { earlier.person } else { other.trail[at - 1] })
+      afterward.add(if at == 0 { end.id } else { other.trail[at - 1] })
     }
 
     parts.size > 1 and afterward.size > 1
@@ -357,7 +358,13 @@ fn separable(tree: Tree) -> List<Id> {
   merged.filter(person => obstacle(tree, person) is none)
 }
 
-type Session { tree: Tree, model: Model, rng: random.Rng }
+type Session {
+  tree: Tree,
+  model: Model,
+  rng: random.Rng,
+  unentered: List<List<Tie>> = [],  // The members of each family that's still empty.
+  meant: Map<Id, Tie> = Map(),      // Whom the volunteer had in mind, for each that was entered.
+}
 
 // Two volunteers have entered the same people, so there are families that can collapse.
 table Start    | people: Int | families: Str {
@@ -555,15 +562,42 @@ test "a session of edits, merges and separations agrees with the model" (seed: u
   }
 }
 
-// Merges that are drawn blindly seldom build on each other. So this begins by merging people who
-// have the same place in two families, whose numbers are three apart.
+// Merges that are drawn blindly seldom build on each other. So this merges people who have the
+// same place in two families, whose numbers are three apart.
+fn Session.merge_counterparts(edit self, start: Start) {
+  number = 1 + @rng.below(start.people - 3)
+  pair = [number, number + 3].map(n => @tree.find(Id { kind: :person, number: n }))
+  @merge(pair[0], pair[1])
+}
+
 fn merged_session(seed: u64, start: Start) -> Session {
   var session = Session(seed, start)
   for _ in 0..20 { session.add_any_fact() }  // Some of these will be repeats.
-  for _ in 0..5 {
-    number = 1 + session.rng.below(start.people - 3)
-    pair = [number, number + 3].map(n => session.tree.find(Id { kind: :person, number: n }))
-    session.merge(pair[0], pair[1])
+  for _ in 0..5 { session.merge_counterparts(start) }
+  session
+}
+
+fn Session.enter_family(edit self) {
+  if @unentered.is_empty() { return }
+  for tie in @unentered.remove(@rng.below(@unentered.size)) {
+    added = answer(() => @tree.relate(tie))
+    expect added == answer(() => @model.relate(tie))
+    if added is :done(id) { @meant[id] = tie }
+  }
+}
+
+// Here a family may be entered before its members are merged, afterward, or not yet.
+fn late_session(seed: u64, start: Start) -> Session {
+  families = start.families.split(',').list()
+  var session = Session.of(sample(start.people, families.map(_ => "")), seed)
+  session.unentered = sample(start.people, families).ties().group_by(tie => tie.family).values()
+  for _ in 0..session.rng.below(4) { session.merge_counterparts(start) }
+  for _ in 0..10 {
+    if session.rng.below(3) == 0 {
+      session.merge_counterparts(start)
+    } else {
+      session.enter_family()
+    }
   }
 
   session
@@ -701,7 +735,12 @@ test "of all the ways to relate someone, just the model's are allowed" (seed: u6
 }
 
 test "a merge waits for just those that hold it or were built on it" (seed: u64, start: Start) {
-  var session = merged_session(seed, start)
+  var session = if each(false, true) {
+    late_session(seed, start)
+  } else {
+    merged_session(seed, start)
+  }
+
   for _ in 0..40 {
     session.step()
     for merge in session.model.merges {
@@ -715,7 +754,12 @@ test "a merge waits for just those that hold it or were built on it" (seed: u64,
 }
 
 test "no edit changes which merges can be separated" (seed: u64, start: Start) {
-  var session = merged_session(seed, start)
+  var session = if each(false, true) {
+    late_session(seed, start)
+  } else {
+    merged_session(seed, start)
+  }
+
   for _ in 0..session.rng.below(20) { session.step() }
   before = separable(session.tree)
   for _ in 0..30 {
@@ -737,8 +781,7 @@ test "following the refusals separates every merge" (seed: u64, start: Start) {
   expect session.tree.history.merges.is_empty()
 }
 
-fn parents(tree: Tree) -> List<(Id, Id)> {
-  ties = tree.ties()
+fn parents(ties: [Tie]) -> List<(Id, Id)> {
   ties.filter(tie => tie.role == :child).flat_map(child => {
     partners = ties.filter(tie => tie.role == :partner and tie.family == child.family)
     partners.map(parent => (child.person, parent.person))
@@ -747,7 +790,7 @@ fn parents(tree: Tree) -> List<(Id, Id)> {
 
 // The model shares the program's rules, so this judges by the parents that were first entered.
 test "no order of merges and separations changes a child's parents" (seed: u64, start: Start) {
-  entered = parents(Session(seed, start).tree)
+  entered = parents(Session(seed, start).tree.ties())
   var session = merged_session(seed, start)
   for _ in 0..30 {
     allowed = separable(session.tree)
@@ -759,7 +802,38 @@ test "no order of merges and separations changes a child's parents" (seed: u64, 
 
     tree = session.tree
     expected: List<(Id, Id)> = entered.map(pair => (tree.find(pair.0), tree.find(pair.1)))
-    expect Set.of(parents(tree)) == Set.of(expected)
+    expect Set.of(parents(tree.ties())) == Set.of(expected)
+  }
+}
+
+// Tries to give each relationship that waits to the person whom it was meant for.
+fn Session.assign_as_meant(edit self) {
+  for end in @model.items.filter(item => item.trail.is_empty()) {
+    trail = @model.trail_from(@meant[end.id].person)
+    @assign(end.id, end.heirs.first_where(heir => trail.has(heir)) else panic("nobody inherits"))
+  }
+}
+
+// This too judges without the model's rule for what a merge is built on.
+test "whenever a family is entered, its children get the parents that were meant" (
+  seed: u64,
+  start: Start,
+) {
+  var session = late_session(seed, start)
+  for _ in 0..30 {
+    match session.rng.below(5) {
+      0 => session.enter_family()
+      1 => session.merge_counterparts(start)
+      2 => session.merge(session.pick(:person), session.pick(:person))
+      else => if session.rng.choice(separable(session.tree)) is some(person) {
+        session.separate(person)
+      }
+    }
+
+    session.assign_as_meant()
+    tree = session.tree
+    meant = session.meant.values().map(tie => Tie { ..tie, person: tree.find(tie.person) })
+    expect Set.of(parents(tree.ties())) == Set.of(parents(meant))
   }
 }
 
