@@ -13,7 +13,8 @@ None.
    repeat is only set aside, for as long as its merge stands.
 6. What was added since a merge goes to nobody until a volunteer says whose it is.
 7. Volunteers who work at once, on one machine, don't overwrite each other or see half of a change.
-8. No edit lets me separate a merge while a later one that was built on it stands.
+8. I can't separate a merge while a later one that was built on it stands, whenever the families were
+   entered and whatever I've edited since.
 9. By following the refusals, I can always separate every merge.
 10. Two families that were alike before a merge are still two after it.
 11. Whatever a separation doesn't give back as it was, because I corrected or removed it, is listed
@@ -36,6 +37,7 @@ None.
 - A merge is built on an earlier one if a family that it collapsed takes in one that the earlier merge
   collapsed. So it is if the earlier merge's person is in several parts of that family, and would be
   different people there if separated: as a partner, or as a child where a partner is unknown.
+  Relationships that would then wait to be assigned count as different people's.
 - That's judged by the tree as it stood when the later merge was made, and includes an earlier merge
   that was then part of another. So an edit neither lifts such a refusal nor brings one about.
 - Relationships that were added since a merge wait for a volunteer as facts do, and are in nobody's

@@ -57,8 +57,9 @@ A correction or a removal outlasts a separation, which lists it for you to check
 that list at any time: so far while the merge stands, and afterward as it was at the separation.
 
 A merge can't be separated while a later one that was built on it stands, as when two families
-collapsed because first the husbands and then the wives were merged. That's judged when the later
-merge is made, and no edit changes it. The refusal names a merge to separate first.
+collapsed because first the husbands and then the wives were merged, even if the families were entered
+after the husbands' merge. That's judged when the later merge is made, and no edit changes it. The
+refusal names a merge to separate first.
 
 ## Repeated facts
     $ ancestors smiths merge P2 P5 --drop-repeats
@@ -155,12 +156,18 @@ removals that an older version made can't be listed, since it kept no old values
 Once this version has written tree.json, an older one can't open the tree. The first versions can't
 finish a change that this one began, either.
 
+A merge keeps what an older version recorded it as built on. Those versions overlooked a merged person
+who was entered in each of the collapsed families after their own merge. So that person can still be
+separated first, and the family then stays whole, which can give a child the wrong parent. If a
+separation, or its dry run, lists one person's relationships twice for one family, separate the merge
+that collapsed that family before you assign them.
+
 The first version's tree.json doesn't say what its merges were built on. That's worked out from the
 files, and saved with the first change.
 
 The files can't always settle it, since they don't say what a removed relationship was, or when one
-was assigned. Then the answer is the older version's, which goes by the relationships as they are
-just before that first change. So such a separation may be wrongly allowed, or needlessly refused.
+was assigned. Then the answer goes by the relationships as they are just before that first change,
+as that version's did. So such a separation may be wrongly allowed, or needlessly refused.
 A partner who joined a family after it collapsed is seen through, unless enough relationships have
 been removed that they may have replaced another. If in doubt, separate the later merge first.
 
@@ -252,8 +259,9 @@ are only tested:
   anything is wrong. Before a save it panics, and nothing is saved.
 - It checks that each dropped fact is still kept, and came from a record that its merge took in. It
   doesn't check that it was a repeat, since the one that stayed may have been corrected or removed.
-- If a merge was built on another only through a child, or through a relationship that has since been
-  removed, the audit can't tell when that's deleted from tree.json by hand.
+- If a merge was built on another only through a child, through a relationship that has since been
+  removed, or through ones that were all entered after the earlier merge, the audit can't tell when
+  that's deleted from tree.json by hand.
 - The audit doesn't check the old values in tree.json, so it can't tell if those are edited by hand.
 - Two things rest on that check and on tests, since they need the record of what each merge was built
   on to be right: that a separation leaves no family with a third partner, and that it takes apart no
@@ -278,5 +286,6 @@ are only tested:
 - Importing an export gives the tree back, and no exported line is over 255 bytes: by random trees with
   merges and awkward words, and by a file of 100,000 people, whose import is killed partway.
 - Which GEDCOM files are refused, what's counted as left out, and who is HUSB or WIFE: by examples.
-- No order of merges and separations changes who a child's parents are.
+- No order of merges and separations changes who a child's parents are, whenever each family was
+  entered, if what waits is assigned to the people whom it was meant for.
 - Following the refusals to the end separates every merge, and no id is given out twice.

@@ -71,8 +71,8 @@ pub fn Survey.built_on(self, merge: Merge) -> List<Id> {
 fn Survey.merges_under(self, family: Id, maker: Id) -> List<Id> {
   claim every person in result { @has_maker(person) and person.number < maker.number }
 
-  var records = @within(family) + @joints(family, :partner)
-  if @is_known_by_children(family) { records.append(@joints(family, :child)) }
+  var records = @within(family) + @divisible(family, :partner)
+  if @is_known_by_children(family) { records.append(@divisible(family, :child)) }
   people = records.filter_map(record => @makers.get(record))
   people.filter(person => is_older(person, maker))
 }
@@ -94,14 +94,27 @@ fn Survey.origins_within(self, family: Id, role: Role) -> List<Tie> {
   @within(family).flat_map(part => @origins.get(part) else []).filter(tie => tie.role == role)
 }
 
-// The merged people who have a role in several parts of a family, and would be different people
-// there if they were separated. That includes those who are part of another merged person.
-fn Survey.joints(self, family: Id, role: Role) -> List<Id> {
+// The parts of a family in which each person was recorded in this role.
+fn Survey.places(self, family: Id, role: Role) -> Map<Id, Set<Id>> {
   var places = Map<Id, Set<Id>>()
   for tie in @origins_within(family, role) {
     places.get_or_insert(tie.person, Set()).add(tie.family)
   }
 
+  places
+}
+
+// The merged people who have a role in several parts of a family, and may be different people there
+// once they're separated. What was recorded for a merged person could be assigned to either part.
+fn Survey.divisible(self, family: Id, role: Role) -> List<Id> {
+  places = @places(family, role)
+  recorded = places.filter((person, parts) => @makers.has(person) and parts.size > 1).keys()
+  @joints(places) + recorded
+}
+
+// The merged people whose merge brought several of these places together. That includes those who
+// are part of another merged person.
+fn Survey.joints(self, take places: Map<Id, Set<Id>>) -> List<Id> {
   // Parts are older than their whole, so a person has all their places before they hand them on.
   var joints = List<Id>(), people = Heap.of(places.keys(), is_older)
   while people.pop(is_older) is some(person) and not people.is_empty() {
@@ -218,11 +231,14 @@ pub fn find_dependent(tree: Tree, earlier: Merge) -> Id? {
 }
 
 // Finds the person of a merge that's built on more than it records. No command adds to what a
-// collapsed family took in or to its joint partners, so those can be checked at any time.
+// collapsed family took in or to its joint partners, so those can be checked at any time. Its other
+// divisible partners can't, since older versions didn't record them.
 pub fn find_understated(tree: Tree) -> Id? {
   survey = Survey(tree)
   for merge in tree.history.merges {
-    records = merge.families.flat_map(union => union.parts + survey.joints(union.whole, :partner))
+    records = merge.families.flat_map(
+      union => union.parts + survey.joints(survey.places(union.whole, :partner))
+    )
     people = records.filter_map(record => survey.makers.get(record))
     if not people.all(person => survey.holds_up(merge, person)) { return merge.people.whole }
   }

@@ -889,7 +889,7 @@ test "a hand-edited tree that passes the audit comes apart safely" (seed: u64, s
   }
 }
 
-// What an older version answered, which went by the tree as it is now.
+// The answer that goes by the tree as it is now, as the first version's did.
 fn Model.seems_built_on(self, earlier: Standing) -> Bool {
   later = @merges.filter(merge => merge.person.number > earlier.person.number)
   families = later.flat_map(merge => merge.families)

@@ -2,7 +2,7 @@ import system { FakeDisk }
 import ./history { Union }
 import ./merging { merge }
 import ./refusals { Refusal }
-import ./samples { id, id_list, sample }
+import ./samples { id, id_list, partner, sample }
 import ./separating { separate }
 
 with Fs, Disk, FileInfo, FileControl = FakeDisk.new()
@@ -72,6 +72,23 @@ test "an older version's tree records what its merges were built on, before an e
   expect edit_saved((edit edited) => {
     _ = separate(edit edited, id("P5"))
   }) fails Refusal.built_on(_, _)
+}
+
+test "a merge that an older version didn't see was built on another still opens, and comes apart" {
+  var saved = sample(4, ["P3", "P4"])
+  _ = merge(edit saved, id("P1"), id("P2"))
+  for family in ["F1", "F2"] { _ = saved.relate(partner("P5", family)) }
+  _ = merge(edit saved, id("P3"), id("P4"))
+  saved.history.merges[1].built_on = []
+  create("t")
+  edit_saved((edit edited) => edited = copy saved)
+  expect view("t") == saved
+
+  for person in id_list(each("P5 P6", "P6 P5")) {
+    edit_saved((edit edited) => { _ = separate(edit edited, person) })
+  }
+
+  expect view("t").history.merges.is_empty()
 }
 
 test "old values are saved in the index, which an edit outside every merge leaves alone" {
