@@ -183,6 +183,23 @@ test "recovery goes on once an edited index has been moved away, as it asks" {
   expect view("t").history.merges.size == 1
 }
 
+test "a merge is finished with the plan's text, though the journal's files were spoiled" {
+  _ = save_sample()
+  edit_saved((edit edited) => { _ = edited.add_fact(id("P1"), "birth", "1801") })
+  var merged = view("t")
+  _ = merge(edit merged, id("P1"), id("P2"))
+  changes = changes_between(loaded(), lay_out(merged))
+  interrupt_merge()
+
+  folder = Folder.open_to_edit("t")
+  spoiled = each("people/P6.json", "tree.json")
+  at = changes.find_where(change => change.path == spoiled) else panic("the merge leaves it alone")
+  text = folder.read_text(".journal/{at}")
+  folder.save(".journal/{at}", each(copy text[..50], text.replace("1801", "1999")))
+  expect view("t") == merged
+  expect not is_interrupted()
+}
+
 type Meddling = edited | removed | put_back
 
 test "whichever file is meddled with after a kill, following the advice finishes the merge" {
