@@ -1,3 +1,4 @@
+import sim
 import system { FakeDisk }
 
 with Fs, Disk, FileInfo, FileControl = FakeDisk.new()
@@ -76,6 +77,46 @@ test "a new file that's removed or put back after a kill is written again" {
 
   expect recover(folder)
   expect contents(folder) == "- new new"
+}
+
+type Mishap = spared | missing | cut(size: u8) | altered(at: u8) | extended | replaced(List<u8>)
+
+// What a copy that didn't finish, or a failing disk, may make of a file.
+fn Mishap.befall(self, folder: Folder, path: Str) {
+  var bytes = folder.read(path)
+  match self {
+    :spared => {}
+    :missing => return folder.remove(path)
+    :cut(size) => bytes.truncate(size % bytes.size)
+    :altered(at) => bytes[at % bytes.size] ^= 1
+    :extended => bytes.push('\n')
+    :replaced(other) => bytes = other
+  }
+
+  folder.save(path, bytes)
+}
+
+test "whatever befalls the journal's new files, only the plan's text is put in place" (
+  mishaps: [Mishap; 2],
+  are_in_place: [Bool; 2],
+) {
+  folder = old_folder()
+  _ = prepare(folder, changes)
+  for at, mishap in mishaps {
+    if are_in_place[at] { folder.save(changes[at + 1].path, "new") }
+    mishap.befall(folder, staged_path(at + 1))
+  }
+
+  // The recovery may be interrupted too.
+  Disk.power_loss_after = Sim.below(40)
+  _ = recover(folder) catch _ {}
+  Disk.restart(Sim.below(10))
+  reopened = Folder.open_to_edit("tree")
+  expect contents(reopened).split(' ').all(text => text is "old" | "new" | "-")
+
+  _ = recover(reopened)
+  expect contents(reopened) == "- new new"
+  expect not reopened.exists(journal_path)
 }
 
 test "an older version's plan is finished, but removes nothing while a new file is lost" {
