@@ -26,6 +26,7 @@ None.
 14. Straight after a merge with `--drop-repeats`, neither the merged person nor a family that it
     collapsed has the same fact twice.
 15. Each of those still has every different fact that its parts had.
+16. Recovery never puts a file in place that differs from its plan's text.
 
 ## Other rules
 - A merge collapses the families that it leaves with the same couple. Where a partner is unknown, they

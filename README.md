@@ -141,7 +141,8 @@ people/ and families/ have a file for each record, in which every fact and relat
 origin. tree.json has the history of merges, what each was built on, and what waits to be assigned.
 A command locks the folder with flock, writes every affected file to .journal/, commits by saving a
 plan there, and then renames the files into place. After a kill, the next command finishes a
-committed change before it does anything else. The plan has each file's old and new text.
+committed change before it does anything else. The plan has each file's old and new text. If a new file
+in the journal differs from that, as after a copy that didn't finish, recovery uses the plan's text.
 
 What you correct or remove under a merge isn't erased. The old values that `changes` lists, and any
 that came between, stay in tree.json for good, even after the separation. A dropped repeat isn't erased
@@ -155,6 +156,9 @@ Older trees open, with any garbled words and collapsed marriages that they have.
 removals that an older version made can't be listed, since it kept no old values, but new ones are.
 Once this version has written tree.json, an older one can't open the tree. The first versions can't
 finish a change that this one began, either.
+
+Their plans have no new text. So if one of those versions was interrupted, recovery can't check the
+journal's new files, and puts them in place even if they've been damaged since.
 
 A merge keeps what an older version recorded it as built on. Those versions overlooked a merged person
 who was entered in each of the collapsed families after their own merge. So that person can still be
@@ -247,8 +251,7 @@ are only tested:
   the plan is saved before it's carried out. Carrying it out deletes the journal only if no rename or
   removal failed, and once the changed folders are synced.
 - That each step is carried out, so that every file ends up with its new text, is only tested. So is
-  that recovery finishes every plan that it finds. Recovery doesn't check the journal's new files, so
-  one that was damaged after the kill replaces the good one (see REVIEWS.md).
+  that recovery finishes every plan that it finds.
 - A tree is only read once its folder has been locked, and either recovery has run or there's no plan.
   An edit's lock is one that nobody shares, and the edit succeeds only if saving it did. That the lock
   is held to the end is only tested.
@@ -276,6 +279,8 @@ are only tested:
   writes, renames or removes a file. That script is skipped on a machine that doesn't allow ptrace.
 - Recovery finishes a merge though one of its files was removed or put back after the kill, or was
   edited and then moved away.
+- Recovery puts only the plan's text in place, whatever has become of the journal's new files, even if
+  the power fails again meanwhile.
 - Commands that run at once act as if one ran after the other.
 - Which families collapse or are said to stay apart, what a merge is built on, who may be assigned an
   item, and which merges, relationships and assignments are refused: by examples, and by random

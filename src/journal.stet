@@ -130,7 +130,8 @@ pub fn is_changing(folder: Folder, path: Str) -> Bool {
 
 // Finishes a change that was committed, or drops one that wasn't. Returns true if it finished one.
 pub fn recover(folder: Folder) -> Bool {
-  // It goes on only once it has looked for edited and lost files, and synced the journal.
+  // It goes on only once it has looked for edited, spoiled and lost files, and synced the journal.
+  claim before rewrite_lost(_, plan) { remove_spoiled(_, plan) returned _ }
   claim before carry_out(_, plan) {
     check_unedited(_, plan) returned _
       and rewrite_lost(_, plan) returned _
@@ -149,6 +150,7 @@ pub fn recover(folder: Folder) -> Bool {
   // The last run may have been killed before it synced the plan, or a rename.
   sync_names(folder, plan)
   folder.sync(journal_path)
+  remove_spoiled(folder, plan)
   rewrite_lost(folder, plan)
   carry_out(folder, plan)
   true
@@ -168,6 +170,15 @@ fn check_unedited(folder: Folder, plan: Plan) {
 
 fn Step.is_old(self, contents: [u8]) -> Bool {
   @before is some(before) and contents == before.bytes
+}
+
+// A staged file may have been damaged since the kill. Without it, its step is done from the plan.
+fn remove_spoiled(folder: Folder, plan: Plan) {
+  for at, step in plan.steps {
+    after = step.after else continue
+    staged = read_if_present(folder, staged_path(at)) else continue
+    if staged != after.bytes { folder.remove(staged_path(at)) }
+  }
 }
 
 // Since the kill, someone may have removed a file that was in place, or put the old one back.
