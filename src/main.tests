@@ -559,6 +559,42 @@ test "an import and its dry run say what's imported and what's left out" with sc
   })
 }
 
+const lee_file = """
+  0 HEAD
+  0 @I1@ INDI
+  1 NAME Ann /Lee/
+  1 NOTE Tom was
+  2 CONT her son
+  3 CONC -in
+  4 CONC -law
+  3 SOUR Her will
+  4 PAGE 2
+  2 CONT @#DJULIAN@ 1740
+  3 DATE 1741
+  1 BIRT
+  2 DATE @#DJULIAN@ 1703
+  2 PLAC Leeds
+  3 CONT York
+  4 CONC shire
+  1 DEAT
+  2 DATE BET @#DJULIAN@ 1790 AND @#DFRENCH R@ 2
+  1 BURI
+  2 DATE @@#DJULIAN@@@@#DROMAN@@ (ask a@@b)
+  0 TRLR
+  """
+
+test "what's beneath a CONC or a CONT continues its text, or is left out" with scenarios {
+  with_people([], () => {
+    write_file("lee.ged", lee_file)
+    expect output("import lee.ged")
+      == "imported 1 person, 0 families, 5 facts, 0 relationships\nleft out: 1 DATE, 1 SOUR\n"
+    expect output("show P1").lines()[2..4] == [
+      "  N2 note: Tom was¶her son-in-law¶@#DJULIAN@ 1740",
+      "  N3 birth: @#DJULIAN@ 1703 at Leeds¶Yorkshire",
+    ]
+  })
+}
+
 test "tags that are left out are listed alphabetically" with scenarios {
   with_people([], () => {
     write_file("a.ged", "0 HEAD\n0 _UID\n0 SOUR\n0 repo\n0 OBJE\n0 SOUR\n0 TRLR")
