@@ -56,6 +56,60 @@ test "a line that's left out is counted, but not those beneath it" {
   expect contents.left_out[tag] == 1
 }
 
+table Tag | written: Str {
+  conc    | "CONC"
+  cont    | "CONT"
+  date    | "DATE"
+  place   | "PLAC"
+  kind    | "TYPE"
+  source  | "SOUR"
+}
+
+// A line within a fact. Its text is its own index, as in <3>.
+data Drawn { level: Int, tag: Str, parent: Int }
+
+fn Drawn.continues(self) -> Bool { @tag is "CONC" | "CONT" }
+
+fn whole_text(drawn: [Drawn], of: Int) -> Text {
+  var text = "<{of}>"
+  for at, line in drawn {
+    if line.parent != of or not line.continues() { continue }
+    text.add((if line.tag == "CONT" { "\n" } else { "" }) + whole_text(drawn, at))
+  }
+
+  text
+}
+
+test "each line within a fact is used, counted, or beneath one that's counted" (
+  steps: List<(Tag, u8)>,
+) {
+  var drawn: List<Drawn> = [Drawn { level: 1, tag: each("NOTE", "BIRT", "FACT"), parent: -1 }]
+  for (tag, rise) in steps {
+    level = max(2, drawn[drawn.size - 1].level + 1 - rise % 3)
+    parent = drawn.find_last_where(line => line.level < level) else panic("the fact is above all")
+    drawn.push(Drawn { level, tag: tag.written, parent })
+  }
+
+  drawn.push(Drawn { level: 2, tag: "TYPE", parent: 0 })  // Without one, a FACT is left out.
+  var body = "0 INDI"
+  for at, line in drawn { body.add("|{line.level} {line.tag} <{at}>") }
+  contents = read_between(body)
+  [said] = contents.said() else panic("there isn't one fact")
+
+  var unused = Map<Text, Int>()
+  for at, line in drawn {
+    is_beneath_used = at == 0 or said.contains("<{line.parent}>")
+    if said.contains("<{at}>") {
+      expect is_beneath_used and (line.continues() or line.level <= 2)
+      expect said.contains(whole_text(drawn, at))
+    } else if is_beneath_used {
+      unused.increment(line.tag)
+    }
+  }
+
+  expect contents.left_out == unused
+}
+
 test "a label can't be defined twice, whatever it's for" {
   expect read_between(
     "0 @X@ {each("INDI", "FAM", "SOUR")}|0 @X@ {each("INDI", "FAM", "SUBM")}"
