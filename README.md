@@ -95,6 +95,9 @@ A value is `TEXT; DATE at PLACE` without its blank parts, as in `Weaver; 1851` o
 text `Y` doesn't count, and an event with nothing is `yes`. Names keep their slashes, and `list` finds
 them with or without. Except in an export, a line break in a fact prints as `¶`.
 
+A CONC or a CONT continues a text, and so does one that's directly beneath it, to any depth, in the
+file's order. Any other line directly beneath them, even a DATE, is counted as left out.
+
 The whole file is refused if a line is malformed, isn't UTF-8 or skips a level, or if HEAD or TRLR is
 missing. So it is for a label that's defined twice, a relationship to a missing or wrong kind of record,
 a third partner, or an ancestry loop. The refusal names the line, or the file's own labels. A file that
@@ -290,7 +293,9 @@ are only tested:
 - Words that aren't UTF-8 are refused.
 - Importing an export gives the tree back, and no exported line is over 255 bytes: by random trees with
   merges and awkward words, and by a file of 100,000 people, whose import is killed partway.
-- Which GEDCOM files are refused, what's counted as left out, and who is HUSB or WIFE: by examples.
+- Each line within an imported fact is used, counted as left out, or beneath one that's counted: by
+  random nestings.
+- Which GEDCOM files are refused, what else is counted as left out, and who is HUSB or WIFE: by examples.
 - No order of merges and separations changes who a child's parents are, whenever each family was
   entered, if what waits is assigned to the people whom it was meant for.
 - Following the refusals to the end separates every merge, and no id is given out twice.

@@ -79,10 +79,18 @@ pub fn Line.pointer(self) -> Str? {
 fn Line.is_continuation(self) -> Bool { @tag is "CONC" | "CONT" }
 
 // Groups these lines under those that are at the level of the first.
-pub fn structures(lines: [Line]) -> List<Structure> {
+pub fn structures(lines: [Line]) -> List<Structure> { grouped(lines, _ => false) }
+
+// A line that `stands_alone` takes none beneath it, so those are grouped as if they followed it.
+fn grouped(lines: [Line], stands_alone: fn(Line) -> Bool) -> List<Structure> {
   var found = List<Structure>(), rest = lines
   while rest.first() is some(line) {
-    size = rest[1..].find_where(next => next.level <= line.level) else rest.size - 1
+    size = if stands_alone(line) {
+      0
+    } else {
+      rest[1..].find_where(next => next.level <= line.level) else rest.size - 1
+    }
+
     found.push(Structure { line, beneath: rest[1..size + 1] })
     rest = rest[size + 1..]
   }
@@ -92,15 +100,18 @@ pub fn structures(lines: [Line]) -> List<Structure> {
 
 pub fn Structure.parts(self) -> List<Structure> { structures(@beneath) }
 
-// The parts that don't belong to its text.
+// Its parts and, to any depth, those of each that continues its text, in the file's order.
+fn Structure.unfolded(self) -> List<Structure> { grouped(@beneath, line => line.is_continuation()) }
+
+// What's straight beneath the line, or beneath one that continues it, and isn't part of its text.
 pub fn Structure.details(self) -> List<Structure> {
-  @parts().filter(part => not part.line.is_continuation())
+  @unfolded().filter(part => not part.line.is_continuation())
 }
 
 // The line's text, with all that continues it.
 pub fn Structure.text(self) -> Text {
   var written = copy @line.value
-  for part in @parts() {
+  for part in @unfolded() {
     if part.line.tag == "CONT" { written.add("\n") }
     if part.line.is_continuation() { written.add(part.line.value) }
   }

@@ -115,7 +115,8 @@ fn Contents.add_fact(edit self, owner: RecordId, fact: Structure) {
   var used = List<Str>(), unused = List<Line>()
   for detail in fact.details() {
     tag = detail.line.tag
-    if used.has(tag) or not entry.fill_in(tag, detail.text()) {
+    is_nested = detail.line.level - 1 > fact.line.level  // It's beneath a CONC or a CONT.
+    if is_nested or used.has(tag) or not entry.fill_in(tag, detail.text()) {
       unused.push(detail.line)
     } else {
       used.push(tag)

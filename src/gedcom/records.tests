@@ -110,6 +110,14 @@ test "each line within a fact is used, counted, or beneath one that's counted" (
   expect contents.left_out == unused
 }
 
+test "a text is continued to any depth" {
+  depth = 100_000
+  nested = List.filled_by(depth, at => "|{at + 2} CONC x|{at + 3} DATE 1801").join("")
+  contents = read_between("0 INDI|1 NOTE x{nested}")
+  expect contents.said() == ["P1 note: {"x".repeat(depth + 1)}"]
+  expect contents.left_out == Map.of_pairs([("DATE", depth)])
+}
+
 test "a label can't be defined twice, whatever it's for" {
   expect read_between(
     "0 @X@ {each("INDI", "FAM", "SOUR")}|0 @X@ {each("INDI", "FAM", "SUBM")}"
