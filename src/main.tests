@@ -595,6 +595,31 @@ test "what's beneath a CONC or a CONT continues its text, or is left out" with s
   })
 }
 
+test "a calendar's escape keeps its single @ signs in an exported DATE" with scenarios {
+  with_people([], () => {
+    write_file("lee.ged", lee_file)
+    _ = output("import lee.ged")
+    expect output("export") == """
+      {export_header}
+      0 @P1@ INDI
+      1 NAME Ann /Lee/
+      1 NOTE Tom was
+      2 CONT her son-in-law
+      2 CONT @@#DJULIAN@@ 1740
+      1 BIRT
+      2 DATE @#DJULIAN@ 1703
+      2 PLAC Leeds
+      3 CONT Yorkshire
+      1 DEAT
+      2 DATE BET @#DJULIAN@ 1790 AND @#DFRENCH R@ 2
+      1 BURI
+      2 DATE @@#DJULIAN@@@@#DROMAN@@ (ask a@@b)
+      0 TRLR
+
+      """
+  })
+}
+
 test "tags that are left out are listed alphabetically" with scenarios {
   with_people([], () => {
     write_file("a.ged", "0 HEAD\n0 _UID\n0 SOUR\n0 repo\n0 OBJE\n0 SOUR\n0 TRLR")
