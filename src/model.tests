@@ -926,6 +926,7 @@ const awkward_kinds: List<Str> = ["name", "sex", "note", "birth", "marriage", "B
 
 const awkward_pieces: List<Str> = [
   "Y", "yes", "F", "M", "at", " at ", "; ", " ", "\n", "\r", "\t", "@", "@N1@", "1801", "ë",
+  "@#DJULIAN@", "@#DFRENCH R@ ",
 ]
 
 fn Session.awkward_words(edit self) -> Words {
