@@ -112,4 +112,5 @@
 - An INDI or a FAM needs no label, and a person needs no name. A refusal names such a record by its line.
 - Importing a file twice adds everyone twice.
 - An exported line's 255 bytes include its line feed. A long text is broken between two characters that
-  aren't spaces, if it has any there, and never inside a character or an `@@`.
+  aren't spaces, if it has any there, and never inside a character, an `@@` or a calendar's escape.
+- A line break beside a calendar's escape isn't a space or an end of the DATE, so that escape is doubled.

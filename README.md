@@ -128,8 +128,10 @@ or the second's is `M`. Importing an export into an empty tree gives back all bu
 - control characters other than line feeds, which become U+FFFD as in `show`. That includes tabs,
   carriage returns, direction marks and the bytes that an older version garbled
 
-Dates aren't checked or converted, and every `@` is doubled, even in a calendar's escape such as
-`@#DJULIAN@`. So another program may not understand a date that this one reads back.
+Dates aren't checked or converted, so another program may not understand one that this one reads back.
+In an exported DATE, a calendar's escape keeps its single `@` signs if it has a space or an end of the
+DATE on each side. The escapes are `@#DGREGORIAN@`, `@#DJULIAN@`, `@#DHEBREW@`, `@#DFRENCH R@`,
+`@#DROMAN@` and `@#DUNKNOWN@`. Every other `@` is doubled, as in a date that goes out in an OCCU's text.
 
 ## Limits
 - Volunteers who work at once have to use one machine. NFS and SMB aren't supported.
@@ -293,6 +295,7 @@ are only tested:
 - Words that aren't UTF-8 are refused.
 - Importing an export gives the tree back, and no exported line is over 255 bytes: by random trees with
   merges and awkward words, and by a file of 100,000 people, whose import is killed partway.
+- Just a DATE's calendar escapes keep their single `@` signs: by random dates.
 - Each line within an imported fact is used, counted as left out, or beneath one that's counted: by
   random nestings.
 - Which GEDCOM files are refused, what else is counted as left out, and who is HUSB or WIFE: by examples.
