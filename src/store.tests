@@ -1,4 +1,7 @@
+import file_details
+import sim
 import system { FakeDisk }
+import tasks
 import ./history { Union }
 import ./merging { merge }
 import ./refusals { Refusal }
@@ -246,4 +249,75 @@ test "a journal is left alone in a folder that isn't a tree" {
   expect view("t") fails Trouble.no_tree
   expect edit_saved(_ => {}) fails Trouble.no_tree
   expect io.read_text("t/.journal/plan.json") == plan
+}
+
+// A new tree has no folders for records, until it has one of that kind.
+type Holding = nothing | a_family | a_person
+
+fn save_holding(holding: Holding) {
+  create("t")
+  edit_saved((edit edited) => match holding {
+    :nothing => {}
+    :a_family => _ = edited.add_family()
+    :a_person => _ = edited.add_person("John")
+  })
+}
+
+// Holds the lock as a command does that takes this long.
+fn occupy(time: Duration, shared: Bool) {
+  _lock = Folder.open_to_edit("t").lock(shared: shared)
+  _ = tasks.sleep(time)
+}
+
+test "an edit waits for the reads that were under way, and no later read goes ahead of it" (
+  holding: Holding,
+  under_way: [u8; 2],
+  later: List<u8>,
+) {
+  sim.set_max_delay(0ms)  // The disk takes no time, so all that's measured is waiting.
+  save_holding(holding)
+  families = view("t").issued.families
+  start = Clock.monotonic()
+  _ = tasks.all(
+    () => {
+      _ = tasks.sleep(1s)
+      edit_saved((edit edited) => { _ = edited.add_family() })
+      last_read = max(1s, 100ms * max(under_way[0], under_way[1]))
+      expect last_read <= Clock.monotonic() - start <= last_read + 100ms
+    },
+    () => tasks.map(under_way, tenths => occupy(100ms * tenths, shared: true)),
+    () => tasks.map(later, tenths => {
+      _ = tasks.sleep(1.1s + 100ms * tenths)
+      expect view("t").issued.families == families + 1
+    }),
+  )
+}
+
+test "a read that waits for one edit goes ahead of the next" {
+  save_holding(:a_person)
+  _ = tasks.all(
+    () => occupy(5s, shared: false),
+    () => {
+      _ = tasks.sleep(1s)
+      expect view("t").facts.size == 1
+    },
+    () => {
+      _ = tasks.sleep(4.9s)
+      edit_saved((edit edited) => { _ = edited.add_person("Jon") })
+    },
+  )
+}
+
+test "reads run side by side, in a tree that can't be written to" (holding: Holding) {
+  save_holding(holding)
+  expected = view("t")
+  top: Path = "t"
+  read_only = 0x16d  // r-xr-xr-x
+  for entry in io.walk(top, _ => true) {
+    file_details.chmod(top.inside(entry.name) else panic("it's outside the tree"), read_only)
+  }
+
+  file_details.chmod(top, read_only)
+  _other_read = Folder.open_to_read("t").lock(shared: true)
+  expect view("t") == expected
 }
