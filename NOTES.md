@@ -84,6 +84,9 @@
 - Recovery stops at a file that was edited by hand after the kill, until that file is moved away.
 - If one of the change's files was removed since the kill, or put back as it was, recovery writes it anew.
 - A command that only reads, or a dry run, still finishes an interrupted change, and says so.
+- A read that starts while an edit is waiting for other reads waits for that edit. Edits that wait
+  together aren't taken in any order, and the reads that gather during one may go before the next.
+- An edit that has to wait in a tree with no people/ makes that folder, even if it's then refused.
 - Volunteers who share a tree all need to be able to write its folders, as with one group and umask 002.
 
 ### Repeats

@@ -135,6 +135,8 @@ DATE on each side. The escapes are `@#DGREGORIAN@`, `@#DJULIAN@`, `@#DHEBREW@`, 
 
 ## Limits
 - Volunteers who work at once have to use one machine. NFS and SMB aren't supported.
+- A command that's suspended while it waits, as by Ctrl-Z, may hold up later ones until it's resumed or
+  killed. Reads by an older version of this program can still hold off an edit.
 - A tree is made private by its folder's permissions. One file's permissions needn't outlast a merge.
 - An event that has only a text is exported as a DATE, so `1 DEAT Drowned` goes out as `2 DATE Drowned`.
   This program reads that back, but another may reject it.
@@ -152,6 +154,10 @@ in the journal differs from that, as after a copy that didn't finish, recovery u
 What you correct or remove under a merge isn't erased. The old values that `changes` lists, and any
 that came between, stay in tree.json for good, even after the separation. A dropped repeat isn't erased
 either: it's kept in tree.json until its merge is separated.
+
+Reads run side by side, and work in a tree that you can't write to. An edit waits about as long as the
+reads that were already under way, however many follow. That's because each command locks people/ while
+it waits for the tree's own lock. One that's killed while it waits holds nobody up.
 
 Every command reads and audits the whole tree. With 100,000 people that took about 2 s and 230 MB.
 Importing 100,000 people with 550,000 facts took 7 s and 730 MB, and exporting them 1.5 s and 500 MB.
@@ -287,6 +293,9 @@ are only tested:
 - Recovery puts only the plan's text in place, whatever has become of the journal's new files, even if
   the power fails again meanwhile.
 - Commands that run at once act as if one ran after the other.
+- No read goes ahead of an edit that's waiting for earlier reads. Reads run side by side, and in a tree
+  that can't be written to, though that's only tried on a simulated disk. An edit that's killed while it
+  waits holds nobody up.
 - Which families collapse or are said to stay apart, what a merge is built on, who may be assigned an
   item, and which merges, relationships and assignments are refused: by examples, and by random
   sessions against a plain model that works each answer out by itself.

@@ -23,6 +23,9 @@ import ./tree { Tree, Words }
 claim before store.save(_, _, saved) { audit.check_tree(saved) returned _ }
 claim never uses journal.commit except [store.save]
 
+// No command jumps the queue for the tree's lock.
+claim never uses io.Folder.lock except [store.lock_in_turn]
+
 // Edits a family tree. It merges duplicate people, and can separate them again.
 data Options {
   folder: cli.File,  // the folder that holds the tree

@@ -1,5 +1,5 @@
 // Keeps a tree in a folder, as tree.json, people/P1.json, families/F1.json and so on.
-import io { Folder }
+import io { Folder, Lock }
 import json { Json }
 import ./audit
 import ./foundations
@@ -35,16 +35,37 @@ fn encode<T: Json>(value: T) -> Text { json.pretty(json.encode(value)) + "\n" }
 // What was read. The texts let the journal notice a file that has been edited since.
 data Loaded { layout: Layout, index_text: Text, sheet_texts: Map<Id, Text> }
 
+// Waiters for a lock aren't served in order, so reads that keep overlapping would keep an edit out.
+// So each command holds the lock of people/ while it waits for the tree's, and an edit that's
+// waiting keeps later reads back there. That folder serves since it's never replaced or removed.
+fn lock_in_turn(folder: Folder, shared: Bool) -> Lock {
+  queue = folder_for(:person)
+  if folder.stat(queue)?.kind != :folder {
+    if shared or not folder.exists(index_path) { return folder.lock(shared: shared) }
+
+    // A tree with no people may lack it. An edit may yet be refused, so it's made only to wait in.
+    if lock_if_free(folder) is some(lock) { return lock }
+    folder.make_folders(queue)
+  }
+
+  _turn = folder.subfolder(queue).lock(shared: shared)
+  folder.lock(shared: shared)
+}
+
+fn lock_if_free(folder: Folder) -> Lock? {
+  folder.lock(wait: 0s) catch io.Error { reason: :busy, .. } { return none }
+}
+
 pub fn create(path: Path) {
   folder = Folder.open_or_create(path)
-  _lock = folder.lock()
+  _lock = lock_in_turn(folder, shared: false)
   if folder.exists(index_path) or not list_records(folder).is_empty() { fail Trouble.tree_exists }
   if folder.exists(journal_path) { fail Trouble.journal_exists }  // Recovery would delete it.
   folder.save_new(index_path, encode(lay_out(Tree {}).index))
 }
 
 pub fn view(path: Path) -> Tree {
-  claim before recover(_) { Folder.lock(shared: false) returned _ }
+  claim before recover(locked) { Folder.lock(locked, shared: false) returned _ }
   claim before load(_) {
     journal.recover returned _ or journal.needs_recovery returned false
   }
@@ -52,17 +73,17 @@ pub fn view(path: Path) -> Tree {
   if view_if_settled(Folder.open_to_read(path)) is some(tree) { return tree }
 
   folder = Folder.open_to_edit(path)
-  _lock = folder.lock()
+  _lock = lock_in_turn(folder, shared: false)
   recover(folder)
   tree_in(load(folder).layout)
 }
 
 // Readers share the lock and write nothing, unless there's an interrupted change to finish.
 fn view_if_settled(folder: Folder) -> Tree? {
-  claim before journal.needs_recovery(_) { Folder.lock returned _ }
+  claim before journal.needs_recovery(locked) { Folder.lock(locked) returned _ }
   claim before load(_) { last journal.needs_recovery returned false }
 
-  _lock = folder.lock(shared: true)
+  _lock = lock_in_turn(folder, shared: true)
   check_is_tree(folder)
   if journal.needs_recovery(folder) { return none }
   tree_in(load(folder).layout)
@@ -70,12 +91,12 @@ fn view_if_settled(folder: Folder) -> Tree? {
 
 // Every command that edits a tree goes through here. Returns what `edit_tree` has to say.
 pub fn change<E>(path: Path, edit_tree: fn(edit Tree) -> Text fails E) -> Text {
-  claim before recover(_) { Folder.lock(shared: false) returned _ }
+  claim before recover(locked) { Folder.lock(locked, shared: false) returned _ }
   claim before load(_) { journal.recover returned _ }
   claim if succeeds { journal.commit returned _ }
 
   folder = Folder.open_to_edit(path)
-  _lock = folder.lock()
+  _lock = lock_in_turn(folder, shared: false)
   recover(folder)
 
   loaded = load(folder)

@@ -308,6 +308,12 @@ test "a read that waits for one edit goes ahead of the next" {
   )
 }
 
+test "an edit that's refused leaves a new tree's folder as it was" {
+  create("t")
+  expect edit_saved((edit edited) => edited.remove(id("N1"))) fails Refusal.unknown(_)
+  expect io.list_names("t") == ["tree.json"]
+}
+
 test "reads run side by side, in a tree that can't be written to" (holding: Holding) {
   save_holding(holding)
   expected = view("t")

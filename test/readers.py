@@ -1,5 +1,7 @@
 #!/usr/bin/env python3
-"""Edits a tree while scripts read it over and over. An argument sets the number of people."""
+"""Edits a tree while scripts keep reading it, and kills an edit that waits. An argument sets its size."""
+import fcntl
+import os
 import subprocess
 import sys
 import threading
@@ -42,3 +44,25 @@ with ThreadPoolExecutor(LOOPS) as scripts:
         loop.result()
 
 assert run("tree", "show", "P1").stdout.count("birth") == 5
+
+
+def is_held_up(read):
+    try:
+        assert read.wait(2) == 0
+    except subprocess.TimeoutExpired:
+        return True
+    return False
+
+
+# This lock stands for a read that never ends. Others still run beside it, until an edit is waiting.
+run("small", "init")
+fcntl.flock(os.open("small", os.O_RDONLY), fcntl.LOCK_SH)
+run("small", "check")
+edit = subprocess.Popen([PROGRAM, "small", "person", "John"])
+try:
+    deadline = time.monotonic() + 60
+    while not is_held_up(read := subprocess.Popen([PROGRAM, "small", "list"])):
+        assert time.monotonic() < deadline, "reads still go ahead of the edit"
+finally:
+    edit.kill()
+assert read.wait(60) == 0 and run("small", "list").stdout == ""
