@@ -272,7 +272,7 @@ fn occupy(time: Duration, shared: Bool) {
 test "an edit waits for the reads that were under way, and no later read goes ahead of it" (
   holding: Holding,
   under_way: [u8; 2],
-  later: List<u8>,
+  later: [u8; 4],
 ) {
   sim.set_max_delay(0ms)  // The disk takes no time, so all that's measured is waiting.
   save_holding(holding)
