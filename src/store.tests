@@ -274,6 +274,7 @@ test "an edit waits for the reads that were under way, and no later read goes ah
   under_way: [u8; 2],
   later: [u8; 4],
 ) {
+  set_time_limit(120s)
   sim.set_max_delay(0ms)  // The disk takes no time, so all that's measured is waiting.
   save_holding(holding)
   families = view("t").issued.families
