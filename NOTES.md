@@ -1,10 +1,5 @@
 # Notes
 
-## Open questions
-- **Should a line beneath a HEAD, SUBM or TRLR be counted as left out, when that's within a fact?** I
-  read rule 17's exception as covering all that's beneath those three, as it does in a submitter's own
-  record. So a `3 NOTE` beneath a fact's `2 SUBM` is neither imported nor counted.
-
 ## Rules that always hold
 1. A kill or a power cut leaves all of my merge, separation, import or edit, or none of it.
 2. Every relationship points to a person and a family that exist, and is in the files of both.
@@ -29,8 +24,8 @@
     collapsed has the same fact twice.
 15. Each of those still has every different fact that its parts had.
 16. Recovery never puts a file in place that differs from its plan's text.
-17. Every line within an imported fact is used, counted as left out, or beneath one that's counted, apart
-    from HEAD, SUBM and TRLR.
+17. Every line within an imported fact is used, counted as left out, or beneath one that's counted. But
+    a HEAD, SUBM or TRLR, and what's beneath it, is neither imported nor counted, even within a fact.
 
 ## Other rules
 - A merge collapses the families that it leaves with the same couple. Where a partner is unknown, they
