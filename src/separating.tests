@@ -105,3 +105,12 @@ test "of several merges that were built on one, a refusal prefers the first that
   _ = separate(edit tree, second_wife)
   expect separate(edit tree, husband) fails :built_on(_, Id { number: 8, .. })
 }
+
+test "a refusal still prefers the first merge once its family has gained a partner" {
+  var tree = sample(7, ["P3 > P1", "P4 > P2", "P5 > P1", "P6 > P2"])
+  son = tree.merged("P1", "P2")
+  _ = tree.merged("P3", "P4")
+  _ = tree.merged("P5", "P6")
+  _ = tree.relate(partner("P7", "F5"))
+  expect separate(edit tree, son) fails :built_on(_, Id { number: 9, .. })
+}
