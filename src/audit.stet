@@ -1,12 +1,12 @@
 // Finds what's wrong with a tree. Its files are plain text, so anyone may have edited or lost one.
 import ./ancestry
-import ./foundations
 import ./history { History, Merge, Union, Whereabouts }
 import ./ids { Id, Issued }
 import ./layout { Layout, Sheet, lay_out, record_kinds }
 import ./soundness {
   are_founded, has_sound_items, is_in_order, is_sound, is_sound_history, takes_in,
 }
+import ./survey { Survey, is_older }
 import ./tree { Tree }
 
 pub type Damage =
@@ -93,7 +93,7 @@ pub fn check_tree(tree: Tree) {
 // Fails if a sound tree has a merge whose separation would leave its parts as partners in one
 // family, take apart a family that has collapsed again, or not give back what it dropped.
 pub fn check_separable(tree: Tree) {
-  if foundations.find_understated(tree) is some(person) { fail Damage.impossible_merge(person) }
+  if find_understated(tree) is some(person) { fail Damage.impossible_merge(person) }
   check_dropped(tree)
 
   whereabouts = Whereabouts(tree.history)
@@ -108,20 +108,60 @@ pub fn check_separable(tree: Tree) {
   }
 }
 
+// Finds the person of a merge that's built on more than it records. No command adds to the families
+// that a collapsed one took in, or to the partners who are in it under different ids, so those can
+// be checked at any time. Partners under a merged id can't, since older versions overlooked them.
+fn find_understated(tree: Tree) -> Id? {
+  survey = Survey(tree)
+  for merge in tree.history.merges {
+    records = merge.families.flat_map(
+      union => union.parts + survey.under_different_ids(survey.places(union.whole, :partner))
+    )
+    people = records.filter_map(record => survey.makers.get(record))
+    if not people.all(person => holds_up(survey, merge, person)) { return merge.people.whole }
+  }
+
+  none
+}
+
+// Whether a merged person stays merged for as long as `merge` stands.
+fn holds_up(survey: Survey, merge: Merge, person: Id) -> Bool {
+  later = merge.people.whole
+  if merge.built_on is none { return not is_older(later, person) }  // `record_missing` sees to it.
+
+  var next = person
+  while next != later and not merge.is_built_on(next) {
+    next = survey.wholes.get(next) else return false
+  }
+
+  true
+}
+
 // Each fact that a merge dropped is still there, and came from one of the records that it joined.
 fn check_dropped(tree: Tree) {
   dropped = tree.history.dropped()
   if dropped.is_empty() { return }
 
   origins = Map.of(tree.facts.filter(fact => dropped.has(fact.id)), fact => (fact.id, fact.origin))
-  survey = foundations.Survey(tree)
+  survey = Survey(tree)
   for merge in tree.history.merges {
     for fact in merge.dropped {
-      if not (origins.get(fact) is some(origin) and survey.took_in(merge, origin)) {
+      if not (origins.get(fact) is some(origin) and took_in(survey, merge, origin)) {
         fail Damage.wrongly_dropped(fact, merge.people.whole)
       }
     }
   }
+}
+
+// Whether a record is a part of one that this merge made, through any number of earlier merges.
+fn took_in(survey: Survey, merge: Merge, record: Id) -> Bool {
+  var part = record
+  while survey.wholes.get(part) is some(whole) {
+    if survey.makers[whole] == merge.people.whole { return true }
+    part = whole
+  }
+
+  false
 }
 
 fn check_items(tree: Tree) {

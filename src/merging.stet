@@ -2,7 +2,7 @@
 import ./ancestry {
   Tie, are_couple, has_couples_only, is_partner_in, loops_carry_over, nobody_is_own_ancestor,
 }
-import ./foundations { Survey }
+import ./foundations
 import ./history { Merge, Union, follow, makes, standing, stands, unions_of }
 import ./history_lemmas {
   follow_joined, follow_one_step, follow_stays, holder_is_current, in_order_joined, is_moved,
@@ -280,7 +280,7 @@ pub fn merge(
 
   var made = Merge { people, families }
   tree.history.merges.push(made)
-  made.built_on = Survey(tree).built_on(made)
+  made.built_on = foundations.of_new_merge(tree, made)
   spec undropped = tree
   wholes = Set<Id>.of(made.unions().map(union => union.whole))
   if drop_repeats { made.dropped = repeats.find(tree, wholes) }

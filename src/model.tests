@@ -7,7 +7,7 @@ import ./ancestry { Role, Tie }
 import ./assigning
 import ./audit
 import ./exporting
-import ./foundations
+import ./hindsight
 import ./gedcom/records
 import ./history { Union }
 import ./ids { FactId, Id, Kind, RelationshipId }
@@ -878,7 +878,7 @@ test "a hand-edited tree that passes the audit comes apart safely" (seed: u64, s
       continue
     }
 
-    foundations.record_missing(edit tree)
+    hindsight.record_missing(edit tree)
     while not tree.history.merges.is_empty() {
       allowed = separable(tree)
       whole = copy tree

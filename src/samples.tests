@@ -1,6 +1,6 @@
 // Shorthand for the trees that tests start from.
 import ./ancestry { Tie }
-import ./foundations
+import ./hindsight
 import ./ids { Id }
 import ./tree { Tree }
 
@@ -35,6 +35,6 @@ pub fn sample(people: Int, families: [Str] = []) -> Tree {
 // A tree as it's read from the files of a version that didn't record what merges were built on.
 pub fn reopened_as_older(take tree: Tree) -> Tree {
   for edit merge in tree.history.merges { merge.built_on = none }
-  foundations.record_missing(edit tree)
+  hindsight.record_missing(edit tree)
   tree
 }

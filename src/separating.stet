@@ -1,6 +1,6 @@
 // Takes a merge apart again.
 import ./ancestry { loops_carry_over, nobody_is_own_ancestor }
-import ./foundations
+import ./hindsight
 import ./history { Merge, follow, makes, standing, stands, unions_of }
 import ./history_lemmas {
   follow_goes_to_the_end, follow_some_first, in_order_joined, is_moved, standing_around,
@@ -78,7 +78,7 @@ pub fn separate(edit tree: Tree, person: PersonId) -> Merge {
   at = tree.history.merges.find_last_where(merge => merge.people.whole == person)
     else fail Refusal.not_merged(person)
 
-  if foundations.find_dependent(tree, tree.history.merges[at]) is some(later) {
+  if hindsight.find_dependent(tree, tree.history.merges[at]) is some(later) {
     fail Refusal.built_on(person, later)
   }
 

@@ -2,7 +2,7 @@
 import io { Folder, Lock }
 import json { Json }
 import ./audit
-import ./foundations
+import ./hindsight
 import ./ids { Id, Kind }
 import ./journal { Change, journal_path }
 import ./layout { Index, Layout, Sheet, lay_out, record_kinds }
@@ -165,7 +165,7 @@ fn tree_in(found: Layout) -> Tree {
   claim if succeeds { is_sound(result) }
 
   var tree = audit.sound_tree(found)
-  foundations.record_missing(edit tree)
+  hindsight.record_missing(edit tree)
   tree
 }
 
