@@ -119,13 +119,15 @@ test "whatever befalls the journal's new files, only the plan's text is put in p
   expect not reopened.exists(journal_path)
 }
 
+const older_plan = """
+  \{"steps":[\{"path":"a/gone","before":"old","is_removal":true},
+  \{"path":"b/made","is_removal":false},\{"path":"changed","before":"old","is_removal":false}]}
+  """
+
 test "an older version's plan is finished, but removes nothing while a new file is lost" {
   folder = old_folder()
   _ = prepare(folder, changes)
-  folder.save(plan_path, """
-    \{"steps":[\{"path":"a/gone","before":"old","is_removal":true},
-    \{"path":"b/made","is_removal":false},\{"path":"changed","before":"old","is_removal":false}]}
-    """)
+  folder.save(plan_path, older_plan)
 
   if each(false, true) {
     folder.rename(staged_path(1), "kept")
@@ -136,6 +138,54 @@ test "an older version's plan is finished, but removes nothing while a new file 
 
   expect recover(folder)
   expect contents(folder) == "- new new"
+}
+
+// The last file's text in the tree and in the journal, with "-" for none, and what's in the tree
+// after recovery by this version's plan and by an older one's.
+const recoveries: List<(Str, Str, Str, Str)> = [
+  ("old", "new", "new", "new"),
+  ("old", "bad", "new", "bad"),
+  ("old", "-", "new", "stops as lost"),
+  ("-", "new", "new", "new"),
+  ("-", "bad", "new", "bad"),
+  ("-", "-", "new", "stops as lost"),
+  ("new", "new", "new", "new"),
+  ("new", "bad", "new", "stops as edited"),
+  ("new", "-", "new", "new"),
+  ("mine", "new", "stops as edited", "stops as edited"),
+  ("mine", "bad", "stops as edited", "stops as edited"),
+  ("mine", "-", "stops as edited", "mine"),
+]
+
+test "each state of a file is recovered, or stops recovery before anything has changed" {
+  (in_tree, in_journal, by_plan, by_older_plan) = recoveries[each(0..recoveries.size)]
+  folder = old_folder()
+  _ = prepare(folder, changes)
+  is_older = each(false, true)
+  if is_older { folder.save(plan_path, older_plan) }
+  for (path, text) in [("changed", in_tree), (".journal/2", in_journal)] {
+    if text == "-" { folder.remove(path) } else { folder.save(path, text) }
+  }
+
+  match if is_older { by_older_plan } else { by_plan } {
+    "stops as lost" => expect recover(folder) fails Trouble.lost("changed")
+    "stops as edited" => expect recover(folder) fails Trouble.edited("changed")
+    text => {
+      expect recover(folder) and contents(folder) == "- new {text}"
+      return
+    }
+  }
+
+  expect contents(folder) == "old - {in_tree}" and needs_recovery(folder)
+}
+
+test "a plan is saved in the form that earlier versions read" {
+  folder = old_folder()
+  _ = prepare(folder, changes)
+  expect folder.read_text(plan_path)
+    == `{"steps":[{"path":"a/gone","before":"old","is_removal":true},`
+      + `{"path":"b/made","is_removal":false,"after":"new"},`
+      + `{"path":"changed","before":"old","is_removal":false,"after":"new"}]}`
 }
 
 test "a damaged plan is reported, and kept" {
