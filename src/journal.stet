@@ -1,23 +1,42 @@
 // Changes several files in a folder, all or none, whenever the program is killed or the power
-// fails.
+// fails. Callers hold the folder's lock.
 //
-// The new files are written to .journal/ first, so that a full disk stops a change before it has
-// touched anything. Saving the plan beside them commits it. What's left then is renames and
-// removals, which any later run can finish. Callers hold the folder's lock.
+// The new files are staged in .journal/ first, so that a full disk stops a change before it has
+// touched anything. Saving the plan beside them commits it. Then they're renamed into place, and
+// the files that go are removed. If that's interrupted, any later run finishes it, and writes from
+// the plan any new file that has been lost or spoiled since. `action_for` has each case.
 import io { Folder }
 import json { Json }
 
 pub const journal_path = ".journal"
 const plan_path = ".journal/plan.json"
 
-// `before` is none for a new file, and `after` is none for one that's removed.
-pub data Change { path: Text, before: Text?, after: Text? }
+// `before` is none for a new file.
+pub data Change { path: Text, before: Text?, after: After }
 
-// An older version's plan has no `after`.
+pub type After =
+  | removed
+  | text(Text)
+  | unrecorded  // It's from an older version's plan, so only the staged file has the new text.
+
+// A change as it's saved. Older versions saved no `after`, even for a file that they wrote.
 data Step { path: Text, before: Text?, is_removal: Bool, after: Text? = none }
 data Plan { steps: List<Step> }
 
 Plan is Json { is_saved = true }
+
+fn Change.step(self) -> Step {
+  claim result.change() == self
+
+  after = if @after is :text(text) { some(text) } else { none }
+  Step { path: @path, before: @before, is_removal: @after is :removed, after }
+}
+
+fn Step.change(take self) -> Change {
+  Step { path, before, is_removal, after } = take self
+  if is_removal { return Change { path, before, after: :removed } }
+  Change { path, before, after: if take after is some(text) { :text(text) } else { :unrecorded } }
+}
 
 pub type Trouble =
   | edited(path: Text)
@@ -40,82 +59,80 @@ pub Trouble is Shown {
 fn staged_path(step: Int) -> Text { "{journal_path}/{step}" }
 
 // The folders that hold these files, apart from the top one.
-fn folders_of(steps: [Step]) -> List<Text> {
-  claim covers_folders(result, steps)
+fn folders_of(changes: [Change]) -> List<Text> {
+  claim covers_folders(result, changes)
 
   var folders = List<Text>()
-  for step in steps {
-    if step.path.cut_last('/') is (parent, some(_)) { folders.push_unique(parent) }
+  for change in changes {
+    if change.path.cut_last('/') is (parent, some(_)) { folders.push_unique(parent) }
   }
 
   folders
 }
 
-spec fn covers_folders(folders: [Text], steps: [Step]) -> Bool {
-  every step in steps {
-    if step.path.cut_last('/') is (parent, some(_)) { folders.any(each => each == parent) }
+spec fn covers_folders(folders: [Text], changes: [Change]) -> Bool {
+  every change in changes {
+    if change.path.cut_last('/') is (parent, some(_)) { folders.any(each => each == parent) }
   }
 }
 
 pub fn commit(folder: Folder, changes: [Change]) {
+  require changes.all(change => change.after is not :unrecorded)
+
   // No file is replaced or removed until the whole change is safely in the journal.
-  claim before carry_out(_, plan) { prepare(_, _) returned plan }
+  claim before carry_out(_, planned, _) { prepare(_, planned) returned _ }
 
   if changes.is_empty() { return }
-  plan = prepare(folder, changes) catch io.Error(cause) {
+  prepare(folder, changes) catch io.Error(cause) {
     // A save that fails in its last sync has still put the plan there.
     if folder.exists(plan_path) { fail Trouble.unfinished(cause) }
     fail cause
   }
 
-  carry_out(folder, plan) catch cause { fail Trouble.unfinished(cause) }
+  actions = changes.map(change => action_for(change.after, :old_or_missing, :intact))
+  carry_out(folder, changes, actions) catch cause { fail Trouble.unfinished(cause) }
 }
 
-fn prepare(folder: Folder, changes: [Change]) -> Plan {
-  // The plan has a step for each change, and is saved last, once every new file is on the disk.
-  claim if succeeds {
-    result.steps.size == changes.size and every at, change in changes {
-      result.steps[at].path == change.path
-        and result.steps[at].before == change.before
-        and result.steps[at].after == change.after
-        and result.steps[at].is_removal == (change.after is none)
-    }
-  }
-
+fn prepare(folder: Folder, changes: [Change]) {
+  // The plan is for just these changes, and is saved last, once every new file is on the disk.
+  claim if succeeds { plan_for(changes) returned _ }
   claim if succeeds { Folder.save(_, plan_path, _) returned _ }
   claim before Folder.stage(_, _, _, _, _) { not Folder.sync_all called and not Folder.save called }
   claim before Folder.save(_, _, _, _) {
     last Folder.sync_all(_, synced) returned _
       and synced.has(journal_path)
-      and every at, change in changes { change.after is none or synced.has(staged_path(at)) }
-  }
-
-  plan = Plan {
-    steps: changes.map(change => Step {
-      path: change.path,
-      before: change.before,
-      is_removal: change.after is none,
-      after: change.after,
-    }),
+      and every at, change in changes {
+        change.after is not :text(_) or synced.has(staged_path(at))
+      }
   }
 
   folder.make_folders(journal_path)
-  for parent in folders_of(plan.steps) { folder.make_folders(parent) }
+  for parent in folders_of(changes) { folder.make_folders(parent) }
   var written: List<Text> = [journal_path]
   for at, change in changes {
     invariant every done in 0..at {
-      changes[done].after is none or written.has(staged_path(done))
+      changes[done].after is not :text(_) or written.has(staged_path(done))
     }
 
-    contents = change.after else continue
+    :text(contents) = change.after else continue
     folder.stage(change.path, contents, at: staged_path(at), durable: false)
     written.push(staged_path(at))
   }
 
   folder.sync_all(written)
-  check_unedited(folder, plan)
-  folder.save(plan_path, json.encode(plan))
-  plan
+  _ = check_unedited(folder, changes)
+  folder.save(plan_path, json.encode(plan_for(changes)))
+}
+
+fn plan_for(changes: [Change]) -> Plan {
+  claim result.steps.size == changes.size and every at, change in changes {
+    result.steps[at].path == change.path
+      and result.steps[at].before == change.before
+      and result.steps[at].after == (if change.after is :text(text) { some(text) } else { none })
+      and result.steps[at].is_removal == (change.after is :removed)
+  }
+
+  Plan { steps: changes.map(change => change.step()) }
 }
 
 // Whether the files may show part of a change.
@@ -128,13 +145,15 @@ pub fn is_changing(folder: Folder, path: Str) -> Bool {
   plan.steps.any(step => step.path == path)
 }
 
-// Finishes a change that was committed, or drops one that wasn't. Returns true if it finished one.
+// Finishes a change that was committed, or discards one that wasn't. Returns true if it finished
+// one.
 pub fn recover(folder: Folder) -> Bool {
   // It goes on only once it has looked for edited, spoiled and lost files, and synced the journal.
-  claim before rewrite_lost(_, plan) { remove_spoiled(_, plan) returned _ }
-  claim before carry_out(_, plan) {
-    check_unedited(_, plan) returned _
-      and rewrite_lost(_, plan) returned _
+  claim before rewrite_lost(_, _, actions) { remove_spoiled(_, actions) returned _ }
+  claim before carry_out(_, changes, actions) {
+    last check_unedited(_, changes) returned in_tree
+      and choose_actions(_, changes, in_tree) returned actions
+      and rewrite_lost(_, changes, actions) returned _
       and Folder.sync(_, journal_path) returned _
   }
 
@@ -145,58 +164,130 @@ pub fn recover(folder: Folder) -> Bool {
   }
 
   plan = json.decode_saved<Plan>(saved) catch _ { fail Trouble.unreadable_plan }
-  check_unedited(folder, plan)
+  var changes = List<Change>()
+  for step in take plan.steps { changes.push(step.change()) }
+  in_tree = check_unedited(folder, changes)
 
   // The last run may have been killed before it synced the plan, or a rename.
-  sync_names(folder, plan)
+  sync_names(folder, changes)
   folder.sync(journal_path)
-  remove_spoiled(folder, plan)
-  rewrite_lost(folder, plan)
-  carry_out(folder, plan)
+
+  actions = choose_actions(folder, changes, in_tree)
+  remove_spoiled(folder, actions)
+  rewrite_lost(folder, changes, actions)
+  carry_out(folder, changes, actions)
   true
 }
 
-// Fails if a file is neither the old one nor the new, since someone has then edited it by hand.
-fn check_unedited(folder: Folder, plan: Plan) {
-  for at, step in plan.steps {
-    current = read_if_present(folder, step.path) else continue
-    if step.is_old(current) { continue }
-    if step.is_removal { fail Trouble.edited(step.path) }
+// The state of a changed file, and of its staged copy. Since the kill, someone may have removed or
+// put back the first, or damaged the second.
+type InTree = old_or_missing | new
+type InJournal = intact | spoiled | missing
 
-    after = step.after?.into_bytes() else read_if_present(folder, staged_path(at))
-    if after is some(wanted) and current != wanted { fail Trouble.edited(step.path) }
+type Action =
+  | remove
+  | rename
+  | rename_durably
+  | leave
+  | discard_staged
+  | rewrite(Text)
+  | discard_staged_and_rewrite(Text)
+  | stop_as_lost
+
+// What recovery does with each state of a file. One that's neither old nor new has been edited by
+// hand, and `check_unedited` stops there before anything is touched.
+//
+// A sync for each rename would make a large import very slow. So a rename is only made durable if a
+// power cut could lose the one copy of the new text.
+table action_for(after: After, in_tree: InTree, in_journal: InJournal) -> Action {
+  :removed    | _               | _        => :remove
+  :text(_)    | _               | :intact  => :rename
+  :text(_)    | :new            | :missing => :leave
+  :text(_)    | :new            | :spoiled => :discard_staged
+  :text(text) | :old_or_missing | :missing => :rewrite(text)
+  :text(text) | :old_or_missing | :spoiled => :discard_staged_and_rewrite(text)
+  :unrecorded | _               | :intact  => :rename_durably
+  :unrecorded | :new            | _        => :leave
+  :unrecorded | :old_or_missing | _        => :stop_as_lost
+}
+
+// Returns the state of each file in the tree. Fails if one has been edited by hand.
+fn check_unedited(folder: Folder, changes: [Change]) -> List<InTree> {
+  var states = List<InTree>()
+  for at, change in changes {
+    states.push(
+      state_in_tree(folder, change, staged_path(at)) else fail Trouble.edited(change.path)
+    )
+  }
+
+  states
+}
+
+// It's none if the file is neither the old one nor the new.
+fn state_in_tree(folder: Folder, change: Change, staged_at: Str) -> InTree? {
+  current = read_if_present(folder, change.path) else return :old_or_missing
+  if change.before is some(before) and current == before.bytes { return :old_or_missing }
+
+  is_new = match change.after {
+    :removed => false
+    :text(text) => current == text.bytes
+    // Once the staged file has been renamed, there's nothing left to compare it with.
+    :unrecorded => if read_if_present(folder, staged_at) is some(staged) {
+      current == staged
+    } else {
+      true
+    }
+  }
+
+  if is_new { :new } else { none }
+}
+
+fn state_in_journal(folder: Folder, change: Change, staged_at: Str) -> InJournal {
+  match change.after {
+    :removed => :missing
+    :text(text) => {
+      staged = read_if_present(folder, staged_at) else return :missing
+      if staged == text.bytes { :intact } else { :spoiled }
+    }
+    // It's taken on trust.
+    :unrecorded => if folder.exists(staged_at) { :intact } else { :missing }
   }
 }
 
-fn Step.is_old(self, contents: [u8]) -> Bool {
-  @before is some(before) and contents == before.bytes
+fn choose_actions(folder: Folder, changes: [Change], in_tree: [InTree]) -> List<Action> {
+  var actions = List<Action>()
+  for at, change in changes {
+    in_journal = state_in_journal(folder, change, staged_path(at))
+    actions.push(action_for(change.after, in_tree[at], in_journal))
+  }
+
+  actions
 }
 
-// A staged file may have been damaged since the kill. Without it, its step is done from the plan.
-fn remove_spoiled(folder: Folder, plan: Plan) {
-  for at, step in plan.steps {
-    after = step.after else continue
-    staged = read_if_present(folder, staged_path(at)) else continue
-    if staged != after.bytes { folder.remove(staged_path(at)) }
+// This comes before any file is written, so that there's room for it.
+fn remove_spoiled(folder: Folder, actions: [Action]) {
+  for at, action in actions {
+    if action is :discard_staged | :discard_staged_and_rewrite(_) { folder.remove(staged_path(at)) }
   }
 }
 
-// Since the kill, someone may have removed a file that was in place, or put the old one back.
-fn rewrite_lost(folder: Folder, plan: Plan) {
-  for at, step in plan.steps {
-    if step.is_removal or folder.exists(staged_path(at)) { continue }
-    if read_if_present(folder, step.path) is some(current) and not step.is_old(current) { continue }
-    after = step.after else fail Trouble.lost(step.path)
-    folder.save(step.path, after)
+// This comes before any old file is removed, since that may be the last copy of what's lost.
+fn rewrite_lost(folder: Folder, changes: [Change], actions: [Action]) {
+  for at, change in changes {
+    match actions[at] {
+      :rewrite(text) | :discard_staged_and_rewrite(text) => folder.save(change.path, text)
+      :stop_as_lost => fail Trouble.lost(change.path)
+      :remove | :rename | :rename_durably | :leave | :discard_staged => {}
+    }
   }
 }
 
-// This may be run again at any point. A staged file that's gone has been renamed already.
-fn carry_out(folder: Folder, plan: Plan) {
-  // The journal is only dropped once every rename and removal has succeeded, and is on the disk.
+// Makes the removals and the renames, and ends the change.
+fn carry_out(folder: Folder, changes: [Change], actions: [Action]) {
+  // The journal is only deleted once every rename and removal has succeeded, and is on the disk.
   claim before Folder.remove_tree(_, _, _) {
     last Folder.sync_all(_, synced) returned _
-      and covers_folders(synced, plan.steps)
+      and covers_folders(synced, changes)
       and Folder.sync(_, "") returned _
       and Folder.rename never failed
       and Folder.remove never failed
@@ -205,22 +296,21 @@ fn carry_out(folder: Folder, plan: Plan) {
   claim before Folder.rename(_, _, _, _) { not Folder.sync_all called }
   claim before Folder.remove(_, _, _) { not Folder.sync_all called }
 
-  for at, step in plan.steps {
-    if step.is_removal {
-      folder.remove(step.path, durable: false)
-    } else if folder.exists(staged_path(at)) {
-      // A sync for each file would make a large import very slow. If a power cut loses one,
-      // recovery writes it from the plan, unless that's an older version's.
-      folder.rename(staged_path(at), step.path, durable: step.after is none)
+  for at, change in changes {
+    match actions[at] {
+      :remove => folder.remove(change.path, durable: false)
+      :rename => folder.rename(staged_path(at), change.path, durable: false)
+      :rename_durably => folder.rename(staged_path(at), change.path)
+      :leave | :discard_staged | :rewrite(_) | :discard_staged_and_rewrite(_) | :stop_as_lost => {}
     }
   }
 
-  sync_names(folder, plan)
+  sync_names(folder, changes)
   folder.remove_tree(journal_path)
 }
 
-fn sync_names(folder: Folder, plan: Plan) {
-  folder.sync_all(folders_of(plan.steps))
+fn sync_names(folder: Folder, changes: [Change]) {
+  folder.sync_all(folders_of(changes))
   folder.sync()
 }
 

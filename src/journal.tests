@@ -4,9 +4,9 @@ import system { FakeDisk }
 with Fs, Disk, FileInfo, FileControl = FakeDisk.new()
 
 const changes: List<Change> = [
-  Change { path: "a/gone", before: "old", after: none },
-  Change { path: "b/made", before: none, after: "new" },
-  Change { path: "changed", before: "old", after: "new" },
+  Change { path: "a/gone", before: "old", after: :removed },
+  Change { path: "b/made", before: none, after: :text("new") },
+  Change { path: "changed", before: "old", after: :text("new") },
 ]
 
 fn old_folder() -> Folder {
@@ -59,7 +59,7 @@ test "a file that was edited since it was read isn't overwritten" {
 
 test "a file that was edited after a kill holds recovery up until it's moved away" {
   folder = old_folder()
-  _ = prepare(folder, changes)
+  prepare(folder, changes)
   edited = each("a/gone", "changed")
   folder.save(edited, "mine")
   expect recover(folder) fails Trouble.edited(_)
@@ -71,7 +71,7 @@ test "a file that was edited after a kill holds recovery up until it's moved awa
 
 test "a new file that's removed or put back after a kill is written again" {
   folder = old_folder()
-  _ = prepare(folder, changes)
+  prepare(folder, changes)
   for at in [1, 2] { folder.rename(staged_path(at), changes[at].path) }
   if each(true, false) { folder.remove("b/made") } else { folder.save("changed", "old") }
 
@@ -101,7 +101,7 @@ test "whatever befalls the journal's new files, only the plan's text is put in p
   are_in_place: [Bool; 2],
 ) {
   folder = old_folder()
-  _ = prepare(folder, changes)
+  prepare(folder, changes)
   for at, mishap in mishaps {
     if are_in_place[at] { folder.save(changes[at + 1].path, "new") }
     mishap.befall(folder, staged_path(at + 1))
@@ -126,7 +126,7 @@ const older_plan = """
 
 test "an older version's plan is finished, but removes nothing while a new file is lost" {
   folder = old_folder()
-  _ = prepare(folder, changes)
+  prepare(folder, changes)
   folder.save(plan_path, older_plan)
 
   if each(false, true) {
@@ -160,7 +160,7 @@ const recoveries: List<(Str, Str, Str, Str)> = [
 test "each state of a file is recovered, or stops recovery before anything has changed" {
   (in_tree, in_journal, by_plan, by_older_plan) = recoveries[each(0..recoveries.size)]
   folder = old_folder()
-  _ = prepare(folder, changes)
+  prepare(folder, changes)
   is_older = each(false, true)
   if is_older { folder.save(plan_path, older_plan) }
   for (path, text) in [("changed", in_tree), (".journal/2", in_journal)] {
@@ -181,7 +181,7 @@ test "each state of a file is recovered, or stops recovery before anything has c
 
 test "a plan is saved in the form that earlier versions read" {
   folder = old_folder()
-  _ = prepare(folder, changes)
+  prepare(folder, changes)
   expect folder.read_text(plan_path)
     == `{"steps":[{"path":"a/gone","before":"old","is_removal":true},`
       + `{"path":"b/made","is_removal":false,"after":"new"},`
@@ -190,7 +190,7 @@ test "a plan is saved in the form that earlier versions read" {
 
 test "a damaged plan is reported, and kept" {
   folder = old_folder()
-  _ = prepare(folder, changes)
+  prepare(folder, changes)
   folder.save(plan_path, "rubbish")
   expect recover(folder) fails Trouble.unreadable_plan
   expect needs_recovery(folder)

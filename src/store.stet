@@ -177,16 +177,18 @@ fn save(folder: Folder, loaded: Loaded, tree: Tree) {
 fn changes_between(was: Loaded, now: Layout) -> List<Change> {
   claim every record, sheet in now.sheets {
     was.layout.sheets.get(record) == sheet
-      or result.any(change => change.path == sheet_path(record) and change.after == encode(sheet))
+      or result.any(
+        change => change.path == sheet_path(record) and change.after == :text(encode(sheet))
+      )
   }
 
   claim every record, _ in was.sheet_texts {
     now.sheets.has(record)
-      or result.any(change => change.path == sheet_path(record) and change.after is none)
+      or result.any(change => change.path == sheet_path(record) and change.after is :removed)
   }
 
   claim now.index == was.layout.index
-    or result.any(change => change.path == index_path and change.after == encode(now.index))
+    or result.any(change => change.path == index_path and change.after == :text(encode(now.index)))
 
   var changes = List<Change>()
   for record, sheet in now.sheets {
@@ -194,18 +196,22 @@ fn changes_between(was: Loaded, now: Layout) -> List<Change> {
     changes.push(Change {
       path: sheet_path(record),
       before: was.sheet_texts.get(record),
-      after: encode(sheet),
+      after: :text(encode(sheet)),
     })
   }
 
   for record, text in was.sheet_texts {
     if not now.sheets.has(record) {
-      changes.push(Change { path: sheet_path(record), before: text, after: none })
+      changes.push(Change { path: sheet_path(record), before: text, after: :removed })
     }
   }
 
   if now.index != was.layout.index {
-    changes.push(Change { path: index_path, before: was.index_text, after: encode(now.index) })
+    changes.push(Change {
+      path: index_path,
+      before: was.index_text,
+      after: :text(encode(now.index)),
+    })
   }
 
   changes

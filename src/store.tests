@@ -215,7 +215,7 @@ test "whichever file is meddled with after a kill, following the advice finishes
   // The kill may have come after any number of the plan's steps.
   folder = Folder.open_to_edit("t")
   for at, done in changes[..each(0..=changes.size)] {
-    if done.after is none {
+    if done.after is :removed {
       folder.remove(done.path)
     } else {
       folder.rename(".journal/{at}", done.path)
