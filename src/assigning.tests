@@ -1,12 +1,11 @@
-import ./merging { merge }
-import ./samples { child, id, partner, sample }
+import ./samples { child, id, merged, partner, sample }
 import ./separating { separate }
 
 // P1 and P2 were P5, and F1 and F2 were F3. In that time, P5 got the fact N5, and F3 the child P4,
 // by R5.
 fn separated_after_edits() -> Tree {
   var tree = sample(4, ["P1 P3", "P2 P3"])
-  _ = merge(edit tree, id("P1"), id("P2"))
+  _ = merged(edit tree, "P1 P2")
   _ = tree.add_fact(id("P5"), "death", "1870")
   _ = tree.relate(child("P4", "F3"))
   _ = separate(edit tree, id("P5"))
@@ -44,7 +43,7 @@ test "an assignment can't make someone their own ancestor" {
 
 test "a fact still waits after a new merge, and may go to its whole or to a part" {
   var tree = separated_after_edits()
-  _ = merge(edit tree, id("P1"), id("P2"))
+  _ = merged(edit tree, "P1 P2")
   expect unassigned(tree).facts.size == 1
 
   owner = each("P1", "P6")
@@ -57,13 +56,13 @@ test "a fact still waits after a new merge, and may go to its whole or to a part
 
 test "a fact can't go to someone who was only merged with an heir later" {
   var tree = separated_after_edits()
-  _ = merge(edit tree, id("P1"), id("P4"))
+  _ = merged(edit tree, "P1 P4")
   expect assign(edit tree, id("N5"), id("P4")) fails :not_an_heir(_, _)
 }
 
 test "a relationship that lost both of its ends waits for both" {
   var tree = sample(3, ["P3 > P1", "P3 > P2"])
-  _ = merge(edit tree, id("P1"), id("P2"))
+  _ = merged(edit tree, "P1 P2")
   for removed in ["R2", "R4"] { tree.remove(id(removed)) }
   added = tree.relate(child("P4", "F3"))
   _ = separate(edit tree, id("P4"))

@@ -1,11 +1,10 @@
-import ./merging { merge }
-import ./samples { child, id, id_list, partner, sample }
+import ./samples { child, id, id_list, merged, partner, sample }
 import ./tree { Relationship }
 
 // P5 is the merge of P1 and P2. With P3, it's a partner in F3, whose child is P4.
 fn merged_tree() -> Tree {
   var tree = sample(4, ["P1 P3 > P4", "P2 P3"])
-  _ = merge(edit tree, id("P1"), id("P2"))
+  _ = merged(edit tree, "P1 P2")
   tree
 }
 
@@ -56,8 +55,8 @@ test "a history that can't have happened is found" {
 
 test "a history that's out of order, or mixes people up with families, is found" {
   var tree = sample(3)
-  _ = merge(edit tree, id("P1"), id("P2"))
-  _ = merge(edit tree, id("P4"), id("P3"))
+  _ = merged(edit tree, "P1 P2")
+  _ = merged(edit tree, "P4 P3")
   var reordered = lay_out(tree)
   reordered.index.history.merges.reverse()
   expect sound_tree(reordered) fails :impossible_merge(Id { number: 4, .. })
@@ -79,8 +78,8 @@ test "a third partner and a loop are found, even if both ends record them" {
 
 test "a merge that denies what its families are built on is found" {
   var tree = sample(4, ["P1 P3", "P2 P4"])
-  _ = merge(edit tree, id("P1"), id("P2"))
-  _ = merge(edit tree, id("P3"), id("P4"))
+  _ = merged(edit tree, "P1 P2")
+  _ = merged(edit tree, "P3 P4")
   tree.history.merges[1].built_on = []
   expect sound_tree(lay_out(tree)) fails :impossible_merge(Id { number: 6, .. })
 }

@@ -1,14 +1,6 @@
 import ./assigning { assign }
-import ./merging { merge }
-import ./samples { child, id, id_list, partner, reopened_as_older, sample }
+import ./samples { child, id, merge_each, partner, reopened_as_older, sample }
 import ./separating { separate }
-
-fn Tree.merge_each(edit self, pairs: [Str]) {
-  for pair in pairs {
-    people = id_list(pair)
-    _ = merge(edit self, people[0], people[1])
-  }
-}
 
 fn Tree.add_and_remove_two(edit self) {
   family = @add_family()
@@ -17,7 +9,7 @@ fn Tree.add_and_remove_two(edit self) {
 
 test "an older tree's files show that a mother was added after the fathers were merged" {
   var tree = sample(5, ["P1 > P3", "P2 > P4"])
-  tree.merge_each(["P3 P4", "P1 P2"])
+  merge_each(edit tree, ["P3 P4", "P1 P2"])
   _ = tree.relate(partner("P5", "F3"))
   if each(false, true) { tree.remove(id("R3")) }
   if each(false, true) { tree.add_and_remove_two() }
@@ -26,17 +18,17 @@ test "an older tree's files show that a mother was added after the fathers were 
 
 test "an older tree's files show that a mother was assigned after the fathers were merged" {
   var tree = sample(6, ["P1 > P3", "P2 > P4"])
-  tree.merge_each(["P5 P6"])
+  merge_each(edit tree, ["P5 P6"])
   mother = tree.relate(partner("P7", "F1"))
   _ = separate(edit tree, id("P7"))
-  tree.merge_each(["P3 P4", "P1 P2"])
+  merge_each(edit tree, ["P3 P4", "P1 P2"])
   assign(edit tree, mother, id("P5"))
   expect reopened_as_older(tree).history.merges[1].is_built_on(id("P8"))
 }
 
 test "in an older tree, a mother who may have replaced another doesn't hold the children up" {
   var tree = sample(6, ["P1 P5 > P3", "P2 P5 > P4"])
-  tree.merge_each(["P3 P4", "P1 P2"])
+  merge_each(edit tree, ["P3 P4", "P1 P2"])
   for removed in ["R2", "R5"] { tree.remove(id(removed)) }
   _ = tree.relate(partner("P6", "F3"))
   expect not reopened_as_older(tree).history.merges[1].is_built_on(id("P7"))
@@ -44,14 +36,14 @@ test "in an older tree, a mother who may have replaced another doesn't hold the 
 
 test "in an older tree, a relationship that may have been assigned doesn't date a collapse" {
   var tree = sample(6, ["P1 > P6", "P2 > P6"])
-  tree.merge_each(["P1 P2"])
+  merge_each(edit tree, ["P1 P2"])
   early = tree.relate(partner("P5", "F3"))
   _ = separate(edit tree, id("P7"))
   for tie in [partner("P5", "F1"), partner("P5", "F2"), child("P3", "F1"), child("P4", "F2")] {
     _ = tree.relate(tie)
   }
 
-  tree.merge_each(["P3 P4", "P1 P2"])
+  merge_each(edit tree, ["P3 P4", "P1 P2"])
   for removed in ["R6", "R7"] { tree.remove(id(removed)) }
   assign(edit tree, early, id("F4"))
   expect not reopened_as_older(tree).history.merges[1].is_built_on(id("P8"))

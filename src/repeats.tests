@@ -1,7 +1,6 @@
 import ./assigning { assign }
 import ./layout { lay_out }
-import ./merging { merge }
-import ./samples { id, id_list, sample }
+import ./samples { id, id_list, merge_dropping, merged, sample }
 import ./separating { separate }
 
 // Each of the facts reads like "P1 birth 1801".
@@ -12,10 +11,6 @@ fn Tree.record(edit self, facts: [Str]) {
   }
 }
 
-fn Tree.merge_dropping(edit self, first: Str, second: Str) -> List<Id> {
-  merge(edit self, id(first), id(second), drop_repeats: true).made.dropped
-}
-
 fn Tree.facts_in(self, record: Str) -> List<Id> {
   lay_out(self).sheets[id(record)].facts.map(fact => fact.id)
 }
@@ -23,8 +18,7 @@ fn Tree.facts_in(self, record: Str) -> List<Id> {
 test "the lowest number stays, whoever is named first and whoever had the repeat" {
   var tree = sample(2)
   tree.record(["P2 sex M", "P1 sex M", "P1 note twin", "P1 note twin", "P2 sex M"])
-  (first, second) = each(("P1", "P2"), ("P2", "P1"))
-  expect tree.merge_dropping(first, second) == id_list("N4 N6 N7")
+  expect merge_dropping(edit tree, each("P1 P2", "P2 P1")) == id_list("N4 N6 N7")
   expect tree.facts_in("P3") == id_list("N1 N2 N3 N5")
 }
 
@@ -39,7 +33,7 @@ test "facts that differ at all aren't repeats" {
     ("not", "eZoë"),
   )
   _ = tree.add_fact(id("P2"), kind, value)
-  expect tree.merge_dropping("P1", "P2").is_empty()
+  expect merge_dropping(edit tree, "P1 P2").is_empty()
 }
 
 test "each record that the merge makes is judged alone, and no other is touched" {
@@ -47,16 +41,16 @@ test "each record that the merge makes is judged alone, and no other is touched"
   var tree = sample(5, ["P1 P3", "P2 P3", "P1 P4", "P2 P4", "P1 P5", "P1 P5", "P2 P5"])
   owners = "F4 F2 P2 F1 P1 F3 P3 P3 F5 F5 F7".words()
   for owner in owners { tree.record(["{owner} note same"]) }
-  expect tree.merge_dropping("P1", "P2") == id_list("N9 N10 N11")
+  expect merge_dropping(edit tree, "P1 P2") == id_list("N9 N10 N11")
 }
 
 test "a fact that's added, corrected or assigned later may be a repeat" {
   var tree = sample(2)
-  _ = merge(edit tree, id("P1"), id("P2"))
+  _ = merged(edit tree, "P1 P2")
   tree.record(["P3 sex M", "P3 sex M"])
   _ = separate(edit tree, id("P3"))
   tree.record(["P1 sex M", "P2 sex F"])
-  expect tree.merge_dropping("P1", "P2").is_empty()
+  expect merge_dropping(edit tree, "P1 P2").is_empty()
 
   assign(edit tree, id("N3"), id("P2"))
   tree.correct(id("N6"), "M")
@@ -67,9 +61,9 @@ test "a fact that's added, corrected or assigned later may be a repeat" {
 test "a later merge takes no account of a dropped fact, and its separation leaves that dropped" {
   var tree = sample(3)
   tree.record(["P1 sex M", "P2 sex M", "P3 sex M", "P3 sex M"])
-  expect tree.merge_dropping("P1", "P2") == id_list("N5")
+  expect merge_dropping(edit tree, "P1 P2") == id_list("N5")
   tree.remove(id("N4"))
-  expect tree.merge_dropping("P4", "P3") == id_list("N7")
+  expect merge_dropping(edit tree, "P4 P3") == id_list("N7")
   expect tree.facts_in("P5") == id_list("N1 N2 N3 N6")
 
   _ = separate(edit tree, id("P5"))
@@ -80,9 +74,9 @@ test "a later merge takes no account of a dropped fact, and its separation leave
 
 test "a fact that was added under one merge and dropped by the next still comes to wait" {
   var tree = sample(3)
-  _ = merge(edit tree, id("P1"), id("P2"))
+  _ = merged(edit tree, "P1 P2")
   tree.record(["P3 death 1870", "P4 death 1870"])
-  expect tree.merge_dropping("P4", "P3") == id_list("N5")
+  expect merge_dropping(edit tree, "P4 P3") == id_list("N5")
   for person in id_list("P5 P4") { _ = separate(edit tree, person) }
   expect assigning.unassigned(tree).facts.map(fact => fact.id) == id_list("N5")
 }

@@ -1,17 +1,12 @@
 import ./assigning { assign }
-import ./merging { merge }
-import ./samples { child, id, id_list, sample }
+import ./samples { child, id, id_list, merged, sample }
 import ./separating { separate }
 import ./tree { Tree }
-
-fn Tree.merged(edit self, first: Str, second: Str) -> Id {
-  merge(edit self, id(first), id(second)).made.people.whole
-}
 
 // P6 is the merge of P1 and P2, whose F1 and F2 became F4. P4 is a child in F1 and F3.
 fn merged_tree() -> Tree {
   var tree = sample(5, ["P1 P3 > P4", "P2 P3", "P1 > P4"])
-  _ = tree.merged("P1", "P2")
+  _ = merged(edit tree, "P1 P2")
   tree
 }
 
@@ -46,7 +41,7 @@ test "an item that was added since the merge, or that waits, isn't noted" {
 
   expect noted_for(tree, added).is_empty()
   _ = separate(edit tree, id("P6"))
-  _ = tree.merged(each("P1", "P5"), "P2")
+  _ = merged(edit tree, each("P1 P2", "P5 P2"))
   expect noted_for(tree, added).is_empty()
 }
 
@@ -54,7 +49,7 @@ test "an item that waited is noted once it's assigned to a part, and not to the 
   var tree = merged_tree()
   added = tree.add_fact(id("P6"), "death", "1870")
   _ = separate(edit tree, id("P6"))
-  _ = tree.merged("P1", "P2")
+  _ = merged(edit tree, "P1 P2")
   (owner, expected) = each(("P2", "P7"), ("P7", ""))
   assign(edit tree, added, id(owner))
   expect noted_for(tree, added) == id_list(expected)
@@ -63,7 +58,7 @@ test "an item that waited is noted once it's assigned to a part, and not to the 
 test "inside a later merge, an item is noted for each merge that took it in" {
   var tree = merged_tree()
   between = tree.add_fact(id("P6"), "death", "1870")
-  _ = tree.merged("P6", "P5")
+  _ = merged(edit tree, "P6 P5")
   expect noted_for(tree, id("N1")) == id_list("P6 P7")
   expect noted_for(tree, id("R2")) == id_list("P6")
   expect noted_for(tree, each(between, id("N5"))) == id_list("P7")

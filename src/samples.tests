@@ -1,7 +1,9 @@
-// Shorthand for the trees that tests start from.
+// Shorthand for the trees that tests start from, and for merging people in them.
 import ./ancestry { Tie }
 import ./hindsight
+import ./history { Merge }
 import ./ids { Id }
+import ./merging
 import ./tree { Tree }
 
 pub fn id(text: Str) -> Id { Id.read(text) else panic("a test has a misspelled id") }
@@ -30,6 +32,26 @@ pub fn sample(people: Int, families: [Str] = []) -> Tree {
   }
 
   tree
+}
+
+// Merges two people, who are named as in "P1 P2".
+fn merge_pair(edit tree: Tree, pair: Str, drop_repeats: Bool) -> Merge {
+  [first, second] = id_list(pair) else panic("a test has a misspelled pair")
+  merging.merge(edit tree, first, second, drop_repeats).made
+}
+
+// Returns the merged person.
+pub fn merged(edit tree: Tree, pair: Str) -> Id {
+  merge_pair(edit tree, pair, drop_repeats: false).people.whole
+}
+
+pub fn merge_each(edit tree: Tree, pairs: [Str]) {
+  for pair in pairs { _ = merged(edit tree, pair) }
+}
+
+// Returns the facts that were dropped as repeats.
+pub fn merge_dropping(edit tree: Tree, pair: Str) -> List<Id> {
+  merge_pair(edit tree, pair, drop_repeats: true).dropped
 }
 
 // A tree as it's read from the files of a version that didn't record what merges were built on.

@@ -1,15 +1,10 @@
 import ./ancestry { Role, Tie }
-import ./merging { merge }
-import ./samples { child, id, id_list, partner, sample }
-
-fn Tree.merged(edit self, first: Str, second: Str) -> Id {
-  merge(edit self, id(first), id(second)).made.people.whole
-}
+import ./samples { child, id, id_list, merged, partner, sample }
 
 test "a separation gives each person and family their own relationships back" {
   before = sample(6, ["P1 P3 > P4", "P2 P3 > P4 P5", "P6 > P1 P2"])
   var tree = copy before
-  person = tree.merged("P1", "P2")
+  person = merged(edit tree, "P1 P2")
   _ = separate(edit tree, person)
   expect tree.ties() == before.ties()
   expect tree.find(id(each("P7", "F4"))) fails :separated(_, _)
@@ -18,7 +13,7 @@ test "a separation gives each person and family their own relationships back" {
 
 test "a relationship that was added since the merge goes to neither" {
   var tree = sample(3, ["P3"])
-  person = tree.merged("P1", "P2")
+  person = merged(edit tree, "P1 P2")
   _ = tree.relate(child(each("P1", "P4"), "F1"))
   _ = separate(edit tree, person)
   expect tree.ties() == [partner("P3", "F1")]
@@ -26,8 +21,8 @@ test "a relationship that was added since the merge goes to neither" {
 
 test "a person who was merged twice comes apart from the outside in" {
   var tree = sample(3)
-  inner = tree.merged("P1", "P2")
-  outer = tree.merged("P4", "P3")
+  inner = merged(edit tree, "P1 P2")
+  outer = merged(edit tree, "P4 P3")
   expect separate(edit tree, inner) fails :part_of(_, _)
 
   _ = separate(edit tree, outer)
@@ -43,8 +38,8 @@ test "a merge waits for a later one that collapsed families because of it" {
   }
 
   var tree = copy before
-  earlier = tree.merged("P1", "P2")
-  later = tree.merged("P3", "P4")
+  earlier = merged(edit tree, "P1 P2")
+  later = merged(edit tree, "P3 P4")
   expect separate(edit tree, earlier) fails :built_on(_, Id { number: 6, .. })
 
   _ = separate(edit tree, later)
@@ -54,9 +49,9 @@ test "a merge waits for a later one that collapsed families because of it" {
 
 test "merged children come apart as siblings, though their parents were merged later" {
   var tree = sample(6, ["P3 P4 > P1", "P5 P6 > P2"])
-  children = tree.merged("P1", "P2")
-  _ = tree.merged("P3", "P5")
-  _ = tree.merged("P4", "P6")
+  children = merged(edit tree, "P1 P2")
+  _ = merged(edit tree, "P3 P5")
+  _ = merged(edit tree, "P4 P6")
   _ = separate(edit tree, children)
   expect Set.of(tree.ties())
     == Set.of([partner("P8", "F3"), partner("P9", "F3"), child("P1", "F3"), child("P2", "F3")])
@@ -64,9 +59,9 @@ test "merged children come apart as siblings, though their parents were merged l
 
 test "a merge that was part of another waits too, even with its relationships gone" {
   var tree = sample(5, ["P1 P4", "P2 P5"])
-  inner = tree.merged("P1", "P2")
-  outer = tree.merged("P6", "P3")
-  _ = tree.merged("P4", "P5")
+  inner = merged(edit tree, "P1 P2")
+  outer = merged(edit tree, "P6 P3")
+  _ = merged(edit tree, "P4 P5")
   tree.remove(id("R3"))
 
   _ = separate(edit tree, outer)
@@ -75,11 +70,11 @@ test "a merge that was part of another waits too, even with its relationships go
 
 test "a merge that was part of another waits for families that were entered after it" {
   var tree = sample(5, ["P4", "P5"])
-  inner = tree.merged("P1", "P2")
+  inner = merged(edit tree, "P1 P2")
   role = each(Role.all)
   for family in id_list("F1 F2") { _ = tree.relate(Tie { person: inner, role, family }) }
-  outer = tree.merged("P6", "P3")
-  _ = tree.merged("P4", "P5")
+  outer = merged(edit tree, "P6 P3")
+  _ = merged(edit tree, "P4 P5")
 
   _ = separate(edit tree, outer)
   expect separate(edit tree, inner) fails :built_on(_, Id { number: 8, .. })
@@ -87,17 +82,17 @@ test "a merge that was part of another waits for families that were entered afte
 
 test "children that a merge wasn't built on still come apart once their father is removed" {
   var tree = sample(5, ["P3 P4 > P1", "P3 P5 > P2"])
-  children = tree.merged("P1", "P2")
-  _ = tree.merged("P4", "P5")
+  children = merged(edit tree, "P1 P2")
+  _ = merged(edit tree, "P4 P5")
   for removed in ["R1", "R4"] { tree.remove(id(removed)) }
   expect separate(edit tree, children).people.whole == children
 }
 
 test "of several merges that were built on one, a refusal prefers the first that still shows it" {
   var tree = sample(6, ["P1 P3", "P2 P4", "P1 P5", "P2 P6"])
-  husband = tree.merged("P1", "P2")
-  _ = tree.merged("P3", "P4")
-  second_wife = tree.merged("P5", "P6")
+  husband = merged(edit tree, "P1 P2")
+  _ = merged(edit tree, "P3 P4")
+  second_wife = merged(edit tree, "P5 P6")
   expect separate(edit tree, husband) fails :built_on(_, Id { number: 8, .. })
 
   tree.remove(id("R1"))
@@ -108,9 +103,9 @@ test "of several merges that were built on one, a refusal prefers the first that
 
 test "a refusal still prefers the first merge once its family has gained a partner" {
   var tree = sample(7, ["P3 > P1", "P4 > P2", "P5 > P1", "P6 > P2"])
-  son = tree.merged("P1", "P2")
-  _ = tree.merged("P3", "P4")
-  _ = tree.merged("P5", "P6")
+  son = merged(edit tree, "P1 P2")
+  _ = merged(edit tree, "P3 P4")
+  _ = merged(edit tree, "P5 P6")
   _ = tree.relate(partner("P7", "F5"))
   expect separate(edit tree, son) fails :built_on(_, Id { number: 9, .. })
 }
