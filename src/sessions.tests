@@ -1,0 +1,678 @@
+// Draws long random sessions. Each step is taken in both a tree and the model, which have to agree.
+import printf
+import random
+import ./ancestry { Role, Tie }
+import ./assigning
+import ./audit
+import ./exporting
+import ./hindsight
+import ./gedcom/records
+import ./history { Union }
+import ./ids { Id, Kind }
+import ./importing
+import ./layout { Layout, lay_out }
+import ./merging
+import ./model { Model }
+import ./refusals { Refusal }
+import ./report
+import ./samples { reopened_as_older, sample }
+import ./separating
+import ./tree { Tree, Words }
+
+// The merge that a volunteer is told to separate first, or none if the separation is allowed.
+fn obstacle(take tree: Tree, person: Id) -> Id? {
+  _ = separating.separate(edit tree, person) catch refusal {
+    (:part_of(_, later) | :built_on(_, later)) = refusal else panic("a merge can't be separated")
+    return later
+  }
+
+  // No proof says that a separation leaves no third partner, and no family both merged and gone.
+  expect audit.check_tree(tree) succeeds
+  none
+}
+
+fn separable(tree: Tree) -> List<Id> {
+  merged: List<Id> = tree.history.merges.map(merge => merge.people.whole)
+  merged.filter(person => obstacle(tree, person) is none)
+}
+
+type Session {
+  tree: Tree,
+  model: Model,
+  rng: random.Rng,
+  unentered: List<List<Tie>> = [],  // The members of each family that's still empty.
+  meant: Map<Id, Tie> = Map(),      // Whom the volunteer had in mind, for each that was entered.
+}
+
+// Two volunteers have entered the same people, so there are families that can collapse.
+table Start    | people: Int | families: Str {
+  generations  | 7           | "P1 P2 > P5, P3 P2 > P6, P3 P4 > P5, P5 > P7, P6 > P7,"
+  couples      | 9           | "P1 P2 > P3, P4 P5 > P6, P7 P8 > P9"
+  lone_parents | 9           | "P1 > P2 P3, P4 > P5 P6, P7 > P8"
+  remarried    | 6           | "P1 P2 > P3, P1 P2, P4 P5 > P6, P4 > P3, P1 > P3 P6, > P3, > P6"
+}
+
+fn Session.new(seed: u64, start: Start) -> Session {
+  Session.of(sample(start.people, start.families.split(',').list()), seed)
+}
+
+fn Session.of(take tree: Tree, seed: u64) -> Session {
+  records = lay_out(tree).sheets.keys()
+  var model = Model { issued: records, records: Set.of(records) }
+  for fact in tree.facts { _ = model.add_fact(fact.origin, fact.kind, fact.value) }
+  for relationship in tree.relationships { _ = model.add_ends(relationship.origin) }
+  Session { tree, model, rng: random.new(seed) }
+}
+
+// Mostly a record that has a file. The rest may have been merged or separated, or never made.
+fn Session.pick(edit self, kind: Kind) -> Id {
+  if @rng.below(8) == 0 {
+    return Id { kind, number: 1 + @rng.below(@model.issued.count(id => id.kind == kind) + 1) }
+  }
+
+  records = @model.records.keys().filter(record => record.kind == kind)
+  records[@rng.below(records.size)]
+}
+
+type Answer<T> = done(T) | refused(Refusal)
+
+// The model doesn't say which loop a refusal describes, or what a separated record became.
+fn answer<T>(request: fn() -> T fails Refusal) -> Answer<T> {
+  result = request() catch refusal {
+    return :refused(match refusal {
+      :own_ancestor(_) => :own_ancestor([])
+      :separated(whole, _) => :separated(whole, [])
+      else => refusal
+    })
+  }
+
+  :done(result)
+}
+
+fn Session.add_fact(edit self, owner: Id) {
+  kind: Words = if @rng.below(4) == 0 { "name" } else { "note" }
+  expect answer(() => @tree.add_fact(owner, kind, "found in a register"))
+    == answer(() => @model.add_fact(owner, kind, "found in a register"))
+}
+
+fn Session.add_any_fact(edit self) {
+  @add_fact(@pick(if @rng.below(2) == 0 { :person } else { :family }))
+}
+
+fn Session.relate(edit self, person: Id, family: Id) {
+  tie = Tie { person, role: Role.all[@rng.below(2)], family }
+  expect answer(() => @tree.relate(tie)) == answer(() => @model.relate(tie))
+}
+
+fn Session.relate_any(edit self) { @relate(@pick(:person), @pick(:family)) }
+
+fn Session.remove(edit self) {
+  items = @model.items + @model.merges.flat_map(merge => merge.dropped)
+  id = (@rng.choice(items) else return).id
+  expect answer(() => @tree.remove(id)) == answer(() => @model.remove(id))
+}
+
+// There are few values, so a fact often gets an earlier one back.
+fn Session.correct(edit self) {
+  id = copy (@rng.choice(@model.words.keys()) else return)
+  values: List<Text> = ["Person {id.number}", "found in a register", "illegible"]
+  value = values[@rng.below(values.size)]
+  expect answer(() => @tree.correct(id, value)) == answer(() => @model.correct(id, value))
+}
+
+// The model shares the program's rules, so this judges by the files before and after.
+fn expect_each_fact_once(before: Layout, after: Layout, unions: [Union]) {
+  for record, sheet in after.sheets {
+    if unions.first_where(union => union.whole == record) is some(union) {
+      had = union.parts.flat_map(part => before.sheets[part].facts)
+      different = Set.of(had.map(fact => (fact.kind, fact.value)))
+      expect Set.of(sheet.facts.map(fact => (fact.kind, fact.value))) == different
+      expect sheet.facts.size == different.size and sheet.facts.all(fact => had.has(fact))
+    } else {
+      expect sheet.facts == before.sheets[record].facts
+    }
+  }
+}
+
+fn Session.merge(edit self, a: Id, b: Id) {
+  before = lay_out(@tree)
+  alike = @model.alike_pairs()
+  drop_repeats = @rng.below(2) == 0
+  outcome = answer(() => {
+    merging.Outcome { made, kept_apart } = merging.merge(edit @tree, a, b, drop_repeats)
+    (made.unions(), kept_apart)
+  })
+
+  expect outcome == answer(() => @model.merge(a, b))
+  :done((unions, _)) = outcome else return
+  for (family, other) in alike { expect @tree.find(family) != @tree.find(other) }
+
+  if drop_repeats {
+    @model.drop_repeats()
+    expect_each_fact_once(before, lay_out(@tree), unions)
+  }
+
+  latest = @model.merges.size - 1
+  expect @tree.history.merges[latest].dropped == @model.merges[latest].dropped.map(item => item.id)
+
+  var undone = copy @tree
+  _ = separating.separate(edit undone, unions[0].whole)
+  expect lay_out(undone).sheets == before.sheets
+  expect lay_out(undone).index.unassigned == before.index.unassigned
+}
+
+// Separates a merge, after any that it's told to separate first.
+fn Session.separate(edit self, person: Id) {
+  undone = separating.separate(edit @tree, person) catch refusal {
+    (:part_of(_, later) | :built_on(_, later)) = refusal else panic("a merge can't be separated")
+    expect later.number > person.number
+    @separate(later)
+    @compare()
+    return @separate(person)
+  }
+
+  expect undone.unions() == @model.separate(person)
+}
+
+fn Session.assign(edit self, id: Id, owner: Id) {
+  expect answer(() => assigning.assign(edit @tree, id, owner))
+    == answer(() => @model.assign(id, owner))
+}
+
+fn Session.assign_any(edit self) {
+  end = @rng.choice(@model.items.filter(item => item.trail.is_empty())) else return
+  heir = end.heirs[@rng.below(end.heirs.size)]
+  @assign(end.id, if @rng.below(4) == 0 { @model.holder(heir) } else { heir })
+}
+
+fn Session.compare(self) {
+  layout = lay_out(@tree)
+  expect audit.sound_tree(layout) == @tree
+  expect Set.of(layout.sheets.keys()) == @model.records
+
+  placed = @model.placed()
+  for record, sheet in layout.sheets {
+    var held = Set<Id>()
+    for fact in sheet.facts { held.add(fact.id) }
+    for link in sheet.relationships { held.add(link.id) }
+    expect held == Set.of(placed.filter(item => item.place() == record).map(item => item.id))
+
+    // Each says where its trail began.
+    trails = placed.filter(item => item.place() == record).map(item => (item.id, item.trail[0]))
+    for fact in sheet.facts { expect trails.has((fact.id, fact.origin)) }
+    for link in sheet.relationships {
+      origin: Id = if record.kind == :person { link.origin.person } else { link.origin.family }
+      expect trails.has((link.id, origin))
+    }
+  }
+
+  var waiting = Set<Id>()
+  for fact in layout.index.unassigned.facts { waiting.add(fact.id) }
+  for relationship in layout.index.unassigned.relationships { waiting.add(relationship.id) }
+  expect waiting == Set.of(@model.items.filter(item => item.trail.is_empty()).map(item => item.id))
+}
+
+fn changes(tree: Tree, person: Id) -> List<Text> {
+  report.changes(tree, person).lines().map(line => copy line)
+}
+
+fn Session.compare_changes(self) {
+  for merge in @model.merges { expect changes(@tree, merge.person) == @model.changes(merge) }
+  for person, lines in @model.final_changes { expect changes(@tree, person) == lines }
+}
+
+fn Session.step(edit self) {
+  match @rng.below(11) {
+    0 => @add_any_fact()
+    1..=3 => @relate_any()
+    4 => @remove()
+    5..=7 => @merge(@pick(:person), @pick(:person))
+    8 => @assign_any()
+    else => @separate((@rng.choice(@model.merges) else return).person)
+  }
+}
+
+test "a session of edits, merges and separations agrees with the model" (seed: u64, start: Start) {
+  var session = Session(seed, start)
+  for _ in 0..80 {
+    session.step()
+    session.compare()
+  }
+}
+
+// Merges that are drawn blindly seldom build on each other. So this merges people who have the
+// same place in two families, whose numbers are three apart.
+fn Session.merge_counterparts(edit self, start: Start) {
+  number = 1 + @rng.below(start.people - 3)
+  pair = [number, number + 3].map(n => @tree.find(Id { kind: :person, number: n }))
+  @merge(pair[0], pair[1])
+}
+
+fn merged_session(seed: u64, start: Start) -> Session {
+  var session = Session(seed, start)
+  for _ in 0..20 { session.add_any_fact() }  // Some of these will be repeats.
+  for _ in 0..5 { session.merge_counterparts(start) }
+  session
+}
+
+fn Session.enter_family(edit self) {
+  if @unentered.is_empty() { return }
+  for tie in @unentered.remove(@rng.below(@unentered.size)) {
+    added = answer(() => @tree.relate(tie))
+    expect added == answer(() => @model.relate(tie))
+    if added is :done(id) { @meant[id] = tie }
+  }
+}
+
+// Here a family may be entered before its members are merged, afterward, or not yet.
+fn late_session(seed: u64, start: Start) -> Session {
+  families = start.families.split(',').list()
+  var session = Session.of(sample(start.people, families.map(_ => "")), seed)
+  session.unentered = sample(start.people, families).ties().group_by(tie => tie.family).values()
+  for _ in 0..session.rng.below(4) { session.merge_counterparts(start) }
+  for _ in 0..10 {
+    if session.rng.below(3) == 0 {
+      session.merge_counterparts(start)
+    } else {
+      session.enter_family()
+    }
+  }
+
+  session
+}
+
+test "a session with many repeats agrees with the model" (seed: u64, start: Start) {
+  var session = merged_session(seed, start)
+  for _ in 0..60 {
+    match session.rng.below(4) {
+      0 => session.correct()
+      else => session.step()
+    }
+
+    session.compare()
+    facts = session.model.items.count(item => item.role is none)
+    expect report.summary(session.tree).contains(" {facts.with_noun("fact", "facts")},")
+  }
+}
+
+// P1 and P2 are the duplicates. Each family has one of these sets of partners, and of children.
+const small_couples: List<Str> = ["", "P1", "P2", "P3", "P1 P3", "P2 P3"]
+const small_broods: List<Str> = ["", "P4", "P4 P5", "P5", "P1", "P2"]
+
+test "any three small families collapse as the model's do" {
+  set_time_limit(120s)
+  shapes = small_couples.flat_map(couple => {
+    broods = small_broods.filter(brood => brood == "" or not couple.contains(brood))
+    broods.map(brood => "{couple} > {brood}")
+  })
+
+  for at, first in shapes {
+    for next, second in shapes[at..] {
+      for third in shapes[at + next..] {
+        tree = sample(5, [first, second, third]) catch Refusal.own_ancestor(_) { continue }
+        var session = Session.of(tree, 0)
+        session.merge(samples.id("P1"), samples.id("P2"))
+      }
+    }
+  }
+}
+
+// Adds to each merged record, separates some of them, and merges others, so that items wait for
+// heirs that have come apart further, or have been merged again.
+fn session_with_leftovers(seed: u64, start: Start) -> Session {
+  var session = merged_session(seed, start)
+  for merge in copy session.model.merges {
+    session.add_fact(merge.person)
+    session.relate(merge.person, session.pick(:family))
+    for family in merge.families {
+      session.add_fact(family)
+      session.relate(merge.person, family)
+      session.relate(session.pick(:person), family)
+    }
+  }
+
+  for _ in 0..3 {
+    if session.rng.choice(session.model.merges) is some(merge) { session.separate(merge.person) }
+  }
+
+  for _ in 0..3 { session.merge(session.pick(:person), session.pick(:person)) }
+  session
+}
+
+test "each merge lists the changes that the model does" (seed: u64, start: Start) {
+  var session = session_with_leftovers(seed, start)
+  for _ in 0..80 {
+    match session.rng.below(6) {
+      0 | 1 => session.correct()
+      2 => session.assign_any()
+      else => session.step()
+    }
+
+    session.compare_changes()
+  }
+
+  session.compare()
+}
+
+// The model shares the program's rules, so this judges by the files before and after.
+test "a separation lists just what it doesn't give back as it was" (seed: u64, start: Start) {
+  var session = session_with_leftovers(seed, start)
+  before = lay_out(session.tree).sheets
+  earlier = session.model.merges.size
+  session.merge(session.pick(:person), session.pick(:person))
+  merge = copy (session.model.merges.get(earlier) else return)
+  for _ in 0..30 {
+    match session.rng.below(6) {
+      0 => session.merge(session.pick(:person), session.pick(:person))
+      1 => session.relate_any()
+      2 | 3 => session.remove()
+      else => session.correct()
+    }
+  }
+
+  while session.model.merges[earlier..].last() is some(latest) { session.separate(latest.person) }
+  after = lay_out(session.tree).sheets
+  var lost = Set<Text>()
+  for part in merge.unions.flat_map(union => union.parts) {
+    for fact in before[part].facts {
+      if not after[part].facts.has(fact) { lost.add("{fact.id} {fact.kind}: {fact.value}") }
+    }
+
+    for link in before[part].relationships {
+      if not after[part].relationships.has(link) { lost.add("{link.id} {link.now.role.name}") }
+    }
+  }
+
+  listed = changes(session.tree, merge.person).map(line => copy line.cut_text(" [from ").0)
+  expect Set.of(listed) == lost and listed.size == lost.size
+}
+
+test "of all the ways to assign an item, just the model's are allowed" (seed: u64, start: Start) {
+  session = session_with_leftovers(seed, start)
+  records = session.model.issued.filter(id => id.kind is :person | :family)
+  for id in session.model.issued.filter(id => not records.has(id)) {
+    for owner in records + samples.id_list("P99 F99") {
+      var tried = copy session
+      tried.assign(id, owner)
+      if tried.tree != session.tree { tried.compare() }
+    }
+  }
+}
+
+test "of all the ways to relate someone, just the model's are allowed" (seed: u64, start: Start) {
+  session = session_with_leftovers(seed, start)
+  for person in session.model.issued.filter(id => id.kind == :person) {
+    for family in session.model.issued.filter(id => id.kind == :family) {
+      for role in Role.all {
+        var tree = copy session.tree, model = copy session.model
+        tie = Tie { person, role, family }
+        expect answer(() => tree.relate(tie)) == answer(() => model.relate(tie))
+      }
+    }
+  }
+}
+
+test "a merge waits for just those that hold it or were built on it" (seed: u64, start: Start) {
+  var session = if each(false, true) {
+    late_session(seed, start)
+  } else {
+    merged_session(seed, start)
+  }
+
+  for _ in 0..40 {
+    session.step()
+    for merge in session.model.merges {
+      expected = session.model.obstacles(merge.person)
+      match obstacle(session.tree, merge.person) {
+        some(later) => expect expected.has(later)
+        none => expect expected.is_empty()
+      }
+    }
+  }
+}
+
+test "no edit changes which merges can be separated" (seed: u64, start: Start) {
+  var session = if each(false, true) {
+    late_session(seed, start)
+  } else {
+    merged_session(seed, start)
+  }
+
+  for _ in 0..session.rng.below(20) { session.step() }
+  before = separable(session.tree)
+  for _ in 0..30 {
+    match session.rng.below(3) {
+      0 => session.relate_any()
+      1 => session.remove()
+      else => session.assign_any()
+    }
+
+    expect separable(session.tree) == before
+  }
+}
+
+test "following the refusals separates every merge" (seed: u64, start: Start) {
+  var session = merged_session(seed, start)
+  for _ in 0..session.rng.below(40) { session.step() }
+  while session.model.merges.first() is some(oldest) { session.separate(oldest.person) }
+  session.compare()
+  expect session.tree.history.merges.is_empty()
+}
+
+fn parents(ties: [Tie]) -> List<(Id, Id)> {
+  ties.filter(tie => tie.role == :child).flat_map(child => {
+    partners = ties.filter(tie => tie.role == :partner and tie.family == child.family)
+    partners.map(parent => (child.person, parent.person))
+  })
+}
+
+// The model shares the program's rules, so this judges by the parents that were first entered.
+test "no order of merges and separations changes a child's parents" (seed: u64, start: Start) {
+  entered = parents(Session(seed, start).tree.ties())
+  var session = merged_session(seed, start)
+  for _ in 0..30 {
+    allowed = separable(session.tree)
+    if session.rng.below(3) == 0 and session.rng.choice(allowed) is some(person) {
+      session.separate(person)
+    } else {
+      session.merge(session.pick(:person), session.pick(:person))
+    }
+
+    tree = session.tree
+    expected: List<(Id, Id)> = entered.map(pair => (tree.find(pair.0), tree.find(pair.1)))
+    expect Set.of(parents(tree.ties())) == Set.of(expected)
+  }
+}
+
+// Tries to give each relationship that waits to the person whom it was meant for.
+fn Session.assign_as_meant(edit self) {
+  for end in @model.items.filter(item => item.trail.is_empty()) {
+    trail = @model.trail_from(@meant[end.id].person)
+    @assign(end.id, end.heirs.first_where(heir => trail.has(heir)) else panic("nobody inherits"))
+  }
+}
+
+// This too judges without the model's rule for what a merge is built on.
+test "whenever a family is entered, its children get the parents that were meant" (
+  seed: u64,
+  start: Start,
+) {
+  var session = late_session(seed, start)
+  for _ in 0..30 {
+    match session.rng.below(5) {
+      0 => session.enter_family()
+      1 => session.merge_counterparts(start)
+      2 => session.merge(session.pick(:person), session.pick(:person))
+      else => if session.rng.choice(separable(session.tree)) is some(person) {
+        session.separate(person)
+      }
+    }
+
+    session.assign_as_meant()
+    tree = session.tree
+    meant = session.meant.values().map(tie => Tie { ..tie, person: tree.find(tie.person) })
+    expect Set.of(parents(tree.ties())) == Set.of(parents(meant))
+  }
+}
+
+// Makes one change that no command would, as a volunteer might in a text editor.
+fn Session.edit_by_hand(edit self) {
+  edit merges = @tree.history.merges
+  if merges.is_empty() { return }
+  (at, other) = (@rng.below(merges.size), @rng.below(merges.size))
+  match @rng.below(7) {
+    0 => merges[at].built_on = []
+    1 => merges[at].built_on = none
+    2 => merges[at].built_on = [merges[other].people.whole]
+    3 => merges.swap(at, other)
+    4 => if merges[at].families.pop() is some(union) { merges[other].families.push(union) }
+    5 => if merges[at].dropped.pop() is some(fact) { merges[other].dropped.push(fact) }
+    else => {
+      edit all = @tree.relationships
+      (from, to) = (@rng.below(all.size), @rng.below(all.size))
+      all[to].origin.family = all[from].origin.family
+    }
+  }
+}
+
+fn couples(tree: Tree) -> List<(Id, Id)> {
+  partners = tree.ties().filter(tie => tie.role == :partner)
+  partners.flat_map(a => {
+    others = partners.filter(b => b.family == a.family and b.person != a.person)
+    others.map(b => (a.person, b.person))
+  })
+}
+
+test "a hand-edited tree that passes the audit comes apart safely" (seed: u64, start: Start) {
+  var session = merged_session(seed, start)
+  for _ in 0..30 {
+    before = copy session.tree
+    session.edit_by_hand()
+    var tree = {
+      audit.check_tree(session.tree)  // Otherwise it may have no layout.
+      audit.sound_tree(lay_out(session.tree))
+    } catch _ {
+      session.tree = before
+      continue
+    }
+
+    hindsight.record_missing(edit tree)
+    while not tree.history.merges.is_empty() {
+      allowed = separable(tree)
+      whole = copy tree
+      _ = separating.separate(edit tree, allowed[session.rng.below(allowed.size)])
+      expect audit.sound_tree(lay_out(tree)) == tree
+      for (a, b) in couples(tree) { expect whole.find(a) != whole.find(b) }
+    }
+  }
+}
+
+test "an older tree gets the right answer, or else the one that it had" (seed: u64, start: Start) {
+  var session = merged_session(seed, start)
+  for _ in 0..30 {
+    session.step()
+    allowed = separable(reopened_as_older(session.tree))
+    for merge in session.model.merges {
+      is_free = session.model.obstacles(merge.person).is_empty()
+      was_free = session.model.records.has(merge.person) and not session.model.seems_built_on(merge)
+      if is_free == was_free { expect allowed.has(merge.person) == is_free }
+    }
+  }
+}
+
+test "an older tree that was only added to and merged loses nothing" (seed: u64, start: Start) {
+  var session = merged_session(seed, start)
+  for _ in 0..30 {
+    if session.rng.below(5) == 0 {
+      session.merge(session.pick(:person), session.pick(:person))
+    } else {
+      session.relate_any()
+    }
+
+    expect reopened_as_older(session.tree) == session.tree
+  }
+}
+
+const awkward_kinds: List<Str> = ["name", "sex", "note", "birth", "marriage", "BIRT", " birth"]
+
+const awkward_pieces: List<Str> = [
+  "Y", "yes", "F", "M", "at", " at ", "; ", " ", "\n", "\r", "\t", "@", "@N1@", "1801", "ë",
+  "@#DJULIAN@", "@#DFRENCH R@ ",
+]
+
+fn Session.awkward_words(edit self) -> Words {
+  pieces = List.filled_by(1 + @rng.below(4), _ => awkward_pieces[@rng.below(awkward_pieces.size)])
+  Words.of(pieces.join("").repeat(if @rng.below(8) == 0 { 200 } else { 1 })) else @awkward_words()
+}
+
+// Each record's facts and relationships, with its place among the records in place of its id.
+fn outline(
+  tree: Tree,
+  spell: fn(Str) -> Text,
+) -> List<(Kind, List<(Text, Text)>, Set<(Int, Role, Int)>)> {
+  sheets = lay_out(tree).sheets
+  places = sheets.keys()
+  sheets.map((record, sheet) => {
+    facts = sheet.facts.map(fact => (spell(fact.kind), spell(fact.value)))
+    ties = sheet.relationships.map(
+      link => (place_of(places, link.now.person), link.now.role, place_of(places, link.now.family))
+    )
+    (record.kind, facts, Set.of(ties))
+  })
+}
+
+fn place_of(places: [Id], record: Id) -> Int {
+  places.find(record) else panic("a record has no file")
+}
+
+fn without_controls(words: Str) -> Text {
+  words.char_list()
+    .map(c => if c == '\n' { "\n" } else { printf.replace_control_chars("{c}") })
+    .join("")
+}
+
+test "importing an export gives the tree back" (
+  seed: u64,
+  start: Start,
+  others: List<(Words, Words)>,
+) {
+  var session = session_with_leftovers(seed, start)
+  var said = copy others
+  for _ in 0..60 {
+    kind: Words = if session.rng.below(8) == 0 {
+      session.awkward_words()
+    } else {
+      awkward_kinds[session.rng.below(awkward_kinds.size)]
+    }
+
+    said.push((kind, session.awkward_words()))
+  }
+
+  owners = session.model.records.keys()
+  for (kind, value) in said {
+    _ = session.tree.add_fact(owners[session.rng.below(owners.size)], kind, value)
+  }
+
+  file = exporting.file_for(lay_out(session.tree))
+  expect file.split_inclusive('\n').all(line => line.size <= 255)
+
+  contents = records.read(file)
+  var imported = Tree {}
+  importing.add(edit imported, contents)
+  expect outline(imported, words => copy words) == outline(session.tree, without_controls)
+  expect contents.left_out.is_empty() and imported.ties().size == Set.of(session.tree.ties()).size
+}
+
+test "an import adds new records, and leaves all the others as they were" (
+  seed: u64,
+  start: Start,
+) {
+  var tree = session_with_leftovers(seed, start).tree
+  before = lay_out(tree)
+  importing.add(edit tree, records.read(exporting.file_for(before)))
+
+  after = lay_out(tree)
+  expect audit.sound_tree(after) == tree and after.sheets.size == 2 * before.sheets.size
+  for record, sheet in before.sheets { expect after.sheets[record] == sheet }
+  expect after.index == layout.Index { ..before.index, issued: after.index.issued }
+}
