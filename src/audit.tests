@@ -1,4 +1,7 @@
+import ./hindsight
 import ./samples { child, id, id_list, merged, partner, sample }
+import ./separating
+import ./sessions { Session, Start, merged_session, separable }
 import ./tree { Relationship }
 
 // P5 is the merge of P1 and P2. With P3, it's a partner in F3, whose child is P4.
@@ -119,4 +122,56 @@ test "a dropped fact that no merge names, or that's in a file too, is found" {
     == "the file of P5 disagrees with the others about N2"
   expect verdict_after_drop(found => found.sheets[id("P5")].facts.extend(found.index.dropped))
     == "N2 is used twice"
+}
+
+// Makes one change that no command would, as a volunteer might in a text editor.
+fn Session.edit_by_hand(edit self) {
+  edit merges = @tree.history.merges
+  if merges.is_empty() { return }
+  (at, other) = (@rng.below(merges.size), @rng.below(merges.size))
+  match @rng.below(7) {
+    0 => merges[at].built_on = []
+    1 => merges[at].built_on = none
+    2 => merges[at].built_on = [merges[other].people.whole]
+    3 => merges.swap(at, other)
+    4 => if merges[at].families.pop() is some(union) { merges[other].families.push(union) }
+    5 => if merges[at].dropped.pop() is some(fact) { merges[other].dropped.push(fact) }
+    else => {
+      edit all = @tree.relationships
+      (from, to) = (@rng.below(all.size), @rng.below(all.size))
+      all[to].origin.family = all[from].origin.family
+    }
+  }
+}
+
+fn couples(tree: Tree) -> List<(Id, Id)> {
+  partners = tree.ties().filter(tie => tie.role == :partner)
+  partners.flat_map(a => {
+    others = partners.filter(b => b.family == a.family and b.person != a.person)
+    others.map(b => (a.person, b.person))
+  })
+}
+
+test "a hand-edited tree that passes the audit comes apart safely" (seed: u64, start: Start) {
+  var session = merged_session(seed, start)
+  for _ in 0..30 {
+    before = copy session.tree
+    session.edit_by_hand()
+    var tree = {
+      check_tree(session.tree)  // Otherwise it may have no layout.
+      sound_tree(lay_out(session.tree))
+    } catch _ {
+      session.tree = before
+      continue
+    }
+
+    hindsight.record_missing(edit tree)
+    while not tree.history.merges.is_empty() {
+      allowed = separable(tree)
+      whole = copy tree
+      _ = separating.separate(edit tree, allowed[session.rng.below(allowed.size)])
+      expect sound_tree(lay_out(tree)) == tree
+      for (a, b) in couples(tree) { expect whole.find(a) != whole.find(b) }
+    }
+  }
 }

@@ -1,6 +1,7 @@
 import ./assigning { assign }
 import ./samples { child, id, merge_each, partner, reopened_as_older, sample }
 import ./separating { separate }
+import ./sessions { Start, merged_session, separable }
 
 fn Tree.add_and_remove_two(edit self) {
   family = @add_family()
@@ -47,4 +48,30 @@ test "in an older tree, a relationship that may have been assigned doesn't date 
   for removed in ["R6", "R7"] { tree.remove(id(removed)) }
   assign(edit tree, early, id("F4"))
   expect not reopened_as_older(tree).history.merges[1].is_built_on(id("P8"))
+}
+
+test "an older tree gets the right answer, or else the one that it had" (seed: u64, start: Start) {
+  var session = merged_session(seed, start)
+  for _ in 0..30 {
+    session.step()
+    allowed = separable(reopened_as_older(session.tree))
+    for merge in session.model.merges {
+      is_free = session.model.obstacles(merge.person).is_empty()
+      was_free = session.model.records.has(merge.person) and not session.model.seems_built_on(merge)
+      if is_free == was_free { expect allowed.has(merge.person) == is_free }
+    }
+  }
+}
+
+test "an older tree that was only added to and merged loses nothing" (seed: u64, start: Start) {
+  var session = merged_session(seed, start)
+  for _ in 0..30 {
+    if session.rng.below(5) == 0 {
+      session.merge(session.pick(:person), session.pick(:person))
+    } else {
+      session.relate_any()
+    }
+
+    expect reopened_as_older(session.tree) == session.tree
+  }
 }

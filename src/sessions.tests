@@ -1,21 +1,16 @@
 // Draws long random sessions. Each step is taken in both a tree and the model, which have to agree.
-import printf
 import random
 import ./ancestry { Role, Tie }
 import ./assigning
 import ./audit
-import ./exporting
-import ./hindsight
-import ./gedcom/records
 import ./history { Union }
 import ./ids { Id, Kind }
-import ./importing
 import ./layout { Layout, lay_out }
 import ./merging
 import ./model { Model }
 import ./refusals { Refusal }
 import ./report
-import ./samples { reopened_as_older, sample }
+import ./samples { sample }
 import ./separating
 import ./tree { Tree, Words }
 
@@ -31,12 +26,12 @@ fn obstacle(take tree: Tree, person: Id) -> Id? {
   none
 }
 
-fn separable(tree: Tree) -> List<Id> {
+pub fn separable(tree: Tree) -> List<Id> {
   merged: List<Id> = tree.history.merges.map(merge => merge.people.whole)
   merged.filter(person => obstacle(tree, person) is none)
 }
 
-type Session {
+pub data Session {
   tree: Tree,
   model: Model,
   rng: random.Rng,
@@ -45,14 +40,14 @@ type Session {
 }
 
 // Two volunteers have entered the same people, so there are families that can collapse.
-table Start    | people: Int | families: Str {
-  generations  | 7           | "P1 P2 > P5, P3 P2 > P6, P3 P4 > P5, P5 > P7, P6 > P7,"
-  couples      | 9           | "P1 P2 > P3, P4 P5 > P6, P7 P8 > P9"
-  lone_parents | 9           | "P1 > P2 P3, P4 > P5 P6, P7 > P8"
-  remarried    | 6           | "P1 P2 > P3, P1 P2, P4 P5 > P6, P4 > P3, P1 > P3 P6, > P3, > P6"
+pub table Start | people: Int | families: Str {
+  generations   | 7           | "P1 P2 > P5, P3 P2 > P6, P3 P4 > P5, P5 > P7, P6 > P7,"
+  couples       | 9           | "P1 P2 > P3, P4 P5 > P6, P7 P8 > P9"
+  lone_parents  | 9           | "P1 > P2 P3, P4 > P5 P6, P7 > P8"
+  remarried     | 6           | "P1 P2 > P3, P1 P2, P4 P5 > P6, P4 > P3, P1 > P3 P6, > P3, > P6"
 }
 
-fn Session.new(seed: u64, start: Start) -> Session {
+pub fn Session.new(seed: u64, start: Start) -> Session {
   Session.of(sample(start.people, start.families.split(',').list()), seed)
 }
 
@@ -65,7 +60,7 @@ fn Session.of(take tree: Tree, seed: u64) -> Session {
 }
 
 // Mostly a record that has a file. The rest may have been merged or separated, or never made.
-fn Session.pick(edit self, kind: Kind) -> Id {
+pub fn Session.pick(edit self, kind: Kind) -> Id {
   if @rng.below(8) == 0 {
     return Id { kind, number: 1 + @rng.below(@model.issued.count(id => id.kind == kind) + 1) }
   }
@@ -104,7 +99,7 @@ fn Session.relate(edit self, person: Id, family: Id) {
   expect answer(() => @tree.relate(tie)) == answer(() => @model.relate(tie))
 }
 
-fn Session.relate_any(edit self) { @relate(@pick(:person), @pick(:family)) }
+pub fn Session.relate_any(edit self) { @relate(@pick(:person), @pick(:family)) }
 
 fn Session.remove(edit self) {
   items = @model.items + @model.merges.flat_map(merge => merge.dropped)
@@ -134,7 +129,7 @@ fn expect_each_fact_once(before: Layout, after: Layout, unions: [Union]) {
   }
 }
 
-fn Session.merge(edit self, a: Id, b: Id) {
+pub fn Session.merge(edit self, a: Id, b: Id) {
   before = lay_out(@tree)
   alike = @model.alike_pairs()
   drop_repeats = @rng.below(2) == 0
@@ -221,7 +216,7 @@ fn Session.compare_changes(self) {
   for person, lines in @model.final_changes { expect changes(@tree, person) == lines }
 }
 
-fn Session.step(edit self) {
+pub fn Session.step(edit self) {
   match @rng.below(11) {
     0 => @add_any_fact()
     1..=3 => @relate_any()
@@ -248,7 +243,7 @@ fn Session.merge_counterparts(edit self, start: Start) {
   @merge(pair[0], pair[1])
 }
 
-fn merged_session(seed: u64, start: Start) -> Session {
+pub fn merged_session(seed: u64, start: Start) -> Session {
   var session = Session(seed, start)
   for _ in 0..20 { session.add_any_fact() }  // Some of these will be repeats.
   for _ in 0..5 { session.merge_counterparts(start) }
@@ -319,7 +314,7 @@ test "any three small families collapse as the model's do" {
 
 // Adds to each merged record, separates some of them, and merges others, so that items wait for
 // heirs that have come apart further, or have been merged again.
-fn session_with_leftovers(seed: u64, start: Start) -> Session {
+pub fn session_with_leftovers(seed: u64, start: Start) -> Session {
   var session = merged_session(seed, start)
   for merge in copy session.model.merges {
     session.add_fact(merge.person)
@@ -513,166 +508,4 @@ test "whenever a family is entered, its children get the parents that were meant
     meant = session.meant.values().map(tie => Tie { ..tie, person: tree.find(tie.person) })
     expect Set.of(parents(tree.ties())) == Set.of(parents(meant))
   }
-}
-
-// Makes one change that no command would, as a volunteer might in a text editor.
-fn Session.edit_by_hand(edit self) {
-  edit merges = @tree.history.merges
-  if merges.is_empty() { return }
-  (at, other) = (@rng.below(merges.size), @rng.below(merges.size))
-  match @rng.below(7) {
-    0 => merges[at].built_on = []
-    1 => merges[at].built_on = none
-    2 => merges[at].built_on = [merges[other].people.whole]
-    3 => merges.swap(at, other)
-    4 => if merges[at].families.pop() is some(union) { merges[other].families.push(union) }
-    5 => if merges[at].dropped.pop() is some(fact) { merges[other].dropped.push(fact) }
-    else => {
-      edit all = @tree.relationships
-      (from, to) = (@rng.below(all.size), @rng.below(all.size))
-      all[to].origin.family = all[from].origin.family
-    }
-  }
-}
-
-fn couples(tree: Tree) -> List<(Id, Id)> {
-  partners = tree.ties().filter(tie => tie.role == :partner)
-  partners.flat_map(a => {
-    others = partners.filter(b => b.family == a.family and b.person != a.person)
-    others.map(b => (a.person, b.person))
-  })
-}
-
-test "a hand-edited tree that passes the audit comes apart safely" (seed: u64, start: Start) {
-  var session = merged_session(seed, start)
-  for _ in 0..30 {
-    before = copy session.tree
-    session.edit_by_hand()
-    var tree = {
-      audit.check_tree(session.tree)  // Otherwise it may have no layout.
-      audit.sound_tree(lay_out(session.tree))
-    } catch _ {
-      session.tree = before
-      continue
-    }
-
-    hindsight.record_missing(edit tree)
-    while not tree.history.merges.is_empty() {
-      allowed = separable(tree)
-      whole = copy tree
-      _ = separating.separate(edit tree, allowed[session.rng.below(allowed.size)])
-      expect audit.sound_tree(lay_out(tree)) == tree
-      for (a, b) in couples(tree) { expect whole.find(a) != whole.find(b) }
-    }
-  }
-}
-
-test "an older tree gets the right answer, or else the one that it had" (seed: u64, start: Start) {
-  var session = merged_session(seed, start)
-  for _ in 0..30 {
-    session.step()
-    allowed = separable(reopened_as_older(session.tree))
-    for merge in session.model.merges {
-      is_free = session.model.obstacles(merge.person).is_empty()
-      was_free = session.model.records.has(merge.person) and not session.model.seems_built_on(merge)
-      if is_free == was_free { expect allowed.has(merge.person) == is_free }
-    }
-  }
-}
-
-test "an older tree that was only added to and merged loses nothing" (seed: u64, start: Start) {
-  var session = merged_session(seed, start)
-  for _ in 0..30 {
-    if session.rng.below(5) == 0 {
-      session.merge(session.pick(:person), session.pick(:person))
-    } else {
-      session.relate_any()
-    }
-
-    expect reopened_as_older(session.tree) == session.tree
-  }
-}
-
-const awkward_kinds: List<Str> = ["name", "sex", "note", "birth", "marriage", "BIRT", " birth"]
-
-const awkward_pieces: List<Str> = [
-  "Y", "yes", "F", "M", "at", " at ", "; ", " ", "\n", "\r", "\t", "@", "@N1@", "1801", "ë",
-  "@#DJULIAN@", "@#DFRENCH R@ ",
-]
-
-fn Session.awkward_words(edit self) -> Words {
-  pieces = List.filled_by(1 + @rng.below(4), _ => awkward_pieces[@rng.below(awkward_pieces.size)])
-  Words.of(pieces.join("").repeat(if @rng.below(8) == 0 { 200 } else { 1 })) else @awkward_words()
-}
-
-// Each record's facts and relationships, with its place among the records in place of its id.
-fn outline(
-  tree: Tree,
-  spell: fn(Str) -> Text,
-) -> List<(Kind, List<(Text, Text)>, Set<(Int, Role, Int)>)> {
-  sheets = lay_out(tree).sheets
-  places = sheets.keys()
-  sheets.map((record, sheet) => {
-    facts = sheet.facts.map(fact => (spell(fact.kind), spell(fact.value)))
-    ties = sheet.relationships.map(
-      link => (place_of(places, link.now.person), link.now.role, place_of(places, link.now.family))
-    )
-    (record.kind, facts, Set.of(ties))
-  })
-}
-
-fn place_of(places: [Id], record: Id) -> Int {
-  places.find(record) else panic("a record has no file")
-}
-
-fn without_controls(words: Str) -> Text {
-  words.char_list()
-    .map(c => if c == '\n' { "\n" } else { printf.replace_control_chars("{c}") })
-    .join("")
-}
-
-test "importing an export gives the tree back" (
-  seed: u64,
-  start: Start,
-  others: List<(Words, Words)>,
-) {
-  var session = session_with_leftovers(seed, start)
-  var said = copy others
-  for _ in 0..60 {
-    kind: Words = if session.rng.below(8) == 0 {
-      session.awkward_words()
-    } else {
-      awkward_kinds[session.rng.below(awkward_kinds.size)]
-    }
-
-    said.push((kind, session.awkward_words()))
-  }
-
-  owners = session.model.records.keys()
-  for (kind, value) in said {
-    _ = session.tree.add_fact(owners[session.rng.below(owners.size)], kind, value)
-  }
-
-  file = exporting.file_for(lay_out(session.tree))
-  expect file.split_inclusive('\n').all(line => line.size <= 255)
-
-  contents = records.read(file)
-  var imported = Tree {}
-  importing.add(edit imported, contents)
-  expect outline(imported, words => copy words) == outline(session.tree, without_controls)
-  expect contents.left_out.is_empty() and imported.ties().size == Set.of(session.tree.ties()).size
-}
-
-test "an import adds new records, and leaves all the others as they were" (
-  seed: u64,
-  start: Start,
-) {
-  var tree = session_with_leftovers(seed, start).tree
-  before = lay_out(tree)
-  importing.add(edit tree, records.read(exporting.file_for(before)))
-
-  after = lay_out(tree)
-  expect audit.sound_tree(after) == tree and after.sheets.size == 2 * before.sheets.size
-  for record, sheet in before.sheets { expect after.sheets[record] == sheet }
-  expect after.index == layout.Index { ..before.index, issued: after.index.issued }
 }
