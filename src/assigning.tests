@@ -1,5 +1,6 @@
-import ./samples { child, id, merged, partner, sample }
+import ./samples { child, id, id_list, merged, partner, sample }
 import ./separating { separate }
+import ./sessions { Start, session_with_leftovers }
 
 // P1 and P2 were P5, and F1 and F2 were F3. In that time, P5 got the fact N5, and F3 the child P4,
 // by R5.
@@ -71,4 +72,16 @@ test "a relationship that lost both of its ends waits for both" {
   expect unassigned(tree).relationships.size == 1
   assign(edit tree, added, id("P1"))
   expect tree.ties() == [partner("P3", "F1"), partner("P3", "F2"), child("P1", "F2")]
+}
+
+test "of all the ways to assign an item, just the model's are allowed" (seed: u64, start: Start) {
+  session = session_with_leftovers(seed, start)
+  records = session.model.issued.filter(id => id.kind is :person | :family)
+  for id in session.model.issued.filter(id => not records.has(id)) {
+    for owner in records + id_list("P99 F99") {
+      var tried = copy session
+      tried.assign(id, owner)
+      if tried.tree != session.tree { tried.compare() }
+    }
+  }
 }

@@ -1,4 +1,5 @@
 import ./samples { child, id, id_list, partner, sample }
+import ./sessions { Session }
 
 // Merges P1 and P2 in a tree of six people, and returns the groups of families that collapse.
 fn collapsed(families: [Str]) -> List<List<Id>> {
@@ -87,4 +88,26 @@ test "an old id leads to the merged person, however many merges ago it was" {
   expect merge(edit tree, id("P1"), id("P3")).made.people.parts == id_list("P4 P3")
   expect tree.find(id(each("P1", "P2", "P3", "P4", "P5"))) == id("P5")
   expect merge(edit tree, id("P2"), id("P3")) fails :same_person(_)
+}
+
+// P1 and P2 are the duplicates. Each family has one of these sets of partners, and of children.
+const small_couples: List<Str> = ["", "P1", "P2", "P3", "P1 P3", "P2 P3"]
+const small_broods: List<Str> = ["", "P4", "P4 P5", "P5", "P1", "P2"]
+
+test "any three small families collapse as the model's do" {
+  set_time_limit(120s)
+  shapes = small_couples.flat_map(couple => {
+    broods = small_broods.filter(brood => brood == "" or not couple.contains(brood))
+    broods.map(brood => "{couple} > {brood}")
+  })
+
+  for at, first in shapes {
+    for next, second in shapes[at..] {
+      for third in shapes[at + next..] {
+        tree = sample(5, [first, second, third]) catch Refusal.own_ancestor(_) { continue }
+        var session = Session.of(tree, 0)
+        session.merge(id("P1"), id("P2"))
+      }
+    }
+  }
 }

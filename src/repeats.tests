@@ -1,7 +1,9 @@
 import ./assigning { assign }
 import ./layout { lay_out }
+import ./report
 import ./samples { id, id_list, merge_dropping, merged, sample }
 import ./separating { separate }
+import ./sessions { Start, merged_session }
 
 // Each of the facts reads like "P1 birth 1801".
 fn Tree.record(edit self, facts: [Str]) {
@@ -79,4 +81,18 @@ test "a fact that was added under one merge and dropped by the next still comes 
   expect merge_dropping(edit tree, "P4 P3") == id_list("N5")
   for person in id_list("P5 P4") { _ = separate(edit tree, person) }
   expect assigning.unassigned(tree).facts.map(fact => fact.id) == id_list("N5")
+}
+
+test "a session with many repeats agrees with the model" (seed: u64, start: Start) {
+  var session = merged_session(seed, start)
+  for _ in 0..60 {
+    match session.rng.below(4) {
+      0 => session.correct()
+      else => session.step()
+    }
+
+    session.compare()
+    facts = session.model.items.count(item => item.role is none)
+    expect report.summary(session.tree).contains(" {facts.with_noun("fact", "facts")},")
+  }
 }

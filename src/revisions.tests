@@ -1,6 +1,9 @@
 import ./assigning { assign }
+import ./layout { lay_out }
+import ./report
 import ./samples { child, id, id_list, merged, sample }
 import ./separating { separate }
+import ./sessions { Session, Start, session_with_leftovers }
 import ./tree { Tree }
 
 // P6 is the merge of P1 and P2, whose F1 and F2 became F4. P4 is a child in F1 and F3.
@@ -62,4 +65,61 @@ test "inside a later merge, an item is noted for each merge that took it in" {
   expect noted_for(tree, id("N1")) == id_list("P6 P7")
   expect noted_for(tree, id("R2")) == id_list("P6")
   expect noted_for(tree, each(between, id("N5"))) == id_list("P7")
+}
+
+fn changes(tree: Tree, person: Id) -> List<Text> {
+  report.changes(tree, person).lines().map(line => copy line)
+}
+
+fn Session.compare_changes(self) {
+  for merge in @model.merges { expect changes(@tree, merge.person) == @model.changes(merge) }
+  for person, lines in @model.final_changes { expect changes(@tree, person) == lines }
+}
+
+test "each merge lists the changes that the model does" (seed: u64, start: Start) {
+  var session = session_with_leftovers(seed, start)
+  for _ in 0..80 {
+    match session.rng.below(6) {
+      0 | 1 => session.correct()
+      2 => session.assign_any()
+      else => session.step()
+    }
+
+    session.compare_changes()
+  }
+
+  session.compare()
+}
+
+// The model shares the program's rules, so this judges by the files before and after.
+test "a separation lists just what it doesn't give back as it was" (seed: u64, start: Start) {
+  var session = session_with_leftovers(seed, start)
+  before = lay_out(session.tree).sheets
+  earlier = session.model.merges.size
+  session.merge(session.pick(:person), session.pick(:person))
+  merge = copy (session.model.merges.get(earlier) else return)
+  for _ in 0..30 {
+    match session.rng.below(6) {
+      0 => session.merge(session.pick(:person), session.pick(:person))
+      1 => session.relate_any()
+      2 | 3 => session.remove()
+      else => session.correct()
+    }
+  }
+
+  while session.model.merges[earlier..].last() is some(latest) { session.separate(latest.person) }
+  after = lay_out(session.tree).sheets
+  var lost = Set<Text>()
+  for part in merge.unions.flat_map(union => union.parts) {
+    for fact in before[part].facts {
+      if not after[part].facts.has(fact) { lost.add("{fact.id} {fact.kind}: {fact.value}") }
+    }
+
+    for link in before[part].relationships {
+      if not after[part].relationships.has(link) { lost.add("{link.id} {link.now.role.name}") }
+    }
+  }
+
+  listed = changes(session.tree, merge.person).map(line => copy line.cut_text(" [from ").0)
+  expect Set.of(listed) == lost and listed.size == lost.size
 }

@@ -9,7 +9,6 @@ import ./layout { Layout, lay_out }
 import ./merging
 import ./model { Model }
 import ./refusals { Refusal }
-import ./report
 import ./samples { sample }
 import ./separating
 import ./tree { Tree, Words }
@@ -51,7 +50,7 @@ pub fn Session.new(seed: u64, start: Start) -> Session {
   Session.of(sample(start.people, start.families.split(',').list()), seed)
 }
 
-fn Session.of(take tree: Tree, seed: u64) -> Session {
+pub fn Session.of(take tree: Tree, seed: u64) -> Session {
   records = lay_out(tree).sheets.keys()
   var model = Model { issued: records, records: Set.of(records) }
   for fact in tree.facts { _ = model.add_fact(fact.origin, fact.kind, fact.value) }
@@ -69,10 +68,10 @@ pub fn Session.pick(edit self, kind: Kind) -> Id {
   records[@rng.below(records.size)]
 }
 
-type Answer<T> = done(T) | refused(Refusal)
+pub type Answer<T> = done(T) | refused(Refusal)
 
 // The model doesn't say which loop a refusal describes, or what a separated record became.
-fn answer<T>(request: fn() -> T fails Refusal) -> Answer<T> {
+pub fn answer<T>(request: fn() -> T fails Refusal) -> Answer<T> {
   result = request() catch refusal {
     return :refused(match refusal {
       :own_ancestor(_) => :own_ancestor([])
@@ -101,14 +100,14 @@ fn Session.relate(edit self, person: Id, family: Id) {
 
 pub fn Session.relate_any(edit self) { @relate(@pick(:person), @pick(:family)) }
 
-fn Session.remove(edit self) {
+pub fn Session.remove(edit self) {
   items = @model.items + @model.merges.flat_map(merge => merge.dropped)
   id = (@rng.choice(items) else return).id
   expect answer(() => @tree.remove(id)) == answer(() => @model.remove(id))
 }
 
 // There are few values, so a fact often gets an earlier one back.
-fn Session.correct(edit self) {
+pub fn Session.correct(edit self) {
   id = copy (@rng.choice(@model.words.keys()) else return)
   values: List<Text> = ["Person {id.number}", "found in a register", "illegible"]
   value = values[@rng.below(values.size)]
@@ -157,7 +156,7 @@ pub fn Session.merge(edit self, a: Id, b: Id) {
 }
 
 // Separates a merge, after any that it's told to separate first.
-fn Session.separate(edit self, person: Id) {
+pub fn Session.separate(edit self, person: Id) {
   undone = separating.separate(edit @tree, person) catch refusal {
     (:part_of(_, later) | :built_on(_, later)) = refusal else panic("a merge can't be separated")
     expect later.number > person.number
@@ -169,18 +168,18 @@ fn Session.separate(edit self, person: Id) {
   expect undone.unions() == @model.separate(person)
 }
 
-fn Session.assign(edit self, id: Id, owner: Id) {
+pub fn Session.assign(edit self, id: Id, owner: Id) {
   expect answer(() => assigning.assign(edit @tree, id, owner))
     == answer(() => @model.assign(id, owner))
 }
 
-fn Session.assign_any(edit self) {
+pub fn Session.assign_any(edit self) {
   end = @rng.choice(@model.items.filter(item => item.trail.is_empty())) else return
   heir = end.heirs[@rng.below(end.heirs.size)]
   @assign(end.id, if @rng.below(4) == 0 { @model.holder(heir) } else { heir })
 }
 
-fn Session.compare(self) {
+pub fn Session.compare(self) {
   layout = lay_out(@tree)
   expect audit.sound_tree(layout) == @tree
   expect Set.of(layout.sheets.keys()) == @model.records
@@ -205,15 +204,6 @@ fn Session.compare(self) {
   for fact in layout.index.unassigned.facts { waiting.add(fact.id) }
   for relationship in layout.index.unassigned.relationships { waiting.add(relationship.id) }
   expect waiting == Set.of(@model.items.filter(item => item.trail.is_empty()).map(item => item.id))
-}
-
-fn changes(tree: Tree, person: Id) -> List<Text> {
-  report.changes(tree, person).lines().map(line => copy line)
-}
-
-fn Session.compare_changes(self) {
-  for merge in @model.merges { expect changes(@tree, merge.person) == @model.changes(merge) }
-  for person, lines in @model.final_changes { expect changes(@tree, person) == lines }
 }
 
 pub fn Session.step(edit self) {
@@ -276,42 +266,6 @@ fn late_session(seed: u64, start: Start) -> Session {
   session
 }
 
-test "a session with many repeats agrees with the model" (seed: u64, start: Start) {
-  var session = merged_session(seed, start)
-  for _ in 0..60 {
-    match session.rng.below(4) {
-      0 => session.correct()
-      else => session.step()
-    }
-
-    session.compare()
-    facts = session.model.items.count(item => item.role is none)
-    expect report.summary(session.tree).contains(" {facts.with_noun("fact", "facts")},")
-  }
-}
-
-// P1 and P2 are the duplicates. Each family has one of these sets of partners, and of children.
-const small_couples: List<Str> = ["", "P1", "P2", "P3", "P1 P3", "P2 P3"]
-const small_broods: List<Str> = ["", "P4", "P4 P5", "P5", "P1", "P2"]
-
-test "any three small families collapse as the model's do" {
-  set_time_limit(120s)
-  shapes = small_couples.flat_map(couple => {
-    broods = small_broods.filter(brood => brood == "" or not couple.contains(brood))
-    broods.map(brood => "{couple} > {brood}")
-  })
-
-  for at, first in shapes {
-    for next, second in shapes[at..] {
-      for third in shapes[at + next..] {
-        tree = sample(5, [first, second, third]) catch Refusal.own_ancestor(_) { continue }
-        var session = Session.of(tree, 0)
-        session.merge(samples.id("P1"), samples.id("P2"))
-      }
-    }
-  }
-}
-
 // Adds to each merged record, separates some of them, and merges others, so that items wait for
 // heirs that have come apart further, or have been merged again.
 pub fn session_with_leftovers(seed: u64, start: Start) -> Session {
@@ -332,79 +286,6 @@ pub fn session_with_leftovers(seed: u64, start: Start) -> Session {
 
   for _ in 0..3 { session.merge(session.pick(:person), session.pick(:person)) }
   session
-}
-
-test "each merge lists the changes that the model does" (seed: u64, start: Start) {
-  var session = session_with_leftovers(seed, start)
-  for _ in 0..80 {
-    match session.rng.below(6) {
-      0 | 1 => session.correct()
-      2 => session.assign_any()
-      else => session.step()
-    }
-
-    session.compare_changes()
-  }
-
-  session.compare()
-}
-
-// The model shares the program's rules, so this judges by the files before and after.
-test "a separation lists just what it doesn't give back as it was" (seed: u64, start: Start) {
-  var session = session_with_leftovers(seed, start)
-  before = lay_out(session.tree).sheets
-  earlier = session.model.merges.size
-  session.merge(session.pick(:person), session.pick(:person))
-  merge = copy (session.model.merges.get(earlier) else return)
-  for _ in 0..30 {
-    match session.rng.below(6) {
-      0 => session.merge(session.pick(:person), session.pick(:person))
-      1 => session.relate_any()
-      2 | 3 => session.remove()
-      else => session.correct()
-    }
-  }
-
-  while session.model.merges[earlier..].last() is some(latest) { session.separate(latest.person) }
-  after = lay_out(session.tree).sheets
-  var lost = Set<Text>()
-  for part in merge.unions.flat_map(union => union.parts) {
-    for fact in before[part].facts {
-      if not after[part].facts.has(fact) { lost.add("{fact.id} {fact.kind}: {fact.value}") }
-    }
-
-    for link in before[part].relationships {
-      if not after[part].relationships.has(link) { lost.add("{link.id} {link.now.role.name}") }
-    }
-  }
-
-  listed = changes(session.tree, merge.person).map(line => copy line.cut_text(" [from ").0)
-  expect Set.of(listed) == lost and listed.size == lost.size
-}
-
-test "of all the ways to assign an item, just the model's are allowed" (seed: u64, start: Start) {
-  session = session_with_leftovers(seed, start)
-  records = session.model.issued.filter(id => id.kind is :person | :family)
-  for id in session.model.issued.filter(id => not records.has(id)) {
-    for owner in records + samples.id_list("P99 F99") {
-      var tried = copy session
-      tried.assign(id, owner)
-      if tried.tree != session.tree { tried.compare() }
-    }
-  }
-}
-
-test "of all the ways to relate someone, just the model's are allowed" (seed: u64, start: Start) {
-  session = session_with_leftovers(seed, start)
-  for person in session.model.issued.filter(id => id.kind == :person) {
-    for family in session.model.issued.filter(id => id.kind == :family) {
-      for role in Role.all {
-        var tree = copy session.tree, model = copy session.model
-        tie = Tie { person, role, family }
-        expect answer(() => tree.relate(tie)) == answer(() => model.relate(tie))
-      }
-    }
-  }
 }
 
 test "a merge waits for just those that hold it or were built on it" (seed: u64, start: Start) {

@@ -1,4 +1,6 @@
+import ./ancestry { Role }
 import ./samples { child, id, id_list, partner, sample }
+import ./sessions { Start, answer, session_with_leftovers }
 
 test "a fact is added, corrected and removed, and its id isn't used again" {
   var tree = sample(1)
@@ -44,4 +46,17 @@ test "a fact is refused once there's no id left for it" {
   var tree = sample(1)
   tree.issued.facts = 1 << 56
   expect tree.add_fact(id("P1"), "birth", "1801") fails :no_ids_left(:fact)
+}
+
+test "of all the ways to relate someone, just the model's are allowed" (seed: u64, start: Start) {
+  session = session_with_leftovers(seed, start)
+  for person in session.model.issued.filter(id => id.kind == :person) {
+    for family in session.model.issued.filter(id => id.kind == :family) {
+      for role in Role.all {
+        var tree = copy session.tree, model = copy session.model
+        tie = Tie { person, role, family }
+        expect answer(() => tree.relate(tie)) == answer(() => model.relate(tie))
+      }
+    }
+  }
 }
