@@ -1,5 +1,6 @@
 import ./ancestry { Role, Tie }
 import ./samples { child, id, id_list, merged, partner, sample }
+import ./sessions { Session, Start, late_session, merged_session, separable }
 
 test "a separation gives each person and family their own relationships back" {
   before = sample(6, ["P1 P3 > P4", "P2 P3 > P4 P5", "P6 > P1 P2"])
@@ -108,4 +109,68 @@ test "a refusal still prefers the first merge once its family has gained a partn
   _ = merged(edit tree, "P5 P6")
   _ = tree.relate(partner("P7", "F5"))
   expect separate(edit tree, son) fails :built_on(_, Id { number: 9, .. })
+}
+
+test "following the refusals separates every merge" (seed: u64, start: Start) {
+  var session = merged_session(seed, start)
+  for _ in 0..session.rng.below(40) { session.step() }
+  while session.model.merges.first() is some(oldest) { session.separate(oldest.person) }
+  session.compare()
+  expect session.tree.history.merges.is_empty()
+}
+
+fn parents(ties: [Tie]) -> List<(Id, Id)> {
+  ties.filter(tie => tie.role == :child).flat_map(child => {
+    partners = ties.filter(tie => tie.role == :partner and tie.family == child.family)
+    partners.map(parent => (child.person, parent.person))
+  })
+}
+
+// The model shares the program's rules, so this judges by the parents that were first entered.
+test "no order of merges and separations changes a child's parents" (seed: u64, start: Start) {
+  entered = parents(Session(seed, start).tree.ties())
+  var session = merged_session(seed, start)
+  for _ in 0..30 {
+    allowed = separable(session.tree)
+    if session.rng.below(3) == 0 and session.rng.choice(allowed) is some(person) {
+      session.separate(person)
+    } else {
+      session.merge(session.pick(:person), session.pick(:person))
+    }
+
+    tree = session.tree
+    expected: List<(Id, Id)> = entered.map(pair => (tree.find(pair.0), tree.find(pair.1)))
+    expect Set.of(parents(tree.ties())) == Set.of(expected)
+  }
+}
+
+// Tries to give each relationship that waits to the person whom it was meant for.
+fn Session.assign_as_meant(edit self) {
+  for end in @model.items.filter(item => item.trail.is_empty()) {
+    trail = @model.trail_from(@meant[end.id].person)
+    @assign(end.id, end.heirs.first_where(heir => trail.has(heir)) else panic("nobody inherits"))
+  }
+}
+
+// This too judges without the model's rule for what a merge is built on.
+test "whenever a family is entered, its children get the parents that were meant" (
+  seed: u64,
+  start: Start,
+) {
+  var session = late_session(seed, start)
+  for _ in 0..30 {
+    match session.rng.below(5) {
+      0 => session.enter_family()
+      1 => session.merge_counterparts(start)
+      2 => session.merge(session.pick(:person), session.pick(:person))
+      else => if session.rng.choice(separable(session.tree)) is some(person) {
+        session.separate(person)
+      }
+    }
+
+    session.assign_as_meant()
+    tree = session.tree
+    meant = session.meant.values().map(tie => Tie { ..tie, person: tree.find(tie.person) })
+    expect Set.of(parents(tree.ties())) == Set.of(parents(meant))
+  }
 }

@@ -1,4 +1,5 @@
 // Draws long random sessions. Each step is taken in both a tree and the model, which have to agree.
+// The tests that use these sessions are with their subjects.
 import random
 import ./ancestry { Role, Tie }
 import ./assigning
@@ -12,23 +13,6 @@ import ./refusals { Refusal }
 import ./samples { sample }
 import ./separating
 import ./tree { Tree, Words }
-
-// The merge that a volunteer is told to separate first, or none if the separation is allowed.
-fn obstacle(take tree: Tree, person: Id) -> Id? {
-  _ = separating.separate(edit tree, person) catch refusal {
-    (:part_of(_, later) | :built_on(_, later)) = refusal else panic("a merge can't be separated")
-    return later
-  }
-
-  // No proof says that a separation leaves no third partner, and no family both merged and gone.
-  expect audit.check_tree(tree) succeeds
-  none
-}
-
-pub fn separable(tree: Tree) -> List<Id> {
-  merged: List<Id> = tree.history.merges.map(merge => merge.people.whole)
-  merged.filter(person => obstacle(tree, person) is none)
-}
 
 pub data Session {
   tree: Tree,
@@ -217,17 +201,9 @@ pub fn Session.step(edit self) {
   }
 }
 
-test "a session of edits, merges and separations agrees with the model" (seed: u64, start: Start) {
-  var session = Session(seed, start)
-  for _ in 0..80 {
-    session.step()
-    session.compare()
-  }
-}
-
 // Merges that are drawn blindly seldom build on each other. So this merges people who have the
 // same place in two families, whose numbers are three apart.
-fn Session.merge_counterparts(edit self, start: Start) {
+pub fn Session.merge_counterparts(edit self, start: Start) {
   number = 1 + @rng.below(start.people - 3)
   pair = [number, number + 3].map(n => @tree.find(Id { kind: :person, number: n }))
   @merge(pair[0], pair[1])
@@ -240,7 +216,7 @@ pub fn merged_session(seed: u64, start: Start) -> Session {
   session
 }
 
-fn Session.enter_family(edit self) {
+pub fn Session.enter_family(edit self) {
   if @unentered.is_empty() { return }
   for tie in @unentered.remove(@rng.below(@unentered.size)) {
     added = answer(() => @tree.relate(tie))
@@ -250,7 +226,7 @@ fn Session.enter_family(edit self) {
 }
 
 // Here a family may be entered before its members are merged, afterward, or not yet.
-fn late_session(seed: u64, start: Start) -> Session {
+pub fn late_session(seed: u64, start: Start) -> Session {
   families = start.families.split(',').list()
   var session = Session.of(sample(start.people, families.map(_ => "")), seed)
   session.unentered = sample(start.people, families).ties().group_by(tie => tie.family).values()
@@ -288,105 +264,27 @@ pub fn session_with_leftovers(seed: u64, start: Start) -> Session {
   session
 }
 
-test "a merge waits for just those that hold it or were built on it" (seed: u64, start: Start) {
-  var session = if each(false, true) {
-    late_session(seed, start)
-  } else {
-    merged_session(seed, start)
+// The merge that a volunteer is told to separate first, or none if the separation is allowed.
+pub fn obstacle(take tree: Tree, person: Id) -> Id? {
+  _ = separating.separate(edit tree, person) catch refusal {
+    (:part_of(_, later) | :built_on(_, later)) = refusal else panic("a merge can't be separated")
+    return later
   }
 
-  for _ in 0..40 {
+  // No proof says that a separation leaves no third partner, and no family both merged and gone.
+  expect audit.check_tree(tree) succeeds
+  none
+}
+
+pub fn separable(tree: Tree) -> List<Id> {
+  merged: List<Id> = tree.history.merges.map(merge => merge.people.whole)
+  merged.filter(person => obstacle(tree, person) is none)
+}
+
+test "a session of edits, merges and separations agrees with the model" (seed: u64, start: Start) {
+  var session = Session(seed, start)
+  for _ in 0..80 {
     session.step()
-    for merge in session.model.merges {
-      expected = session.model.obstacles(merge.person)
-      match obstacle(session.tree, merge.person) {
-        some(later) => expect expected.has(later)
-        none => expect expected.is_empty()
-      }
-    }
-  }
-}
-
-test "no edit changes which merges can be separated" (seed: u64, start: Start) {
-  var session = if each(false, true) {
-    late_session(seed, start)
-  } else {
-    merged_session(seed, start)
-  }
-
-  for _ in 0..session.rng.below(20) { session.step() }
-  before = separable(session.tree)
-  for _ in 0..30 {
-    match session.rng.below(3) {
-      0 => session.relate_any()
-      1 => session.remove()
-      else => session.assign_any()
-    }
-
-    expect separable(session.tree) == before
-  }
-}
-
-test "following the refusals separates every merge" (seed: u64, start: Start) {
-  var session = merged_session(seed, start)
-  for _ in 0..session.rng.below(40) { session.step() }
-  while session.model.merges.first() is some(oldest) { session.separate(oldest.person) }
-  session.compare()
-  expect session.tree.history.merges.is_empty()
-}
-
-fn parents(ties: [Tie]) -> List<(Id, Id)> {
-  ties.filter(tie => tie.role == :child).flat_map(child => {
-    partners = ties.filter(tie => tie.role == :partner and tie.family == child.family)
-    partners.map(parent => (child.person, parent.person))
-  })
-}
-
-// The model shares the program's rules, so this judges by the parents that were first entered.
-test "no order of merges and separations changes a child's parents" (seed: u64, start: Start) {
-  entered = parents(Session(seed, start).tree.ties())
-  var session = merged_session(seed, start)
-  for _ in 0..30 {
-    allowed = separable(session.tree)
-    if session.rng.below(3) == 0 and session.rng.choice(allowed) is some(person) {
-      session.separate(person)
-    } else {
-      session.merge(session.pick(:person), session.pick(:person))
-    }
-
-    tree = session.tree
-    expected: List<(Id, Id)> = entered.map(pair => (tree.find(pair.0), tree.find(pair.1)))
-    expect Set.of(parents(tree.ties())) == Set.of(expected)
-  }
-}
-
-// Tries to give each relationship that waits to the person whom it was meant for.
-fn Session.assign_as_meant(edit self) {
-  for end in @model.items.filter(item => item.trail.is_empty()) {
-    trail = @model.trail_from(@meant[end.id].person)
-    @assign(end.id, end.heirs.first_where(heir => trail.has(heir)) else panic("nobody inherits"))
-  }
-}
-
-// This too judges without the model's rule for what a merge is built on.
-test "whenever a family is entered, its children get the parents that were meant" (
-  seed: u64,
-  start: Start,
-) {
-  var session = late_session(seed, start)
-  for _ in 0..30 {
-    match session.rng.below(5) {
-      0 => session.enter_family()
-      1 => session.merge_counterparts(start)
-      2 => session.merge(session.pick(:person), session.pick(:person))
-      else => if session.rng.choice(separable(session.tree)) is some(person) {
-        session.separate(person)
-      }
-    }
-
-    session.assign_as_meant()
-    tree = session.tree
-    meant = session.meant.values().map(tie => Tie { ..tie, person: tree.find(tie.person) })
-    expect Set.of(parents(tree.ties())) == Set.of(parents(meant))
+    session.compare()
   }
 }
