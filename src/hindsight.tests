@@ -1,7 +1,7 @@
 import ./assigning { assign }
 import ./samples { child, id, merge_each, partner, reopened_as_older, sample }
 import ./separating { separate }
-import ./sessions { Start, merged_session, separable }
+import ./sessions { Start, late_session, merged_session, separable }
 
 fn Tree.add_and_remove_two(edit self) {
   family = @add_family()
@@ -50,15 +50,19 @@ test "in an older tree, a relationship that may have been assigned doesn't date 
   expect not reopened_as_older(tree).history.merges[1].is_built_on(id("P8"))
 }
 
-test "an older tree gets the right answer, or else the one that it had" (seed: u64, start: Start) {
+test "an older tree gets the right answer, unless its edits have made that look wrong" (
+  seed: u64,
+  start: Start,
+) {
   var session = merged_session(seed, start)
   for _ in 0..30 {
     session.step()
     allowed = separable(reopened_as_older(session.tree))
     for merge in session.model.merges {
       is_free = session.model.obstacles(merge.person).is_empty()
-      was_free = session.model.records.has(merge.person) and not session.model.seems_built_on(merge)
-      if is_free == was_free { expect allowed.has(merge.person) == is_free }
+      seems_free =
+        session.model.records.has(merge.person) and not session.model.seems_built_on_now(merge)
+      if is_free == seems_free { expect allowed.has(merge.person) == is_free }
     }
   }
 }
@@ -73,5 +77,19 @@ test "an older tree that was only added to and merged loses nothing" (seed: u64,
     }
 
     expect reopened_as_older(session.tree) == session.tree
+  }
+}
+
+test "straight after a merge, the guess agrees with what the merge recorded" (
+  seed: u64,
+  start: Start,
+) {
+  var session = late_session(seed, start)
+  for _ in 0..40 {
+    at = session.tree.history.merges.size
+    session.step()
+    if session.tree.history.merges.get(at) is some(made) {
+      expect reopened_as_older(session.tree).history.merges[at] == made
+    }
   }
 }

@@ -328,8 +328,9 @@ pub fn Model.obstacles(self, person: Id) -> List<Id> {
     + @merges.filter(later => later.built_on.has(person)).map(later => later.person)
 }
 
-// The answer that goes by the tree as it is now, as the first version's did.
-pub fn Model.seems_built_on(self, earlier: Standing) -> Bool {
+// Whether any later merge would be built on this one, if the rule were applied to the tree as it is
+// now. The true answer, in `built_on`, is from when the later merge was made.
+pub fn Model.seems_built_on_now(self, earlier: Standing) -> Bool {
   later = @merges.filter(merge => merge.person.number > earlier.person.number)
   families = later.flat_map(merge => merge.families)
   families.any(family => @records.has(family) and @depends_on(family, earlier))
