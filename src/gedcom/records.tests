@@ -110,6 +110,27 @@ test "each line within a fact is used, counted, or beneath one that's counted" (
   expect contents.left_out == unused
 }
 
+test "what's beneath a HEAD, SUBM or TRLR is neither imported nor counted, even within a fact" {
+  tag = each("HEAD", "SUBM", "TRLR")
+  contents = read_between("0 INDI|1 NAME Ann|2 {tag} @U1@|3 NOTE Seen in 1998|3 CONC e|3 DATE 1801")
+  expect contents.said() == ["P1 name: Ann"] and contents.left_out.is_empty()
+}
+
+test "a line continues only a text, and what's beneath one that does is never a fact's own" {
+  contents = read_between(
+    "0 INDI|1 BIRT|2 PLAC Le|3 CONC eds|4 MAP|5 LATI N53|2 CONT Twin|3 DATE 1801|"
+      + "1 FAMC @F1@|2 CONT x|3 SOUR y|0 @F1@ FAM"
+  )
+  expect contents.said() == ["P1 birth: \nTwin; at Leeds"]
+  expect contents.left_out == Map.of_pairs([("CONT", 1), ("DATE", 1), ("MAP", 1)])
+}
+
+// The report keeps this order among tags that differ only in their case.
+test "a fact's unused lines are counted in the file's order" {
+  contents = read_between("0 INDI|1 BIRT|2 A|2 CONC x|3 B|2 DATE 1801|3 CONC x|4 C|3 D|2 E")
+  expect contents.left_out.keys() == ["A", "B", "C", "D", "E"]
+}
+
 test "a text is continued to any depth" {
   depth = 100_000
   nested = List.filled_by(depth, at => "|{at + 2} CONC x|{at + 3} DATE 1801").join("")
