@@ -7,6 +7,20 @@ pub data Line { number: Size, level: Int, label: Str?, tag: Str, value: Str }
 // A line, and all the lines beneath it.
 pub data Structure { line: Line, beneath: [Line] }
 
+// A line's whole text, and the lines beneath it that don't continue that, in the file's order.
+pub data Passage { text: Text, others: List<Other> }
+
+pub type Other =
+  | part(Structure)  // It's straight beneath the line.
+  | stray(Line)      // It's straight beneath a CONC or a CONT.
+
+pub fn Other.line(self) -> Line {
+  match self {
+    :part(structure) => structure.line
+    :stray(line) => line
+  }
+}
+
 const max_line_bytes = 255  // That includes the line's ending.
 const byte_order_mark = "\u{feff}"
 const line_ends = ascii_set("\r\n")
@@ -82,45 +96,63 @@ pub fn Line.pointer(self) -> Str? {
 
 fn Line.is_continuation(self) -> Bool { @tag is "CONC" | "CONT" }
 
-// Groups these lines under those that are at the level of the first.
-pub fn structures(lines: [Line]) -> List<Structure> { grouped(lines, _ => false) }
+// How many lines the first of these takes up, with all that's beneath it.
+fn structure_size(lines: [Line]) -> Int {
+  level = lines[0].level
+  1 + (lines[1..].find_where(next => next.level <= level) else lines.size - 1)
+}
 
-// A line that `stands_alone` takes none beneath it, so those are grouped as if they followed it.
-fn grouped(lines: [Line], stands_alone: fn(Line) -> Bool) -> List<Structure> {
+// Groups these lines under those that are at the level of the first.
+pub fn structures(lines: [Line]) -> List<Structure> {
   var found = List<Structure>(), rest = lines
   while rest.first() is some(line) {
-    size = if stands_alone(line) {
-      0
-    } else {
-      rest[1..].find_where(next => next.level <= line.level) else rest.size - 1
-    }
-
-    found.push(Structure { line, beneath: rest[1..size + 1] })
-    rest = rest[size + 1..]
+    size = structure_size(rest)
+    found.push(Structure { line, beneath: rest[1..size] })
+    rest = rest[size..]
   }
 
   found
 }
 
+// What's straight beneath the line.
 pub fn Structure.parts(self) -> List<Structure> { structures(@beneath) }
 
-// Its parts and, to any depth, those of each that continues its text, in the file's order.
-fn Structure.unfolded(self) -> List<Structure> { grouped(@beneath, line => line.is_continuation()) }
-
-// What's straight beneath the line, or beneath one that continues it, and isn't part of its text.
-pub fn Structure.details(self) -> List<Structure> {
-  @unfolded().filter(part => not part.line.is_continuation())
-}
-
-// The line's text, with all that continues it.
-pub fn Structure.text(self) -> Text {
-  var written = copy @line.value
-  for part in @unfolded() {
-    if part.line.tag == "CONT" { written.add("\n") }
-    if part.line.is_continuation() { written.add(part.line.value) }
+// Reads a line that has a text, which any of its parts may continue.
+pub fn Structure.passage(self) -> Passage {
+  var passage = Passage { text: @line.value, others: [] }
+  for part in @parts() {
+    if part.line.is_continuation() {
+      passage.continue_with(part)
+    } else {
+      passage.others.push(:part(part))
+    }
   }
 
-  written.replace("@@", "@")  // This comes last, since another program may split an @@.
+  // This comes last, since another program may split an @@.
+  passage.text = passage.text.replace("@@", "@")
+  passage
+}
+
+// A continuation may be continued itself, to any depth, so this doesn't recurse.
+fn Passage.continue_with(edit self, continuation: Structure) {
+  from continuation
+
+  @add_text(continuation.line)
+  var rest = continuation.beneath
+  while rest.first() is some(line) {
+    if line.is_continuation() {
+      @add_text(line)
+      rest = rest[1..]
+    } else {
+      @others.push(:stray(line))
+      rest = rest[structure_size(rest)..]
+    }
+  }
+}
+
+fn Passage.add_text(edit self, continuation: Line) {
+  if continuation.tag == "CONT" { @text.add("\n") }
+  @text.add(continuation.value)
 }
 
 // Adds a line to a file, with as many CONT and CONC lines as its text needs.

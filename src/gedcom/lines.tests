@@ -41,7 +41,7 @@ test "a file has to begin with HEAD and end with TRLR" {
   expect read("0 HEAD\n" + each("", "1 TRLR", "0 TRLR\n0 INDI", "0 TRLR\n1 NOTE")) fails :no_trailer
 }
 
-test "a text is continued by the CONC and CONT lines straight beneath it" {
+test "a text is continued by CONC and CONT lines, but not by those beneath another part" {
   lines = read("""
     0 HEAD
     0 NOTE a@@b.org, c@d.org, e@
@@ -55,7 +55,15 @@ test "a text is continued by the CONC and CONT lines straight beneath it" {
     """)
   records = structures(lines)
   expect records.map(record => record.beneath.size) == [0, 6, 0]
-  expect records[1].text() == "a@b.org, c@d.org, e@f.org, @@ and so on\n\n indented"
+  expect records[1].passage().text == "a@b.org, c@d.org, e@f.org, @@ and so on\n\n indented"
+}
+
+test "a continuation is continued in turn, and any other line beneath it is a stray" {
+  lines = read("0 HEAD\n0 NOTE a\n1 CONT b\n2 DATE\n3 CONC x\n2 CONC c\n3 CONC d\n1 PLAC\n0 TRLR")
+  note = structures(lines)[1].passage()
+  expect note.text == "a\nbcd"
+  expect note.others
+    is [:stray(Line { tag: "DATE", .. }), :part(Structure { line: Line { tag: "PLAC", .. }, .. })]
 }
 
 test "only a whole value is a pointer" {
@@ -102,7 +110,7 @@ test "any text reads back, from lines of 255 bytes at most" (runs: List<(Piece, 
 
   lines = read(file)
   [note] = structures(lines)[0].parts() else panic("the text has several notes")
-  expect note.text() == text and note.line.pointer() is none
+  expect note.passage().text == text and note.line.pointer() is none
 }
 
 table Word   | text: Str       | names_calendar: Bool {
@@ -150,5 +158,5 @@ test "just a DATE's calendar escapes that stand apart keep their single @ signs"
   // No line is too long, or ends inside an escape or an @@.
   expect file.split_inclusive('\n').all(line => line.size <= 255 and line.count("@") % 2 == 0)
   lines = read("0 HEAD\n{file}0 TRLR\n")
-  expect structures(lines)[0].parts()[0].text() == text
+  expect structures(lines)[0].parts()[0].passage().text == text
 }

@@ -3,7 +3,7 @@ import /src/ancestry { Role, Tie }
 import /src/ids { Id, Issued, Kind, RecordId }
 import /src/refusals { Refusal }
 import ./facts { Entry, Statement }
-import ./lines { Line, Structure }
+import ./lines { Line, Passage, Structure }
 
 pub data Finding { owner: RecordId, statement: Statement }
 
@@ -111,17 +111,20 @@ fn Contents.add_fact(edit self, owner: RecordId, fact: Structure) {
 
   if fact.line.tag == "NOTE" and fact.line.pointer() is not none { return @leave_out(fact.line) }
 
-  var entry = Entry { tag: fact.line.tag, text: fact.text() }
+  Passage { text, others } = fact.passage()
+  var entry = Entry { tag: fact.line.tag, text }
   var used = List<Str>(), unused = List<Line>()
-  for detail in fact.details() {
-    tag = detail.line.tag
-    is_nested = detail.line.level - 1 > fact.line.level  // It's beneath a CONC or a CONT.
-    if is_nested or used.has(tag) or not entry.fill_in(tag, detail.text()) {
-      unused.push(detail.line)
-    } else {
-      used.push(tag)
-      for below in detail.details() { unused.push(below.line) }
+  for other in others {
+    if other is :part(part) and not used.has(part.line.tag) {
+      detail = part.passage()
+      if entry.fill_in(part.line.tag, take detail.text) {
+        used.push(part.line.tag)
+        for below in detail.others { unused.push(below.line()) }
+        continue
+      }
     }
+
+    unused.push(other.line())
   }
 
   statement = entry.statement() else return @leave_out(fact.line)
