@@ -1,6 +1,7 @@
 // Writes a tree as a GEDCOM file.
 import printf
 import ./ancestry { Tie }
+import ./gedcom/dates
 import ./gedcom/facts { Statement }
 import ./gedcom/lines
 import ./ids { Id, Kind }
@@ -42,7 +43,7 @@ fn write_fact(edit file: Text, fact: Fact, owner: Kind) {
   entry = Statement { kind: printable(fact.kind), value: printable(fact.value) }.entry(owner)
   lines.write(edit file, 1, entry.tag, entry.text)
   if entry.kind != "" { lines.write(edit file, 2, "TYPE", entry.kind) }
-  if entry.date != "" { lines.write(edit file, 2, "DATE", entry.date) }
+  if entry.date != "" { dates.write(edit file, 2, entry.date) }
   if entry.place != "" { lines.write(edit file, 2, "PLAC", entry.place) }
 }
 

@@ -41,6 +41,16 @@ test "control characters are replaced, and a line break can't start a record" {
   ]
 }
 
+test "a calendar's escape keeps its single @ signs in a DATE, and in no other line" {
+  (escape, doubled) = ("@#DJULIAN@", "@@#DJULIAN@@")
+  var tree = sample(0, [""])
+  _ = tree.add_fact(id("F1"), "marriage", "{escape}; {escape} at {escape}")
+  _ = tree.add_fact(id("F1"), escape, escape)
+  expect file_for(lay_out(tree)).ends_with(
+    "1 MARR {doubled}\n2 DATE {escape}\n2 PLAC {doubled}\n1 EVEN {doubled}\n2 TYPE {doubled}\n0 TRLR\n"
+  )
+}
+
 const awkward_kinds: List<Str> = ["name", "sex", "note", "birth", "marriage", "BIRT", " birth"]
 
 const awkward_pieces: List<Str> = [

@@ -26,10 +26,6 @@ const byte_order_mark = "\u{feff}"
 const line_ends = ascii_set("\r\n")
 const tag_characters = ascii_set_where(c => c is 'A'..='Z' | 'a'..='z' | '0'..='9' | '_')
 
-const calendar_escapes: List<Str> = [
-  "@#DGREGORIAN@", "@#DJULIAN@", "@#DHEBREW@", "@#DFRENCH R@", "@#DROMAN@", "@#DUNKNOWN@",
-]
-
 // Returns a whole file's lines, from HEAD to TRLR, without the blank ones.
 pub fn read(file: [u8]) -> List<Line> {
   var lines = List<Line>(), rest = file.strip_prefix(byte_order_mark) else file, number: Size = 0
@@ -157,7 +153,11 @@ fn Passage.add_text(edit self, continuation: Line) {
 
 // Adds a line to a file, with as many CONT and CONC lines as its text needs.
 pub fn write(edit file: Text, level: Int, tag: Str, text: Str) {
-  written = if tag == "DATE" { written_date(text) } else { text.replace("@", "@@") }
+  write_escaped(edit file, level, tag, text.replace("@", "@@"))
+}
+
+// The same, for a text whose @ signs are in pairs already, each an @@ or around an escape.
+pub fn write_escaped(edit file: Text, level: Int, tag: Str, written: Str) {
   var start = "{level} {tag}"
   for paragraph in written.split('\n') {
     var rest = paragraph
@@ -173,30 +173,8 @@ pub fn write(edit file: Text, level: Int, tag: Str, text: Str) {
   }
 }
 
-// Doubles each @, except in a calendar's escape that has a space or an end of the date on each
-// side.
-fn written_date(date: Str) -> Text {
-  var written = "", rest = date
-  while rest.find('@') is some(at) {
-    written.add(rest[..at])
-    is_word_start = written.is_empty() or written.ends_with(" ")
-    escape = if is_word_start { leading_escape(rest[at..]) } else { none }
-    written.add(escape else "@@")
-    rest = rest[at + (escape else "@").size..]
-  }
-
-  written + rest
-}
-
-fn leading_escape(text: Str) -> Str? {
-  calendar_escapes.first_where(escape => {
-    text.strip_prefix(escape) is some(after) and (after.is_empty() or after.starts_with(" "))
-  })
-}
-
-// How much of a written text goes in `room` bytes. Its @ signs come in pairs, as an @@ or around an
-// escape, and a pair stays together. Many programs trim their lines, so this avoids a break beside
-// a space.
+// How much of a written text goes in `room` bytes. A pair of @ signs stays together. Many programs
+// trim their lines, so this avoids a break beside a space.
 fn fitting_size(written: Str, room: Int) -> Int {
   var size = 0, anywhere = 0, within_word = 0, is_in_pair = false
   for next in written.chars {
