@@ -6,17 +6,10 @@ import sys
 import time
 from pathlib import Path
 
-from trees import PROGRAM, run
+from trees import PROGRAM, refusal, run, timed
 
 people = int(sys.argv[1]) if len(sys.argv) > 1 else 100_000
 heirs = range(1, people - 1, 2)  # Each marries the next person, and their child is the next heir.
-
-
-def timed(*command):
-    start = time.monotonic()
-    output = run("tree", *command).stdout
-    print(f"{' '.join(command)}: {time.monotonic() - start:.2f} s")
-    return output
 
 
 def person(number):
@@ -43,12 +36,10 @@ text = "\n".join([*lines, "0 TRLR\n"])
 Path("large.ged").write_text(text, encoding="utf-8")
 
 Path("loop.ged").write_text("\n".join([*lines, "1 CHIL @P1@", "0 TRLR"]), encoding="utf-8")
-refused = subprocess.run([PROGRAM, "tree", "import", "loop.ged"], capture_output=True, text=True)
-assert refused.returncode == 1, refused.stderr[:200]
-assert refused.stderr.count(", child of @P") == len(heirs), refused.stderr[-200:]
+assert refusal("tree", "import", "loop.ged").count(", child of @P") == len(heirs)
 
 totals = f"{people:,} people, {len(heirs):,} families, {3 * people + len(heirs):,} facts"
-assert timed("import", "large.ged", "--dry-run").startswith(f"imported {totals}")
+assert timed("tree", "import", "large.ged", "--dry-run").startswith(f"imported {totals}")
 
 # A person's file only appears once the import is committed, so the next command has to finish it.
 importing = subprocess.Popen([PROGRAM, "tree", "import", "large.ged"], stdout=subprocess.DEVNULL)
@@ -57,6 +48,6 @@ while importing.poll() is None and not Path("tree/people/P1.json").exists():
 importing.kill()
 assert importing.wait() == -signal.SIGKILL and Path("tree/.journal/plan.json").exists()
 
-assert timed("check").startswith(f"the tree is sound: {totals}")
-assert timed("export") == text
-assert timed("list", f"No. {people} Muller") == f"P{people} No. {people} /Müller/\n"
+assert timed("tree", "check").startswith(f"the tree is sound: {totals}")
+assert timed("tree", "export") == text
+assert timed("tree", "list", f"No. {people} Muller") == f"P{people} No. {people} /Müller/\n"

@@ -1,11 +1,10 @@
 #!/usr/bin/env python3
 """Edits a large tree whose merges don't say what they were built on. An argument sets its size."""
 import json
-import subprocess
 import sys
 from pathlib import Path
 
-from trees import PROGRAM, run, write_tree
+from trees import refusal, run, write_tree
 
 couples = int(sys.argv[1]) if len(sys.argv) > 1 else 3_000
 people = 6 * couples
@@ -32,7 +31,6 @@ for husbands, wives in zip(saved[::2], saved[1::2]):
     assert husbands["built_on"] == [] and wives["built_on"] == [husbands["people"]["whole"]]
 
 husband, wife = f"P{people + 1}", f"P{people + 2}"
-refused = subprocess.run([PROGRAM, "tree", "separate", husband], capture_output=True, text=True)
-assert refused.returncode == 1 and f"so separate {wife} first" in refused.stderr, refused.stderr
+assert f"so separate {wife} first" in refusal("tree", "separate", husband)
 run("tree", "separate", wife)
 run("tree", "separate", husband)

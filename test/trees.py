@@ -1,16 +1,31 @@
-"""Helpers for the scripts, which write large trees directly since that's quicker than commands."""
+"""Helpers for the scripts. Large trees are written directly, since that's quicker than commands."""
 import json
 import os
 import subprocess
+import time
 from pathlib import Path
 
 PROGRAM = os.environ["PROGRAM"]
 
 
-def run(*arguments):
+def run(*arguments, exit_code=0):
     done = subprocess.run([PROGRAM, *arguments], capture_output=True, text=True)
-    assert done.returncode == 0, (arguments, done.returncode, done.stderr)
+    assert done.returncode == exit_code, (arguments, done.returncode, done.stderr[:500])
     return done
+
+
+def refusal(*arguments):
+    """Runs a command that has to be refused, and returns the reason."""
+    return run(*arguments, exit_code=1).stderr
+
+
+def timed(folder, *command):
+    """Runs a command, prints how long it took, and returns its output."""
+    start = time.monotonic()
+    output = run(folder, *command).stdout
+    options = [word for word in command if word.startswith("--")]
+    print(f"{' '.join([command[0], *options])}: {time.monotonic() - start:.2f} s")
+    return output
 
 
 def write_tree(folder, people, families, merges=()):
