@@ -41,7 +41,6 @@ pub Damage is Shown {
 pub fn sound_tree(found: Layout) -> Tree {
   tree = found.gather()
   check_tree(tree)
-  check_separable(tree)
   check_sheets_exist(found)
 
   expected = lay_out(tree).sheets
@@ -75,7 +74,17 @@ fn find_surplus(sheet: Sheet, other: Sheet) -> Id? {
     else sheet.relationships.first_where(link => not other.relationships.has(link))?.id
 }
 
+// The whole audit of a tree in memory: it's sound, and each of its merges can safely be separated.
 pub fn check_tree(tree: Tree) {
+  claim if succeeds { is_sound(tree) }
+
+  check_sound(tree)  // The others rely on this one.
+  check_built_on_is_complete(tree)
+  check_dropped(tree)
+  check_no_couple_is_merged(tree)
+}
+
+fn check_sound(tree: Tree) {
   claim if succeeds { is_sound(tree) }
 
   // It asks for no more than that, though a loop that the library reports is taken on trust.
@@ -90,38 +99,21 @@ pub fn check_tree(tree: Tree) {
   if ancestry.find_loop(ties) is some(ring) { fail Damage.own_ancestor(ring[0]) }
 }
 
-// Fails if a sound tree has a merge whose separation would leave its parts as partners in one
-// family, take apart a family that has collapsed again, or not give back what it dropped.
-pub fn check_separable(tree: Tree) {
-  if find_understated(tree) is some(person) { fail Damage.impossible_merge(person) }
-  check_dropped(tree)
-
-  whereabouts = Whereabouts(tree.history)
-  var recorded_as = Map<(Id, Id), Id>()
-  for each in tree.relationships {
-    tie = each.origin
-    if tie.role != :partner or whereabouts.holder(tie.family) is none { continue }
-    holder = whereabouts.holder(tie.person) else continue
-    if recorded_as.get_or_insert((holder, tie.family), tie.person) != tie.person {
-      fail Damage.impossible_merge(holder)
-    }
-  }
-}
-
-// Finds the person of a merge that's built on more than it records. No command adds to the families
-// that a collapsed one took in, or to the partners who are in it under different ids, so those can
-// be checked at any time. Partners under a merged id can't, since older versions overlooked them.
-fn find_understated(tree: Tree) -> Id? {
+// Each merge records all that the tree shows it's built on, or else a separation could take apart a
+// family that has collapsed again. No command adds to the families that a collapsed one took in, or
+// to the partners who are in it under different ids, so those can be checked at any time. Partners
+// under a merged id can't, since older versions overlooked them.
+fn check_built_on_is_complete(tree: Tree) {
   survey = Survey(tree)
   for merge in tree.history.merges {
     records = merge.families.flat_map(
       union => union.parts + survey.under_different_ids(survey.places(union.whole, :partner))
     )
     people = records.filter_map(record => survey.makers.get(record))
-    if not people.all(person => holds_up(survey, merge, person)) { return merge.people.whole }
+    if not people.all(person => holds_up(survey, merge, person)) {
+      fail Damage.impossible_merge(merge.people.whole)
+    }
   }
-
-  none
 }
 
 // Whether a merged person stays merged for as long as `merge` stands.
@@ -162,6 +154,21 @@ fn took_in(survey: Survey, merge: Merge, record: Id) -> Bool {
   }
 
   false
+}
+
+// No merged person was entered as both partners of a family, which a separation would make a
+// couple.
+fn check_no_couple_is_merged(tree: Tree) {
+  whereabouts = Whereabouts(tree.history)
+  var recorded_as = Map<(Id, Id), Id>()
+  for each in tree.relationships {
+    tie = each.origin
+    if tie.role != :partner or whereabouts.holder(tie.family) is none { continue }
+    holder = whereabouts.holder(tie.person) else continue
+    if recorded_as.get_or_insert((holder, tie.family), tie.person) != tie.person {
+      fail Damage.impossible_merge(holder)
+    }
+  }
 }
 
 fn check_items(tree: Tree) {

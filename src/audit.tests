@@ -158,7 +158,7 @@ test "a hand-edited tree that passes the audit comes apart safely" (seed: u64, s
     before = copy session.tree
     session.edit_by_hand()
     var tree = {
-      check_tree(session.tree)  // Otherwise it may have no layout.
+      check_sound(session.tree)  // Otherwise it may have no layout.
       sound_tree(lay_out(session.tree))
     } catch _ {
       session.tree = before

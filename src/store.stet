@@ -108,10 +108,7 @@ pub fn change<E>(path: Path, edit_tree: fn(edit Tree) -> Text fails E) -> Text {
 }
 
 fn audit_edited(tree: Tree) {
-  {
-    audit.check_tree(tree)
-    audit.check_separable(tree)
-  } catch _ {
+  audit.check_tree(tree) catch _ {
     panic("an edit would have damaged the tree, and wasn't saved")
   }
 }
