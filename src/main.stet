@@ -111,11 +111,7 @@ fn propose(folder: Path, dry_run: Bool, edit_tree: fn(edit Tree) -> Text fails R
 
 fn export(tree: Tree) -> Text {
   layout = lay_out(tree)
-  omitted = layout.index.unassigned.facts.size + layout.index.unassigned.relationships.size
-  if omitted > 0 {
-    Log.line("ancestors: left out {system.unquoted_line(omitted.with_noun("unassigned item"))}")
-  }
-
+  if report.left_out_of_export(layout) is some(message) { Log.line(signed(message)) }
   exporting.file_for(layout)
 }
 
@@ -189,9 +185,11 @@ fn run(folder: Path, command: Command) -> Text {
   }
 }
 
-fn complain(exit_code: u8, message: Str) -> u8 {
-  io.report(exit_code, "ancestors: {system.unquoted_line(message)}")
-}
+// A line for standard error. Without `unquoted_line`, a message of several words would be taken for
+// data, and put in quotes.
+fn signed(message: Str) -> LogLine { "ancestors: {system.unquoted_line(message)}" }
+
+fn complain(exit_code: u8, message: Str) -> u8 { io.report(exit_code, signed(message)) }
 
 fn main() -> u8 {
   options = cli.read<Options>("ancestors") catch e { return cli.report(e) }

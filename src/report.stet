@@ -121,6 +121,14 @@ pub fn imported(contents: Contents) -> Text {
   page(lines)
 }
 
+// It's none if nothing waits to be assigned.
+pub fn left_out_of_export(layout: Layout) -> Text? {
+  waiting = layout.index.unassigned
+  count = waiting.facts.size + waiting.relationships.size
+  if count == 0 { return none }
+  "left out {count.with_noun("unassigned item")}"
+}
+
 fn union_line(union: Union) -> Text { "{ids.listed(union.parts)} become {union.whole}" }
 
 pub fn merged(tree: Tree, outcome: Outcome) -> Text {
