@@ -225,7 +225,7 @@ spec fn keeps_facts(before: Map<Id, Sheet>, after: Map<Id, Sheet>) -> Bool {
 
 // Undoes `lay_out`. It trusts the people's sheets, and the audit compares the rest with them.
 pub fn Layout.gather(self) -> Tree {
-  // Nothing in the index is dropped, which the audit's comparison of the sheets wouldn't notice.
+  // Nothing in the index is lost, which the audit's comparison of the sheets wouldn't notice.
   claim result.issued == @index.issued and result.history == @index.history
   claim result.revisions == @index.revisions
   claim every fact in @index.unassigned.facts { result.facts.has(fact) }

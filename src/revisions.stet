@@ -20,7 +20,7 @@ pub data Revisions {
   relationships: List<RelationshipRevision> = [],
 }
 
-// Nothing has been dropped or changed, and what's new is only for merges that stand.
+// Nothing has been lost or changed, and what's new is only for merges that stand.
 pub spec fn Revisions.continues(self, earlier: Revisions, history: History) -> Bool {
   earlier.facts.size <= @facts.size
     and earlier.relationships.size <= @relationships.size
