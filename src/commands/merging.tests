@@ -43,6 +43,15 @@ test "a merge is proposed, made, added to, separated and tidied up" with scenari
   })
 }
 
+test "a relationship that lost both of its ends still waits once one is assigned" with scenarios {
+  with_tree(() => {
+    run_all(["merge P1 P2", "fact P5 death 1870", "remove R1 R4", "relate F3 -p P5", "separate P5"])
+    expect output("assign R6 F2") == ""
+    expect output("unassigned") == "N5 death: 1870 (P1 or P2)\nR6 (P1 or P2) is a partner in F2\n"
+    expect_failure("merge P3 P4", 1, "someone would be their own ancestor: P3, child of P3")
+  })
+}
+
 test "a merge points out a second set of parents" with scenarios {
   with_tree(() => {
     for command in ["person Zoe", "relate F2 -c P5"] { _ = output(command) }
